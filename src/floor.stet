@@ -1,0 +1,101 @@
+// The part of the hall that never changes: its aisles, its columns and the floor between them.
+import ./geometry { Rect }
+
+// `blocked` is a column, a wall or anything else that is neither for rent nor for walking on.
+pub table Square | symbol: Char {
+  floor          | '.'
+  aisle          | '='
+  blocked        | '#'
+}
+
+pub table Side | label: Str {
+  north        | "north"
+  east         | "east"
+  south        | "south"
+  west         | "west"
+}
+
+pub type Floor { pub readonly width: Size, pub readonly rows: List<List<Square>> }
+  claim every row in @rows { row.size == @width }
+
+// Returns none unless the rows are all of one length.
+pub fn Floor.of_rows(take rows: List<List<Square>>) -> Floor? {
+  width = (try rows.first()).size
+  if rows.all(row => row.size == width) { Floor { width, rows } } else { none }
+}
+
+pub fn Floor.height(self) -> Size { @rows.size }
+
+// Everything outside the hall is blocked.
+pub fn Floor.at(self, x: Int, y: Int) -> Square {
+  if 0 <= y < @rows.size and 0 <= x < @width { @rows[y][x] } else { :blocked }
+}
+
+pub spec fn Floor.is_all_floor(self, place: Rect) -> Bool {
+  place.right <= @width and place.bottom <= @rows.size and every y in place.top..place.bottom {
+    every x in place.left..place.right { @at(x, y) == :floor }
+  }
+}
+
+// Whether `place` is inside the hall, and clear of aisles and columns.
+pub fn Floor.can_hold(self, place: Rect) -> Bool {
+  claim result == @is_all_floor(place)
+
+  if place.right > @width or place.bottom > @rows.size { return false }
+  for y in place.top..place.bottom {
+    for x in place.left..place.right {
+      if @rows[y][x] != :floor { return false }
+    }
+  }
+
+  true
+}
+
+pub spec fn Floor.meets_aisle(self, place: Rect, side: Side) -> Bool {
+  match side {
+    :north => every x in place.left..place.right { @at(x, place.top - 1) == :aisle }
+    :east => every y in place.top..place.bottom { @at(place.right, y) == :aisle }
+    :south => every x in place.left..place.right { @at(x, place.bottom) == :aisle }
+    :west => every y in place.top..place.bottom { @at(place.left - 1, y) == :aisle }
+  }
+}
+
+// A side is open only when its whole length meets an aisle.
+pub fn Floor.is_open(self, place: Rect, side: Side) -> Bool {
+  claim result == @meets_aisle(place, side)
+
+  match side {
+    :north => @is_aisle_across(place, place.top - 1)
+    :east => @is_aisle_down(place, place.right)
+    :south => @is_aisle_across(place, place.bottom)
+    :west => @is_aisle_down(place, place.left - 1)
+  }
+}
+
+fn Floor.is_aisle_across(self, place: Rect, y: Int) -> Bool {
+  every x in place.left..place.right { @at(x, y) == :aisle }
+}
+
+fn Floor.is_aisle_down(self, place: Rect, x: Int) -> Bool {
+  every y in place.top..place.bottom { @at(x, y) == :aisle }
+}
+
+pub spec fn Floor.sides_on_aisles(self, place: Rect) -> Int {
+  (if @meets_aisle(place, :north) { 1 } else { 0 })
+    + (if @meets_aisle(place, :east) { 1 } else { 0 })
+    + (if @meets_aisle(place, :south) { 1 } else { 0 })
+    + (if @meets_aisle(place, :west) { 1 } else { 0 })
+}
+
+pub fn Floor.open_count(self, place: Rect) -> Size {
+  claim result == @sides_on_aisles(place)
+
+  Side.all.count(side => @is_open(place, side))
+}
+
+pub fn Side.length(self, place: Rect) -> Int {
+  match self {
+    :north | :south => place.width()
+    :east | :west => place.height()
+  }
+}
