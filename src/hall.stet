@@ -1,0 +1,36 @@
+// A hall, and all that its exhibitors have asked for.
+import ./floor { Floor }
+import ./geometry { Length, Rect, Shape }
+
+pub type SideCount = Int where 1 <= it <= 4
+
+// How many sides of a booth have to be open.
+pub data Opening { sides: SideCount, or_more: Bool }
+
+pub fn Opening.allows(self, open_count: Int) -> Bool {
+  open_count == @sides or (@or_more and open_count > @sides)
+}
+
+pub data Request {
+  name: Text,
+  shape: Shape,
+  opening: Opening,
+  confirmed: Rect?,
+  line: Int,  // where the hall's file has it
+}
+
+// A request's position in the hall's list. Its booth's number on the plan is one more.
+pub type Booth = Size
+
+// The asker asked for it, but it binds both booths.
+pub data Separation { asker: Booth, rival: Booth, distance: Length }
+
+pub data Hall {
+  floor: Floor,
+  smallest: Shape,  // Floor that's no use to a booth of this size or larger is scrap.
+  requests: List<Request>,
+  separations: List<Separation>,
+}
+  where every each in separations {
+    each.asker < requests.size and each.rival < requests.size and each.asker != each.rival
+  }

@@ -1,0 +1,166 @@
+// Reads the text file that describes a hall. README.md gives the format.
+import unicode
+import ./floor { Floor, Square }
+import ./geometry { Length, Rect, Shape }
+import ./hall { Booth, Hall, Opening, Request, Separation, SideCount }
+
+const default_smallest = Shape { width: 2, height: 2 }
+
+// `line` is none for a mistake in the file as a whole.
+pub data Mistake { line: Int?, message: Text }
+
+// A separation whose rival may be further down the file.
+data Wish { asker: Booth, rival: Text, distance: Length }
+
+// A floor whose `end` hasn't come yet.
+data Drawing { line: Int, rows: List<List<Square>> = [] }
+
+// What the lines so far have said.
+data Draft {
+  drawing: Drawing? = none,
+  floor: Floor? = none,
+  smallest: Shape? = none,
+  requests: List<Request> = [],
+  booth_by_name: Map<Text, Booth> = Map(),
+  wishes: List<Wish> = [],
+}
+
+pub fn parse(text: Str) -> Hall {
+  var draft = Draft {}
+  for index, line in text.trim_prefix("\u{FEFF}").lines() {
+    draft.read_line(unicode.trim(line), index + 1)
+  }
+
+  if draft.drawing is some(drawing) {
+    fail Mistake { line: drawing.line, message: "this floor has no `end`" }
+  }
+
+  floor = draft.floor else fail Mistake { line: none, message: "there's no `floor`" }
+  separations = draft.wishes.map(wish => draft.find_rival(wish))
+  smallest = draft.smallest else default_smallest
+  Hall { floor, smallest, requests: draft.requests, separations }
+}
+
+fn Draft.read_line(edit self, text: Str, line: Int) {
+  if edit @drawing is some(drawing) {
+    if text != "end" { return drawing.add_row(text, line) }
+    @floor = Floor.of_rows(drawing.rows) else fail Mistake { line, message: "the floor is empty" }
+    @drawing = none
+    return
+  }
+
+  if text.is_empty() or text.starts_with("#") { return }
+  match first_word(text) {
+    ("floor", "") => {
+      if @floor is not none { fail Mistake { line, message: "there's already a floor" } }
+      @drawing = Drawing { line }
+    }
+    ("smallest", size) => {
+      if @smallest is not none { fail Mistake { line, message: "`smallest` is given twice" } }
+      @smallest = read_shape(size, line)
+    }
+    ("booth", details) => @read_booth(details, line)
+    else => fail Mistake { line, message: "expected `floor`, `smallest SIZE` or `booth NAME; ...`" }
+  }
+}
+
+fn Drawing.add_row(edit self, text: Str, line: Int) {
+  row = text.char_list().map(symbol => {
+    Square.all.first_where(square => square.symbol == symbol) else fail Mistake {
+      line,
+      message: "expected `end`, or a row of . (floor), = (aisle) and # (column), but found `{symbol}`",
+    }
+  })
+
+  if row.is_empty() {
+    fail Mistake { line, message: "a row of the floor can't be blank" }
+  }
+
+  if @rows.first() is some(first) and first.size != row.size {
+    fail Mistake { line, message: "this row is {row.size} long, but the first is {first.size}" }
+  }
+
+  @rows.push(row)
+}
+
+fn Draft.read_booth(edit self, text: Str, line: Int) {
+  parts = text.split(';').map(part => unicode.trim(part))
+  [name, size, open, ..] = parts
+    else fail Mistake { line, message: "expected a booth such as `booth Acme; 3x2; open 1`" }
+
+  booth = @requests.size
+  @add_name(name, booth, line)
+  shape = read_shape(size, line)
+  opening = parse_opening(open) else fail Mistake {
+    line,
+    message: "expected `open 1` to `open 4`, or one such as `open 2+`, but found `{open}`",
+  }
+
+  var confirmed: Rect? = none
+  for extra in parts[3..] {
+    if first_word(extra) is ("at", place) {
+      if confirmed is not none { fail Mistake { line, message: "`at` is given twice" } }
+      confirmed = geometry.parse_rect(place) else fail Mistake {
+        line,
+        message: "expected the north-west and south-east squares, as in `at B2:D3`",
+      }
+    } else {
+      @wishes.push(parse_wish(extra, booth) else fail Mistake {
+        line,
+        message: "expected a part such as `5 from Acme` or `at B2:D3`, but found `{extra}`",
+      })
+    }
+  }
+
+  @requests.push(Request { name, shape, opening, confirmed, line })
+}
+
+fn Draft.add_name(edit self, name: Str, booth: Booth, line: Int) {
+  if name.is_empty() { fail Mistake { line, message: "a booth needs a name" } }
+  if name.char_list().any(letter => letter.is_unsafe_to_print()) {
+    fail Mistake { line, message: "a name can't have a control character" }
+  }
+
+  key = unicode.name_key(name)
+  if @booth_by_name.get(key) is some(other) {
+    fail Mistake { line, message: "line {@requests[other].line} already has a booth named {name}" }
+  }
+
+  @booth_by_name[key] = booth
+}
+
+// An unknown rival is refused, or a slip in its name would silently cancel the promise.
+fn Draft.find_rival(self, wish: Wish) -> Separation {
+  line = @requests[wish.asker].line
+  rival = @booth_by_name.get(unicode.name_key(wish.rival))
+    else fail Mistake { line, message: "there's no booth named {wish.rival}" }
+  if rival == wish.asker {
+    fail Mistake { line, message: "a booth can't be its own rival" }
+  }
+
+  Separation { asker: wish.asker, rival, distance: wish.distance }
+}
+
+fn read_shape(text: Str, line: Int) -> Shape {
+  geometry.parse_shape(text)
+    else fail Mistake { line, message: "expected a size such as 3x2, but found `{text}`" }
+}
+
+fn parse_opening(text: Str) -> Opening? {
+  ("open", count) = first_word(text) else return none
+  sides = try SideCount.of(try count.trim_suffix("+").parse_digits(10))
+  Opening { sides, or_more: count.ends_with("+") }
+}
+
+fn parse_wish(text: Str, asker: Booth) -> Wish? {
+  (number, rest) = first_word(text)
+  ("from", rival) = first_word(rest) else return none
+  if rival.is_empty() { return none }
+  Wish { asker, rival, distance: try geometry.parse_length(number) }
+}
+
+// Returns the first word, and the text after it.
+fn first_word(text: Str) -> (Str, Str) {
+  end = text.bytes.find_where(byte => byte.is_space()) else text.size
+  (text[..end], text[end..].trim())
+}

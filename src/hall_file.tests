@@ -1,0 +1,79 @@
+const sample = """
+  # A comment.
+  smallest 3x1
+
+  floor
+    ====
+    #...
+  end
+  booth Acme, Inc.; 3x1; open 1; 4 from  GLOBEX ; at B2:D2
+  booth Globex ;2x5;open 2+
+  """
+
+fn mistake_in(text: Str) -> Text {
+  _ = parse(text) catch e { return "{e.line else 0}: {e.message}" }
+  "none"
+}
+
+test "reads every part of a file" {
+  hall = parse(each(copy sample, "\u{FEFF}" + sample.replace("\n", "\r\n")))
+  expect hall.smallest == Shape { width: 3, height: 1 }
+  expect hall.floor.rows == [[:aisle, :aisle, :aisle, :aisle], [:blocked, :floor, :floor, :floor]]
+  expect hall.separations == [Separation { asker: 0, rival: 1, distance: 4 }]
+  expect hall.requests == [
+    Request {
+      name: "Acme, Inc.",
+      shape: Shape { width: 3, height: 1 },
+      opening: Opening { sides: 1, or_more: false },
+      confirmed: Rect { left: 1, top: 1, right: 4, bottom: 2 },
+      line: 8,
+    },
+    Request {
+      name: "Globex",
+      shape: Shape { width: 2, height: 5 },
+      opening: Opening { sides: 2, or_more: true },
+      confirmed: none,
+      line: 9,
+    },
+  ]
+}
+
+expect parse("floor\n.\nend").smallest == Shape { width: 2, height: 2 }
+
+test "a mistake in the floor is named, with its line" {
+  expect mistake_in("") == "0: there's no `floor`"
+  expect mistake_in("\nfloor\n..") == "2: this floor has no `end`"
+  expect mistake_in("floor\nend") == "2: the floor is empty"
+  expect mistake_in("floor\n\nend") == "2: a row of the floor can't be blank"
+  expect mistake_in("floor\n..\n...\nend") == "3: this row is 3 long, but the first is 2"
+  expect mistake_in("floor\n.é\nend").ends_with("but found `é`")
+  expect mistake_in("floor\n.\nend\nfloor") == "4: there's already a floor"
+  expect mistake_in("smallest 1x1\nsmallest 1x1") == "2: `smallest` is given twice"
+  expect mistake_in("flor").starts_with("1: expected `floor`")
+}
+
+test "a mistake in a booth is named, with its line" {
+  (details, message) = each(
+    ("A; 1x1", "expected a booth such as"),
+    ("; 1x1; open 1", "a booth needs a name"),
+    ("A\u{1B}[0m; 1x1; open 1", "a name can't have a control character"),
+    ("globex; 1x1; open 1", "line 9 already has a booth named globex"),
+    ("A; 0x1; open 1", "expected a size"),
+    ("A; 1x1; open 0", "expected `open 1`"),
+    ("A; 1x1; open 5", "expected `open 1`"),
+    ("A; 1x1; open 1++", "expected `open 1`"),
+    ("A; 1x1; open 1; 0 from Globex", "expected a part"),
+    ("A; 1x1; open 1; 2 from", "expected a part"),
+    ("A; 1x1; open 1; 2 from Globx", "there's no booth named Globx"),
+    ("A; 1x1; open 1; 2 from a", "a booth can't be its own rival"),
+    ("A; 1x1; open 1; at B2", "expected the north-west"),
+    ("A; 1x1; open 1; at B2:B2; at B2:B2", "`at` is given twice"),
+  )
+  expect mistake_in("{sample}\nbooth {details}").starts_with("10: {message}")
+}
+
+test "a damaged file is read or refused, and never panics" (position: u16, symbol: Char?) {
+  at = Int(position) % sample.size
+  rest = if symbol is some(new) { "{new}{sample[at + 1..]}" } else { "" }
+  _ = mistake_in("{sample[..at]}{rest}")
+}
