@@ -25,6 +25,11 @@ pub type Booth = Size
 // The asker asked for it, but it binds both booths.
 pub data Separation { asker: Booth, rival: Booth, distance: Length }
 
+// Returns the booth that `booth` has to keep away from, or none if this doesn't concern it.
+pub fn Separation.other_than(self, booth: Booth) -> Booth? {
+  if @asker == booth { @rival } else if @rival == booth { @asker } else { none }
+}
+
 pub data Hall {
   floor: Floor,
   smallest: Shape,  // Floor that's no use to a booth of this size or larger is scrap.

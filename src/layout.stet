@@ -1,0 +1,227 @@
+// Where the booths stand. Only this module can change a Layout, and every Layout keeps the rules.
+import ./geometry { Rect, are_apart }
+import ./hall { Booth, Hall, Request, Separation }
+import ./floor { Floor }
+
+pub type Layout {
+  pub readonly hall: Hall,
+  pub readonly places: List<Rect?>,  // one for each request
+  owners: List<List<Booth?>>,        // who has each square, by row and column
+}
+  claim @places.size == @hall.requests.size
+  claim @owners.size == @hall.floor.rows.size
+  claim every row in @owners { row.size == @hall.floor.width }
+
+  // Each booth is on plain floor, with the size and the open sides that were asked for.
+  claim every booth, place in @places {
+    if place is some(rect) { suits(@hall.floor, @hall.requests[booth], rect) }
+  }
+
+  // A square is covered by its owner and by no other booth, so no two booths overlap.
+  claim every y in 0..@owners.size {
+    every x in 0..@hall.floor.width {
+      (if @owners[y][x] is some(owner) { owner < @places.size }) and every booth, place in @places {
+        (@owners[y][x] == booth) == (place is some(rect) and rect.covers(x, y))
+      }
+    }
+  }
+
+  // Every promised separation is kept.
+  claim every separation in @hall.separations {
+    if @places[separation.asker] is some(asker) and @places[separation.rival] is some(rival) {
+      are_apart(asker, rival, separation.distance)
+    }
+  }
+
+// Why a booth can't stand in a place.
+pub type Objection =
+  | wrong_size
+  | off_floor
+  | wrong_opening(open_count: Int)
+  | overlaps(Booth)
+  | too_near(Separation)
+
+// Whether a place would do for a request if the hall had no other booths.
+pub spec fn suits(floor: Floor, request: Request, place: Rect) -> Bool {
+  open = floor.sides_on_aisles(place)
+  place.has_shape(request.shape)
+    and floor.is_all_floor(place)
+    and if request.opening.or_more {
+      open >= request.opening.sides
+    } else {
+      open == request.opening.sides
+    }
+}
+
+pub spec fn Layout.is_vacant(self, place: Rect) -> Bool {
+  every other in @places {
+    if other is some(rect) { not share_a_square(rect, place) }
+  }
+}
+
+pub spec fn share_a_square(a: Rect, b: Rect) -> Bool {
+  a.left < b.right and b.left < a.right and a.top < b.bottom and b.top < a.bottom
+}
+
+pub spec fn Layout.keeps(self, separation: Separation, booth: Booth, place: Rect) -> Bool {
+  (if separation.asker == booth and @places.get(separation.rival) is some(some(rival)) {
+    are_apart(place, rival, separation.distance)
+  })
+    and (if separation.rival == booth and @places.get(separation.asker) is some(some(asker)) {
+      are_apart(asker, place, separation.distance)
+    })
+}
+
+// The whole rule for where a new booth may stand.
+pub spec fn Layout.is_valid(self, booth: Booth, place: Rect) -> Bool {
+  @hall.requests.get(booth) is some(request)
+    and suits(@hall.floor, request, place)
+    and @is_vacant(place)
+    and every separation in @hall.separations { @keeps(separation, booth, place) }
+}
+
+pub proof fn booths_never_overlap(layout: Layout, first: Booth, second: Booth, x: Int, y: Int) {
+  require first < layout.places.size and second < layout.places.size
+  require layout.places[first] is some(rect) and rect.covers(x, y)
+  require layout.places[second] is some(rect) and rect.covers(x, y)
+  claim first == second
+}
+
+pub fn Layout.empty(take hall: Hall) -> Layout {
+  claim result.hall == old hall
+  claim every place in result.places { place is none }
+
+  places: List<Rect?> = List.filled(hall.requests.size, none)
+  row: List<Booth?> = List.filled(hall.floor.width, none)
+  owners = List.filled(hall.floor.height(), row)
+  Layout { hall, places, owners }
+}
+
+// A confirmed booth that breaks a rule.
+pub data BadConfirmation { booth: Booth, objection: Objection }
+
+pub spec fn Layout.honors_confirmations(self) -> Bool {
+  every booth, request in @hall.requests {
+    if request.confirmed is not none { @places[booth] == request.confirmed }
+  }
+}
+
+// Returns the layout that has just the confirmed booths.
+pub fn Layout.confirmed(hall: Hall) -> Layout {
+  claim if succeeds {
+    result.hall == hall
+      and every booth, request in hall.requests { result.places[booth] == request.confirmed }
+  }
+
+  var layout = Layout.empty(hall)
+  for booth, request in hall.requests {
+    place = request.confirmed else continue
+    layout.add(booth, place) catch objection { fail BadConfirmation { booth, objection } }
+  }
+
+  layout
+}
+
+pub fn Layout.owner(self, x: Size, y: Size) -> Booth? { @owners[y][x] }
+
+// Places a booth that has no place yet.
+pub fn Layout.add(edit self, booth: Booth, place: Rect) fails Objection {
+  require booth < @places.size and @places[booth] is none
+  claim succeeds == (old self).is_valid(booth, place)
+  claim @hall == old @hall
+  claim if succeeds { @places[booth] == place } else { identical(self, old self) }
+  claim every other in 0..@places.size {
+    if other != booth { @places[other] == (old @places)[other] }
+  }
+
+  if @objection(booth, place) is some(objection) { fail objection }
+  mark(edit @owners, place, booth)
+  @places[booth] = place
+}
+
+fn mark(edit owners: List<List<Booth?>>, place: Rect, booth: Booth) {
+  claim is_marked(old owners, owners, place, booth, place.bottom)
+
+  for y in place.top..place.bottom {
+    invariant is_marked(old owners, owners, place, booth, y)
+
+    mark_row(edit owners[y], place, booth)
+  }
+}
+
+fn mark_row(edit row: List<Booth?>, place: Rect, booth: Booth) {
+  claim row.size == (old row).size
+  claim every x, owner in row {
+    owner == if place.left <= x < place.right { some(booth) } else { (old row)[x] }
+  }
+
+  for x in place.left..place.right { row[x] = booth }
+}
+
+// Whether `after` is `before`, with the rows of `place` that are above `end` given to `booth`.
+spec fn is_marked(
+  before: [List<Booth?>],
+  after: [List<Booth?>],
+  place: Rect,
+  booth: Booth,
+  end: Int,
+) -> Bool {
+  after.size == before.size and every y, row in after {
+    row.size == before[y].size and every x, owner in row {
+      owner == if y < end and place.covers(x, y) { some(booth) } else { before[y][x] }
+    }
+  }
+}
+
+fn Layout.objection(self, booth: Booth, place: Rect) -> Objection? {
+  claim (result is none) == @is_valid(booth, place)
+
+  request = @hall.requests[booth]
+  if not place.has_shape(request.shape) { return :wrong_size }
+  if not @hall.floor.can_hold(place) { return :off_floor }
+  open_count = @hall.floor.open_count(place)
+  if not request.opening.allows(open_count) { return :wrong_opening(open_count) }
+  if @occupant(place) is some(other) { return :overlaps(other) }
+  for separation in @hall.separations {
+    if @would_break(separation, booth, place) { return :too_near(separation) }
+  }
+
+  none
+}
+
+// Returns a booth that has some of `place`, if any does.
+pub fn Layout.occupant(self, place: Rect) -> Booth? {
+  require place.right <= @hall.floor.width and place.bottom <= @hall.floor.rows.size
+  claim (result is none) == @is_vacant(place)
+
+  for y in place.top..place.bottom {
+    for x in place.left..place.right {
+      if @owners[y][x] is some(owner) {
+        prove @places[owner] is some(rect) and rect.covers(x, y)
+        return owner
+      }
+    }
+  }
+
+  prove every y in place.top..place.bottom {
+    every x in place.left..place.right { @owners[y][x] is none }
+  }
+
+  // Two rectangles that overlap both have the north-west square of their overlap.
+  prove every other in @places {
+    if other is some(rect) and share_a_square(rect, place) {
+      @owners[max(rect.top, place.top)][max(rect.left, place.left)] is not none
+    }
+  }
+
+  none
+}
+
+// Whether putting `booth` at `place` would break a separation, whichever of the two asked for it.
+pub fn Layout.would_break(self, separation: Separation, booth: Booth, place: Rect) -> Bool {
+  require separation.asker != separation.rival
+  claim result == not @keeps(separation, booth, place)
+
+  other = separation.other_than(booth) else return false
+  @places[other] is some(rect) and not place.is_apart(rect, separation.distance)
+}

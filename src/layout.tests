@@ -1,0 +1,40 @@
+import ./hall_file
+
+fn confirm(booths: [Str]) -> Layout {
+  lines = booths.map(booth => "booth {booth}").join("\n")
+  Layout.confirmed(hall_file.parse("floor\n========\n=......#\n=...#..=\nend\n{lines}"))
+}
+
+fn objection_to(booths: [Str]) -> Objection? {
+  _ = confirm(booths) catch BadConfirmation(bad) { return bad.objection }
+  none
+}
+
+test "confirmed booths stand where they were confirmed, and the others wait" {
+  layout = confirm(["A; 2x3; open 2; at B2:D3", "B; 1x1; open 1"])
+  expect layout.places == [Rect { left: 1, top: 1, right: 4, bottom: 3 }, none]
+  expect layout.owner(3, 2) == 0 and layout.owner(4, 1) is none
+}
+
+test "a booth has to suit its place" {
+  expect objection_to(["A; 2x2; open 2; at B2:D3"]) == :wrong_size
+  expect objection_to(["A; 2x2; open 1; at {each("A2:B3", "D2:E3", "F3:G4", "Y8:Z9")}"])
+    == :off_floor
+  expect objection_to(["A; 2x2; open 1; at B2:C3"]) == :wrong_opening(2)
+  expect objection_to(["A; 2x2; open 1+; at B2:C3"]) is none
+
+  // A column stands along half of its east side.
+  expect objection_to(["A; 2x2; open 2+; at F2:G3"]) == :wrong_opening(1)
+}
+
+test "booths may touch, but not overlap" {
+  expect objection_to(["A; 2x1; open 2; at B2:C2", "B; 2x1; open 1; at D2:E2"]) is none
+  expect objection_to(["A; 2x1; open 2; at B2:C2", "B; 2x1; open 1; at C2:D2"]) == :overlaps(0)
+}
+
+test "a separation binds both booths, whichever came first" {
+  (first, second) = ("A; 1x1; open 2; at B2:B2", "B; 1x1; open 1; at F2:F2")
+  expect objection_to(["{first}; 3 from B", "{second}; 3 from A"]) is none
+  expect objection_to(["{first}; 4 from B", "{second}"]) is :too_near(_)
+  expect objection_to(["{first}; 1 from B", "{second}; 4 from A"]) is :too_near(_)
+}
