@@ -1,0 +1,49 @@
+import ./geometry
+import ./hall_file
+import ./model
+
+fn usable_in(rows: Str, smallest: Str) -> UsableFloor {
+  hall = hall_file.parse("smallest {smallest}\nfloor\n{rows.replace(" ", "\n")}\nend")
+  UsableFloor.of(Layout.confirmed(hall))
+}
+
+fn rect(name: Str) -> Rect {
+  geometry.parse_rect(name) else panic("the name is well formed")
+}
+
+test "floor that's too narrow, too shallow or cut off from the aisles is scrap" {
+  expect usable_in("==== ..#. ..#.", "2x2").squares == 4
+  expect usable_in("==== ....", "2x2").squares == 0
+  expect usable_in("==== ....", "1x4").squares == 4
+  expect usable_in("==== #### .... ....", "1x1").squares == 0
+  expect usable_in("==== .... ....", "9223372036854775807x1").squares == 0
+}
+
+test "a booth wastes the sliver beside it and the floor behind it" {
+  var usable = usable_in("===== ..... ..... .....", "2x2")
+  expect usable.left_by(rect("A2:B4")) == 9
+  expect usable.left_by(rect("B2:C4")) == 6
+  expect usable.left_by(rect("A2:B3")) == 9
+  expect usable.squares == 15
+}
+
+test "agrees with the model as booths are tried and added" (seed: u64, picks: [(u16, u16); 4]) {
+  hall = hall_file.parse(model.random_hall(seed))
+  var usable = UsableFloor.of(Layout.confirmed(hall)), places = List<Rect?>()
+  for (tried, added) in picks {
+    free = model.all_rects(hall).filter(place => model.is_free(hall, places, place))
+    if free.is_empty() { break }
+
+    trial = free[Int(tried) % free.size]
+    expect usable.left_by(trial) == model.usable_squares(hall, places + [some(trial)]).size
+
+    place = free[Int(added) % free.size]
+    usable.occupy(place)
+    places.push(place)
+    expected = model.usable_squares(hall, places)
+    expect usable.squares == expected.size
+    for y in 0..hall.floor.height() {
+      for x in 0..hall.floor.width { expect usable.has(x, y) == expected.has((x, y)) }
+    }
+  }
+}
