@@ -1,7 +1,7 @@
 // Where the booths stand. Only this module can change a Layout, and every Layout keeps the rules.
 import ./geometry { Rect, are_apart }
-import ./hall { Booth, Hall, Request, Separation }
-import ./floor { Floor }
+import ./hall { Booth, Hall, Separation }
+import ./sites { suits }
 
 pub type Layout {
   pub readonly hall: Hall,
@@ -40,18 +40,6 @@ pub type Objection =
   | wrong_opening(open_count: Int)
   | overlaps(Booth)
   | too_near(Separation)
-
-// Whether a place would do for a request if the hall had no other booths.
-pub spec fn suits(floor: Floor, request: Request, place: Rect) -> Bool {
-  open = floor.sides_on_aisles(place)
-  place.has_shape(request.shape)
-    and floor.is_all_floor(place)
-    and if request.opening.or_more {
-      open >= request.opening.sides
-    } else {
-      open == request.opening.sides
-    }
-}
 
 pub spec fn Layout.is_vacant(self, place: Rect) -> Bool {
   every other in @places {
@@ -224,4 +212,19 @@ pub fn Layout.would_break(self, separation: Separation, booth: Booth, place: Rec
 
   other = separation.other_than(booth) else return false
   @places[other] is some(rect) and not place.is_apart(rect, separation.distance)
+}
+
+// Returns every place where a booth could be added.
+pub fn Layout.valid_places(self, booth: Booth) -> List<Rect> {
+  require booth < @places.size
+  claim every place: Rect { result.has(place) == @is_valid(booth, place) }
+
+  separations = @hall.separations.filter(separation => separation.other_than(booth) is not none)
+  var places = sites.suitable(@hall.floor, @hall.requests[booth])
+  places.retain(place => {
+    @occupant(place) is none
+      and not separations.any(separation => @would_break(separation, booth, place))
+  })
+
+  places
 }

@@ -1,4 +1,5 @@
 import ./hall_file
+import ./model
 
 fn confirm(booths: [Str]) -> Layout {
   lines = booths.map(booth => "booth {booth}").join("\n")
@@ -37,4 +38,19 @@ test "a separation binds both booths, whichever came first" {
   expect objection_to(["{first}; 3 from B", "{second}; 3 from A"]) is none
   expect objection_to(["{first}; 4 from B", "{second}"]) is :too_near(_)
   expect objection_to(["{first}; 1 from B", "{second}; 4 from A"]) is :too_near(_)
+}
+
+test "finds each valid place once, as the model does" (seed: u64, pick: u16) {
+  hall = hall_file.parse(model.random_hall(seed))
+  var layout = Layout.confirmed(hall)
+  for booth in 0..hall.requests.size {
+    found = layout.valid_places(booth)
+    expected = model.valid_places(hall, layout.places, booth)
+    expect found.size == expected.size and Set.of(found) == Set.of(expected)
+    if not found.is_empty() { layout.add(booth, found[Int(pick) % found.size]) }
+  }
+}
+
+test "a booth of an absurd size has no place" {
+  expect confirm(["A; 9223372036854775807x1; open 1+"]).valid_places(0) == []
 }

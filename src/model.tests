@@ -95,3 +95,37 @@ pub fn usable_squares(hall: Hall, places: [Rect?]) -> Set<(Int, Int)> {
 
   usable
 }
+
+// The square of the shortest distance between two corners of the booths' squares.
+fn distance_squared(a: Rect, b: Rect) -> Int {
+  var nearest = Int.max_value()
+  for (x1, y1) in squares(Rect { ..a, right: a.right + 1, bottom: a.bottom + 1 }) {
+    for (x2, y2) in squares(Rect { ..b, right: b.right + 1, bottom: b.bottom + 1 }) {
+      nearest = min(nearest, (x1 - x2).pow(2) + (y1 - y2).pow(2))
+    }
+  }
+
+  nearest
+}
+
+// Where a booth could stand, given the places of all the others.
+pub fn valid_places(hall: Hall, places: [Rect?], booth: Size) -> List<Rect> {
+  request = hall.requests[booth]
+  var others = copy places
+  others[booth] = none
+  all_rects(hall).filter(rect => {
+    size = [rect.right - rect.left, rect.bottom - rect.top].sorted()
+    if size != [request.shape.width, request.shape.height].sorted() { return false }
+    if not is_free(hall, others, rect) { return false }
+
+    spare_sides = open_sides(hall, rect) - request.opening.sides
+    if spare_sides < 0 or (spare_sides > 0 and not request.opening.or_more) { return false }
+
+    var after = copy others
+    after[booth] = rect
+    hall.separations.all(separation => match (after[separation.asker], after[separation.rival]) {
+      (some(a), some(b)) => distance_squared(a, b) >= separation.distance.pow(2)
+      else => true
+    })
+  })
+}

@@ -1,0 +1,60 @@
+// Finds where a booth could stand if the hall had no other booths.
+import ./floor { Floor }
+import ./geometry { Length, Rect }
+import ./hall { Opening, Request }
+
+// Whether a place would do for a request if the hall had no other booths.
+pub spec fn suits(floor: Floor, request: Request, place: Rect) -> Bool {
+  open = floor.sides_on_aisles(place)
+  place.has_shape(request.shape)
+    and floor.is_all_floor(place)
+    and if request.opening.or_more {
+      open >= request.opening.sides
+    } else {
+      open == request.opening.sides
+    }
+}
+
+pub fn suitable(floor: Floor, request: Request) -> List<Rect> {
+  claim every place: Rect { result.has(place) == suits(floor, request, place) }
+
+  (width, height) = (request.shape.width, request.shape.height)
+  upright = of_size(floor, width, height, request.opening)
+  if width == height { upright } else { upright + of_size(floor, height, width, request.opening) }
+}
+
+spec fn is_site(floor: Floor, width: Int, height: Int, opening: Opening, place: Rect) -> Bool {
+  place.right - place.left == width
+    and place.bottom - place.top == height
+    and floor.is_all_floor(place)
+    and opening.allows(floor.open_count(place))
+}
+
+fn of_size(floor: Floor, width: Length, height: Length, opening: Opening) -> List<Rect> {
+  claim every place: Rect {
+    result.has(place) == is_site(floor, width, height, opening, place)
+  }
+
+  var places = List<Rect>()
+  if width > floor.width or height > floor.height() { return places }
+  for top in 0..floor.height() - height + 1 {
+    invariant every place: Rect {
+      places.has(place) == (place.top < top and is_site(floor, width, height, opening, place))
+    }
+
+    for left in 0..floor.width - width + 1 {
+      invariant every place: Rect {
+        places.has(place)
+          == ((place.top < top or (place.top == top and place.left < left))
+            and is_site(floor, width, height, opening, place))
+      }
+
+      place = Rect { left, top, right: left + width, bottom: top + height }
+
+      // The sides come first, since they rule most places out after a square or two.
+      if opening.allows(floor.open_count(place)) and floor.can_hold(place) { places.push(place) }
+    }
+  }
+
+  places
+}
