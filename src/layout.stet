@@ -112,6 +112,10 @@ pub fn Layout.confirmed(hall: Hall) -> Layout {
 
 pub fn Layout.owner(self, x: Size, y: Size) -> Booth? { @owners[y][x] }
 
+pub fn Layout.is_free(self, x: Int, y: Int) -> Bool {
+  @hall.floor.at(x, y) == :floor and @owners[y][x] is none
+}
+
 // Places a booth that has no place yet.
 pub fn Layout.add(edit self, booth: Booth, place: Rect) fails Objection {
   require booth < @places.size and @places[booth] is none

@@ -1,0 +1,62 @@
+// Ranks the valid places for a booth by the usable floor that they leave.
+import ./geometry { Rect }
+import ./hall { Booth }
+import ./layout { Layout }
+import ./usable { UsableFloor }
+
+pub data Candidate {
+  place: Rect,
+  usable_left: Int,  // squares, in the whole hall
+  open_count: Int,
+  exposed: Int,  // how much of its outline borders free floor
+}
+
+// Lower is better. Of the places that leave as much floor, it prefers one that saves the corners
+// for others, and then a snug one, which keeps the rest of the floor in large pieces.
+fn Candidate.order(self) -> (Int, Int, Int, Int, Int, Int) {
+  (-@usable_left, @open_count, @exposed, @place.top, @place.left, @place.bottom)
+}
+
+// Returns every valid place, best first. `usable` has to match `layout`, and is left as it was.
+pub fn rank(layout: Layout, edit usable: UsableFloor, booth: Booth) -> List<Candidate> {
+  claim every candidate in result { layout.is_valid(booth, candidate.place) }
+  claim every place: Rect {
+    if layout.is_valid(booth, place) {
+      any candidate in result { candidate.place == place }
+    }
+  }
+
+  claim every i in 1..result.size { result[i - 1].usable_left >= result[i].usable_left }
+
+  var candidates = List<Candidate>()
+  for place in layout.valid_places(booth) {
+    candidates.push(Candidate.of(layout, place, usable.left_by(place)))
+  }
+
+  candidates.sort_by(candidate => candidate.order())
+  candidates
+}
+
+fn Candidate.of(layout: Layout, place: Rect, usable_left: Int) -> Candidate {
+  claim result.place == place
+
+  open_count = layout.hall.floor.open_count(place)
+  Candidate { place, usable_left, open_count, exposed: exposed_length(layout, place) }
+}
+
+fn exposed_length(layout: Layout, place: Rect) -> Int {
+  var length = 0
+  for x in place.left..place.right {
+    for y in [place.top - 1, place.bottom] {
+      if layout.is_free(x, y) { length += 1 }
+    }
+  }
+
+  for y in place.top..place.bottom {
+    for x in [place.left - 1, place.right] {
+      if layout.is_free(x, y) { length += 1 }
+    }
+  }
+
+  length
+}
