@@ -8,12 +8,7 @@ pub table Square | symbol: Char {
   blocked        | '#'
 }
 
-pub table Side | label: Str {
-  north        | "north"
-  east         | "east"
-  south        | "south"
-  west         | "west"
-}
+pub type Side = north | east | south | west
 
 pub type Floor { pub readonly width: Size, pub readonly rows: List<List<Square>> }
   claim every row in @rows { row.size == @width }

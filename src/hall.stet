@@ -1,4 +1,5 @@
 // A hall, and all that its exhibitors have asked for.
+import unicode
 import ./floor { Floor }
 import ./geometry { Length, Rect, Shape }
 
@@ -9,6 +10,11 @@ pub data Opening { sides: SideCount, or_more: Bool }
 
 pub fn Opening.allows(self, open_count: Int) -> Bool {
   open_count == @sides or (@or_more and open_count > @sides)
+}
+
+pub fn Opening.text(self) -> Text {
+  sides = @sides.with_noun("open side")
+  if @or_more { "at least {sides}" } else { sides }
 }
 
 pub data Request {
@@ -39,3 +45,8 @@ pub data Hall {
   where every each in separations {
     each.asker < requests.size and each.rival < requests.size and each.asker != each.rival
   }
+
+pub fn Hall.find(self, name: Str) -> Booth? {
+  key = unicode.name_key(name)
+  @requests.find_where(request => unicode.name_key(request.name) == key)
+}

@@ -9,6 +9,10 @@ const default_smallest = Shape { width: 2, height: 2 }
 // `line` is none for a mistake in the file as a whole.
 pub data Mistake { line: Int?, message: Text }
 
+pub fn Mistake.text(self) -> Text {
+  if @line is some(line) { "line {line}: {@message}" } else { @message }
+}
+
 // A separation whose rival may be further down the file.
 data Wish { asker: Booth, rival: Text, distance: Length }
 

@@ -101,6 +101,17 @@ fn Approach.of(floor: Floor, side: Side, stride: Int, cell_count: Int) -> Approa
 
 pub fn UsableFloor.has(self, x: Int, y: Int) -> Bool { @reached_by[cell_at(@stride, x, y)] > 0 }
 
+pub fn UsableFloor.count_in(self, place: Rect) -> Int {
+  var count = 0
+  for y in place.top..place.bottom {
+    for x in place.left..place.right {
+      if @has(x, y) { count += 1 }
+    }
+  }
+
+  count
+}
+
 // Takes away `place`, which has to be free floor.
 pub fn UsableFloor.occupy(edit self, place: Rect) { _ = @cut_lanes(place) }
 

@@ -1,0 +1,71 @@
+// These tests run the real main on a simulated machine.
+import server/scenarios { CommandResult, run_command }
+
+const strip = """
+  floor
+  ========
+  =.......
+  =.......
+  end
+  booth Acme; 2x2; open 2; at B2:C3
+
+  """
+
+fn with_tool(scene: fn()) {
+  scenarios.run(main, autostart: false, files: [("strip", strip)], scene)
+}
+
+fn refused(message: Str) -> CommandResult {
+  CommandResult { exit_code: 2, stderr: "booths: {message}\n" }
+}
+
+test "options ranks the places that the confirmed booths leave" with scenarios {
+  with_tool(() => {
+    hall = strip + "booth Globex; 2x2; open 1; 1 from Acme"
+    expect run_command("options - globex", input: hall) == CommandResult {
+      stdout: """
+        Globex (2x2, 1 open side) has 3 valid places:
+
+        Rank  Place  Usable left  New scrap  Frontage
+           1  G2:H3            6          0  2 (north 2)
+           2  E2:F3            4          2  2 (north 2)
+           3  F2:G3            4          2  2 (north 2)
+
+        """,
+    }
+
+    expect run_command("options - Globex --top 1", input: hall).stdout.lines() == [
+      "Globex (2x2, 1 open side) has 3 valid places, of which the best 1:",
+      "",
+      "Rank  Place  Usable left  New scrap  Frontage",
+      "   1  G2:H3            6          0  2 (north 2)",
+    ]
+    expect run_command("options - B", input: strip + "booth B; 9x9; open 1").exit_code == 1
+  })
+}
+
+test "bad input ends with 2 and a message" with scenarios {
+  with_tool(() => {
+    expect run_command("options x A") == refused("\"x\": no such file or folder")
+    expect run_command("options - A", input: [255]) == refused("the file isn't UTF-8")
+    expect run_command("options - A", input: "floor") == refused("line 1: this floor has no `end`")
+    expect run_command("options strip Zed") == refused("there's no booth named Zed")
+    expect run_command("options strip Acme")
+      == refused("line 6: Acme is already confirmed at B2:C3")
+    expect run_command("options strip Acme --top 0").exit_code == 2
+  })
+}
+
+test "a confirmed booth that breaks a rule is reported, and never moved" with scenarios {
+  (details, reason) = each(
+    ("open 1; at D2:F3", "that isn't 2x2"),
+    ("open 1; at D1:E2", "that's on an aisle or a column, or outside the hall"),
+    ("open 2+; at D2:E3", "that has 1 open side, but it asks for at least 2 open sides"),
+    ("open 1; at C2:D3", "that overlaps Acme"),
+    ("open 1; at E2:F3; 2 from Acme", "that's less than 2 from Acme"),
+  )
+  with_tool(() => {
+    expect run_command("options - B", input: "{strip}booth B; 2x2; {details}")
+      == refused("line 7: B can't stand where it's confirmed: {reason}")
+  })
+}
