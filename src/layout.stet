@@ -68,6 +68,24 @@ pub spec fn Layout.is_valid(self, booth: Booth, place: Rect) -> Bool {
     and every separation in @hall.separations { @keeps(separation, booth, place) }
 }
 
+pub spec fn Layout.has_no_room_for(self, booth: Booth) -> Bool {
+  every place: Rect { not @is_valid(booth, place) }
+}
+
+// Whether this is the same hall as `earlier`, with each of its booths still in the same place.
+pub spec fn Layout.builds_on(self, earlier: Layout) -> Bool {
+  identical(@hall, earlier.hall) and every booth, place in earlier.places {
+    if place is not none { @places[booth] == place }
+  }
+}
+
+pub proof fn more_booths_make_no_room(earlier: Layout, later: Layout) {
+  require later.builds_on(earlier)
+  claim every booth in 0..earlier.places.size {
+    if earlier.has_no_room_for(booth) { later.has_no_room_for(booth) }
+  }
+}
+
 pub proof fn booths_never_overlap(layout: Layout, first: Booth, second: Booth, x: Int, y: Int) {
   require first < layout.places.size and second < layout.places.size
   require layout.places[first] is some(rect) and rect.covers(x, y)
@@ -87,12 +105,6 @@ pub fn Layout.empty(take hall: Hall) -> Layout {
 
 // A confirmed booth that breaks a rule.
 pub data BadConfirmation { booth: Booth, objection: Objection }
-
-pub spec fn Layout.honors_confirmations(self) -> Bool {
-  every booth, request in @hall.requests {
-    if request.confirmed is not none { @places[booth] == request.confirmed }
-  }
-}
 
 // Returns the layout that has just the confirmed booths.
 pub fn Layout.confirmed(hall: Hall) -> Layout {

@@ -37,6 +37,31 @@ pub fn rank(layout: Layout, edit usable: UsableFloor, booth: Booth) -> List<Cand
   candidates
 }
 
+// Returns the place that `rank` would put first, without trying those that can't beat the leader.
+pub fn best(layout: Layout, edit usable: UsableFloor, booth: Booth) -> Rect? {
+  claim if result is some(place) {
+    layout.is_valid(booth, place)
+  } else {
+    layout.has_no_room_for(booth)
+  }
+
+  var leader: Candidate? = none
+  for place in layout.valid_places(booth) {
+    // At best, a place costs only the usable squares that it stands on.
+    hope = Candidate.of(layout, place, usable.squares - usable.count_in(place))
+    if not hope.beats(leader) { continue }
+
+    candidate = Candidate { ..hope, usable_left: usable.left_by(place) }
+    if candidate.beats(leader) { leader = candidate }
+  }
+
+  leader?.place
+}
+
+fn Candidate.beats(self, leader: Candidate?) -> Bool {
+  if leader is some(other) { @order() < other.order() } else { true }
+}
+
 fn Candidate.of(layout: Layout, place: Rect, usable_left: Int) -> Candidate {
   claim result.place == place
 

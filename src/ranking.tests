@@ -16,7 +16,7 @@ test "of places that leave as much, a snug one comes first and a spare corner la
   expect ranked("======= =...... =......", "2x2; open 1+")[..3] == ["F2:G3 8", "D2:E3 8", "B2:C3 8"]
 }
 
-test "each place is scored by the floor that the model says it leaves" (seed: u64) {
+test "places are scored as in the model, and the best is the first of them" (seed: u64) {
   hall = hall_file.parse(model.random_hall(seed))
   var layout = Layout.confirmed(hall)
   var usable = UsableFloor.of(layout)
@@ -27,8 +27,10 @@ test "each place is scored by the floor that the model says it leaves" (seed: u6
       expect candidate.usable_left == model.usable_squares(hall, after).size
     }
 
-    best = candidates.first() else continue
-    layout.add(booth, best.place)
-    usable.occupy(best.place)
+    chosen = best(layout, edit usable, booth)
+    expect chosen == candidates.first()?.place
+    place = chosen else continue
+    layout.add(booth, place)
+    usable.occupy(place)
   }
 }
