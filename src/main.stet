@@ -55,7 +55,8 @@ fn list_options(confirmed: Layout, name: Str, top: Top) -> Outcome {
   }
 
   if confirmed.valid_places(booth).is_empty() {
-    return Outcome { output: "{request.name} has no valid place.\n", exit: :not_placed }
+    reason = refusal.of_request(confirmed, booth)
+    return Outcome { output: "{request.name} has no valid place. {reason}\n", exit: :not_placed }
   }
 
   Outcome { output: report.options(confirmed, booth, top), exit: :placed }

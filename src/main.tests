@@ -40,7 +40,10 @@ test "options ranks the places that the confirmed booths leave" with scenarios {
       "Rank  Place  Usable left  New scrap  Frontage",
       "   1  G2:H3            6          0  2 (north 2)",
     ]
-    expect run_command("options - B", input: strip + "booth B; 9x9; open 1").exit_code == 1
+    expect run_command("options - B", input: strip + "booth B; 9x9; open 1") == CommandResult {
+      exit_code: 1,
+      stdout: "B has no valid place. The hall has no clear 9x9 area with a whole side on an aisle.\n",
+    }
   })
 }
 

@@ -1,6 +1,89 @@
 // Explains why a booth can't be placed.
-import ./hall { Hall }
-import ./layout { BadConfirmation }
+import ./geometry { Rect }
+import ./hall { Booth, Hall, Opening, Request, SideCount }
+import ./layout { BadConfirmation, Layout }
+import ./sites
+
+// Names the first of these that leaves a request with no place: the floor itself, the other booths,
+// or its rivals.
+pub fn of_request(layout: Layout, booth: Booth) -> Text {
+  suitable = sites.suitable(layout.hall.floor, layout.hall.requests[booth])
+  if suitable.is_empty() { return floor_is_unsuitable(layout.hall, booth) }
+
+  vacant = suitable.filter(place => layout.occupant(place) is none)
+  if vacant.is_empty() {
+    places_are_taken(layout, suitable)
+  } else {
+    rivals_are_near(layout, booth, vacant)
+  }
+}
+
+fn floor_is_unsuitable(hall: Hall, booth: Booth) -> Text {
+  request = hall.requests[booth]
+  counts: List<SideCount> = [1, 2, 3, 4]
+  possible = counts.filter(sides => {
+    other = Request { ..request, opening: Opening { sides, or_more: false } }
+    not sites.suitable(hall.floor, other).is_empty()
+  })
+
+  size = request.shape.text()
+  if possible.is_empty() {
+    return "The hall has no clear {size} area with a whole side on an aisle."
+  }
+
+  noun = if possible == [1] { "side" } else { "sides" }
+  "In this hall, a {size} booth can only have {in_words(possible.map(count => "{count}"), "or")} open {noun}."
+}
+
+fn places_are_taken(layout: Layout, suitable: [Rect]) -> Text {
+  place = suitable.min_by(each => occupants(layout, each).size) else panic("some place is suitable")
+  names = in_words(occupants(layout, place).map(booth => mention(layout.hall, booth)), "and")
+  if suitable.size == 1 {
+    return "The only place that suits it, {place.text()}, is taken by {names}."
+  }
+
+  "All {suitable.size.with_commas()} places that suit it are taken. Freeing {place.text()} would move {names}."
+}
+
+fn occupants(layout: Layout, place: Rect) -> List<Booth> {
+  var booths = List<Booth>()
+  for y in place.top..place.bottom {
+    for x in place.left..place.right {
+      if layout.owner(x, y) is some(booth) { booths.push_unique(booth) }
+    }
+  }
+
+  booths
+}
+
+fn rivals_are_near(layout: Layout, booth: Booth, vacant: [Rect]) -> Text {
+  var limits = List<Text>()
+  for separation in layout.hall.separations {
+    rival = separation.other_than(booth) else continue
+    if vacant.any(place => layout.would_break(separation, booth, place)) {
+      limits.push_unique("{separation.distance} from {mention(layout.hall, rival)}")
+    }
+  }
+
+  places = if vacant.size == 1 {
+    "The only free place that suits it, {vacant[0].text()}, is"
+  } else {
+    "All {vacant.size.with_commas()} free places that suit it are"
+  }
+
+  "{places} too near a rival. It has to be {in_words(limits, "and")}."
+}
+
+fn mention(hall: Hall, booth: Booth) -> Text {
+  request = hall.requests[booth]
+  if request.confirmed is none { request.name } else { "{request.name} (confirmed)" }
+}
+
+// Joins one item or more, as in "a, b and c".
+fn in_words(items: [Text], conjunction: Str) -> Text {
+  last = items.last() else panic("a reason has something to list")
+  if items.size == 1 { last } else { "{items[..items.size - 1].join(", ")} {conjunction} {last}" }
+}
 
 pub fn of_confirmation(hall: Hall, bad: BadConfirmation) -> Text {
   request = hall.requests[bad.booth]
