@@ -128,6 +128,10 @@ pub fn Layout.is_free(self, x: Int, y: Int) -> Bool {
   @hall.floor.at(x, y) == :floor and @owners[y][x] is none
 }
 
+pub fn Layout.booked_squares(self) -> Int { @places.sum(place => place?.area() else 0) }
+
+pub fn Layout.is_complete(self) -> Bool { @places.all(place => place is not none) }
+
 // Places a booth that has no place yet.
 pub fn Layout.add(edit self, booth: Booth, place: Rect) fails Objection {
   require booth < @places.size and @places[booth] is none

@@ -4,11 +4,13 @@ import io
 import system
 import ./hall_file { Mistake }
 import ./layout { Layout }
+import ./planner
 import ./refusal
 import ./report
 
 // Finds places for exhibition booths, and wastes as little floor as it can.
 type Command =
+  | plan(hall: cli.FileOrDash)                          // place every request, and draw the plan
   | options(hall: cli.FileOrDash, name: Text, Listing)  // rank the places for one request
 
 data Listing {
@@ -64,6 +66,13 @@ fn list_options(confirmed: Layout, name: Str, top: Top) -> Outcome {
 
 fn run(command: Command) -> Outcome {
   match command {
+    :plan(file) => {
+      layout = planner.plan(read_hall(file))
+      Outcome {
+        output: report.plan(layout),
+        exit: if layout.is_complete() { :placed } else { :not_placed },
+      }
+    }
     :options(file, name, listing) => list_options(read_hall(file), name, listing.top)
   }
 }

@@ -1,11 +1,63 @@
-// The tables that the commands print.
+// What the commands print.
 import unicode
+import ./drawing
 import ./floor { Floor, Side }
 import ./geometry { Rect }
 import ./hall { Booth, Request }
 import ./layout { Layout }
 import ./ranking
+import ./refusal
 import ./usable { UsableFloor }
+
+pub fn plan(layout: Layout) -> Text {
+  usable = UsableFloor.of(layout)
+  sections = [
+    drawing.draw(layout, usable),
+    placed(layout),
+    not_placed(layout),
+    totals(layout, usable),
+  ]
+  sections.filter(section => not section.is_empty()).join("\n")
+}
+
+fn placed(layout: Layout) -> Text {
+  var rows: List<List<Text>> = [["No.", "Exhibitor", "Size", "Place", "Status", "Frontage"]]
+  for booth, request in layout.hall.requests {
+    place = layout.places[booth] else continue
+    rows.push([
+      "{booth + 1}",
+      request.name,
+      "{place.width()}x{place.height()}",
+      place.text(),
+      if request.confirmed is none { "new" } else { "confirmed" },
+      frontage(layout.hall.floor, place),
+    ])
+  }
+
+  if rows.size == 1 { "" } else { unicode.format_table(rows, [:right]) }
+}
+
+fn not_placed(layout: Layout) -> Text {
+  var text = ""
+  for booth, request in layout.hall.requests {
+    if layout.places[booth] is none {
+      text.add("  {booth + 1}. {describe(request)}\n    {refusal.of_request(layout, booth)}\n")
+    }
+  }
+
+  if text.is_empty() { "" } else { "Not placed:\n{text}" }
+}
+
+fn totals(layout: Layout, usable: UsableFloor) -> Text {
+  count = layout.places.count(place => place is not none)
+  floor = layout.hall.floor.rows.sum(row => row.count(square => square == :floor))
+  booked = layout.booked_squares()
+  scrap = floor - booked - usable.squares
+  "Placed {count.with_commas()} of {layout.places.size.with_noun("booth")}.\n"
+    + "Of {floor.with_noun("square")} of floor: {booked.with_commas()} booked, "
+    + "{usable.squares.with_commas()} usable, {scrap.with_commas()} scrap "
+    + "(no use to a booth of {layout.hall.smallest.text()} or more).\n"
+}
 
 // Lists the best `top` places for a booth.
 pub fn options(layout: Layout, booth: Booth, top: Int) -> Text {
