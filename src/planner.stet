@@ -14,7 +14,28 @@ pub fn plan(confirmed: Layout) -> Layout {
   claim result.builds_on(confirmed)
   claim turns_nobody_away_needlessly(result)
 
-  place_in_order(confirmed, hardest_first(confirmed))
+  var order = hardest_first(confirmed)
+  var best = place_in_order(confirmed, order)
+
+  // Let those who were crowded out go first, for as long as that books more floor.
+  while order.any(booth => is_crowded_out(confirmed, best, booth)) {
+    invariant best.builds_on(confirmed) and turns_nobody_away_needlessly(best)
+    invariant every booth, place in confirmed.places {
+      if place is none { order.has(booth) }
+    }
+
+    order.sort_by(booth => best.places[booth] is not none)
+    attempt = place_in_order(confirmed, order)
+    if attempt.booked_squares() <= best.booked_squares() { break }
+    best = attempt
+  }
+
+  best
+}
+
+// Whether a booth that `layout` leaves out would have had a place, but for the other new booths.
+fn is_crowded_out(confirmed: Layout, layout: Layout, booth: Booth) -> Bool {
+  layout.places[booth] is none and not confirmed.valid_places(booth).is_empty()
 }
 
 // The requests with the fewest places go first, or the others would use those places up.

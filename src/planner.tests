@@ -23,6 +23,12 @@ test "of two requests for the one place, the earlier has it" {
   expect planned("== .. ..", ["A; 2x2; open 1", "B; 2x2; open 1"]) == ["A2:B3", "none"]
 }
 
+test "a request that was crowded out gets another try" {
+  // Wide has fewer places, so it goes first, and takes D2:F3. That's too near all of Small's.
+  booths = ["Wide; 3x2; open 1", "Small; 2x2; open 1; 2 from Wide"]
+  expect planned("======= ..#.... ..#....", booths) == ["E2:G3", "A2:B3"]
+}
+
 test "a new booth keeps a confirmed booth's promise" {
   booths = ["Old; 2x2; open 1; at A2:B3; 2 from New", "New; 2x2; open 1"]
   expect planned("====== ...... ......", booths) == ["A2:B3", "E2:F3"]
