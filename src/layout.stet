@@ -5,12 +5,20 @@ import ./sites { suits }
 
 pub type Layout {
   pub readonly hall: Hall,
-  pub readonly places: List<Rect?>,  // one for each request
-  owners: List<List<Booth?>>,        // who has each square, by row and column
+  pub readonly places: List<Rect?>,                 // one for each request
+  pub readonly suitable: List<Frozen<List<Rect>>>,  // each request's places in the empty hall
+  owners: List<List<Booth?>>,                       // who has each square, by row and column
 }
   claim @places.size == @hall.requests.size
   claim @owners.size == @hall.floor.rows.size
   claim every row in @owners { row.size == @hall.floor.width }
+
+  claim @suitable.size == @hall.requests.size
+  claim every booth, places in @suitable {
+    every place: Rect {
+      places.value.has(place) == suits(@hall.floor, @hall.requests[booth], place)
+    }
+  }
 
   // Each booth is on plain floor, with the size and the open sides that were asked for.
   claim every booth, place in @places {
@@ -100,7 +108,8 @@ pub fn Layout.empty(take hall: Hall) -> Layout {
   places: List<Rect?> = List.filled(hall.requests.size, none)
   row: List<Booth?> = List.filled(hall.floor.width, none)
   owners = List.filled(hall.floor.height(), row)
-  Layout { hall, places, owners }
+  suitable = sites.for_each_request(hall.floor, hall.requests)
+  Layout { hall, places, suitable, owners }
 }
 
 // A confirmed booth that breaks a rule.
@@ -240,11 +249,8 @@ pub fn Layout.valid_places(self, booth: Booth) -> List<Rect> {
   claim every place: Rect { result.has(place) == @is_valid(booth, place) }
 
   separations = @hall.separations.filter(separation => separation.other_than(booth) is not none)
-  var places = sites.suitable(@hall.floor, @hall.requests[booth])
-  places.retain(place => {
+  @suitable[booth].value.filter(place => {
     @occupant(place) is none
       and not separations.any(separation => @would_break(separation, booth, place))
   })
-
-  places
 }

@@ -7,7 +7,7 @@ import ./sites
 // Names the first of these that leaves a request with no place: the floor itself, the other booths,
 // or its rivals.
 pub fn of_request(layout: Layout, booth: Booth) -> Text {
-  suitable = sites.suitable(layout.hall.floor, layout.hall.requests[booth])
+  suitable = layout.suitable[booth].value
   if suitable.is_empty() { return floor_is_unsuitable(layout.hall, booth) }
 
   vacant = suitable.filter(place => layout.occupant(place) is none)

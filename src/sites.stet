@@ -15,6 +15,36 @@ pub spec fn suits(floor: Floor, request: Request, place: Rect) -> Bool {
     }
 }
 
+// Returns the suitable places for each request. Most halls rent out only a few kinds of booth, so
+// requests of one kind share a search.
+pub fn for_each_request(floor: Floor, requests: [Request]) -> List<Frozen<List<Rect>>> {
+  claim result.size == requests.size
+  claim every booth, places in result {
+    every place: Rect {
+      places.value.has(place) == suits(floor, requests[booth], place)
+    }
+  }
+
+  var found = List<Frozen<List<Rect>>>()
+  for booth, request in requests {
+    invariant found.size == booth
+    invariant every earlier, places in found {
+      every place: Rect {
+        places.value.has(place) == suits(floor, requests[earlier], place)
+      }
+    }
+
+    twin = requests[..booth].find_where(
+      other => other.shape == request.shape and other.opening == request.opening
+    )
+    found.push(
+      if twin is some(earlier) { found[earlier] } else { Frozen.of(suitable(floor, request)) }
+    )
+  }
+
+  found
+}
+
 pub fn suitable(floor: Floor, request: Request) -> List<Rect> {
   claim every place: Rect { result.has(place) == suits(floor, request, place) }
 
