@@ -1,8 +1,9 @@
-// Reads the text file that describes a hall. README.md gives the format.
+// Reads and updates the text file that describes a hall. README.md gives the format.
 import unicode
 import ./floor { Floor, Square }
 import ./geometry { Length, Rect, Shape }
 import ./hall { Booth, Hall, Opening, Request, Separation, SideCount }
+import ./layout { Layout }
 
 const default_smallest = Shape { width: 2, height: 2 }
 
@@ -43,6 +44,20 @@ pub fn parse(text: Str) -> Hall {
   separations = draft.wishes.map(wish => draft.find_rival(wish))
   smallest = draft.smallest else default_smallest
   Hall { floor, smallest, requests: draft.requests, separations }
+}
+
+// Returns `text`, the file that `layout`'s hall came from, with an `at` added for each new booth.
+pub fn with_confirmations(text: Str, layout: Layout) -> Text {
+  var lines: List<Text> = text.split('\n').map(line => copy line)
+  for booth, request in layout.hall.requests {
+    if request.confirmed is not none { continue }
+
+    place = layout.places[booth] else continue
+    edit line = lines[request.line - 1]
+    line.insert(line.trim_end().size, "; at {place.text()}")
+  }
+
+  lines.join("\n")
 }
 
 fn Draft.read_line(edit self, text: Str, line: Int) {

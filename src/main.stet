@@ -12,6 +12,7 @@ import ./report
 type Command =
   | plan(hall: cli.FileOrDash)                          // place every request, and draw the plan
   | options(hall: cli.FileOrDash, name: Text, Listing)  // rank the places for one request
+  | confirm(hall: cli.FileOrDash)                       // print HALL with its plan confirmed
 
 data Listing {
   top: Top = 10,  // how many places to list
@@ -31,11 +32,13 @@ table Exit    | code: u8 {
 
 data Outcome { output: Text, exit: Exit }
 
-// Returns the layout of the file's confirmed booths.
-fn read_hall(file: cli.FileOrDash) -> Layout {
-  bytes = io.reader_or_stdin(file.path()).read_all()
-  hall =
-    hall_file.parse(bytes.utf8() else fail Mistake { line: none, message: "the file isn't UTF-8" })
+fn read_text(file: cli.FileOrDash) -> Text {
+  io.reader_or_stdin(file.path()).read_all().into_text()
+    else fail Mistake { line: none, message: "the file isn't UTF-8" }
+}
+
+fn confirmed_layout(text: Str) -> Layout {
+  hall = hall_file.parse(text)
   Layout.confirmed(hall) catch bad {
     fail Mistake {
       line: hall.requests[bad.booth].line,
@@ -64,16 +67,23 @@ fn list_options(confirmed: Layout, name: Str, top: Top) -> Outcome {
   Outcome { output: report.options(confirmed, booth, top), exit: :placed }
 }
 
+fn exit_for(layout: Layout) -> Exit {
+  if layout.is_complete() { :placed } else { :not_placed }
+}
+
 fn run(command: Command) -> Outcome {
   match command {
     :plan(file) => {
-      layout = planner.plan(read_hall(file))
-      Outcome {
-        output: report.plan(layout),
-        exit: if layout.is_complete() { :placed } else { :not_placed },
-      }
+      layout = planner.plan(confirmed_layout(read_text(file)))
+      Outcome { output: report.plan(layout), exit: exit_for(layout) }
     }
-    :options(file, name, listing) => list_options(read_hall(file), name, listing.top)
+    :options(file, name, listing) =>
+      list_options(confirmed_layout(read_text(file)), name, listing.top)
+    :confirm(file) => {
+      text = read_text(file)
+      layout = planner.plan(confirmed_layout(text))
+      Outcome { output: hall_file.with_confirmations(text, layout), exit: exit_for(layout) }
+    }
   }
 }
 

@@ -1,5 +1,6 @@
 // These tests run the real main on a simulated machine.
 import server/scenarios { CommandResult, run_command }
+import ./model
 
 const strip = """
   floor
@@ -78,6 +79,26 @@ test "options ranks the places that the confirmed booths leave" with scenarios {
       stdout: "B has no valid place. The hall has no clear 9x9 area with a whole side on an aisle.\n",
     }
   })
+}
+
+test "confirm adds the new places, and leaves the rest of the file alone" with scenarios {
+  ending = each("\n", "\r\n")
+  before = "{strip}# Late:\nbooth B;  5x2; open 1\nbooth C; 2x2; open 1\n".replace("\n", ending)
+  after = before.replace("5x2; open 1", "5x2; open 1; at D2:H3")
+  with_tool(() => {
+    expect run_command("confirm -", input: before) == CommandResult { exit_code: 1, stdout: after }
+    expect run_command("confirm strip") == CommandResult { stdout: strip }
+  })
+}
+
+test "booths that were confirmed stay put when more requests come" (seed: u64) {
+  text = model.random_hall(seed)
+  first = planner.plan(confirmed_layout(text))
+  saved = hall_file.with_confirmations(text, first)
+  expect confirmed_layout(saved).places == first.places
+
+  second = planner.plan(confirmed_layout("{saved}booth Late; 1x2; open 1+; 2 from N0"))
+  expect second.places[..first.places.size] == first.places
 }
 
 test "bad input ends with 2 and a message" with scenarios {
