@@ -1,0 +1,47 @@
+#!/bin/sh
+# Plans a hall as large as a big convention center's, and checks the plan without the program's help.
+set -eu
+
+awk 'BEGIN {
+  print "floor"
+  for (y = 0; y < 300; y++) {
+    row = ""
+    for (x = 0; x < 300; x++) {
+      is_aisle = y % 9 < 3 || x % 33 < 3 || (y % 45 > 36 && x % 11 < 3)
+      row = row (is_aisle ? "=" : x % 20 == 7 && y % 18 == 5 ? "#" : ".")
+    }
+    print row
+  }
+  print "end"
+  kinds = split("3x3; open 1,3x3; open 1,3x2; open 1,6x3; open 1,4x3; open 1+,3x3; open 2+", kind, ",")
+  for (n = 1; n <= 3000; n++) {
+    wish = n % 50 == 0 ? "8x6; open 4" : n % 50 == 1 ? "6x6; open 3" : kind[n % kinds + 1]
+    print "booth B" n "; " wish (n % 5 == 0 ? "; 30 from B" (n - 3) : "")
+  }
+}' > hall
+
+"$PROGRAM" plan hall > plan
+grep -q '^Placed 3,000 of 3,000 booths\.$' plan
+
+# In the drawing, every booth has all of its squares, and each of them was plain floor.
+awk '
+  FILENAME == "hall" && /^booth/ { split($3, size, /[x;]/); area[++count] = size[1] * size[2] }
+  FILENAME == "hall" && /^[.=#]/ { floor[++rows] = $0 }
+  FILENAME == "plan" && FNR > 1 && FNR <= rows + 1 {
+    for (x = 1; x < NF; x++) {
+      shown = $(x + 1)
+      if (shown ~ /^[0-9]/) area[shown]--
+      if ((shown ~ /^[0-9x]/ ? "." : shown) != substr(floor[$1], x, 1)) { print "wrong square"; exit 1 }
+    }
+  }
+  END { for (n = 1; n <= count; n++) if (area[n] != 0) { print "wrong area for " n; exit 1 } }
+' hall plan
+
+# Once it's confirmed, the plan stays the same.
+"$PROGRAM" confirm hall > confirmed
+"$PROGRAM" plan confirmed > replanned
+head -n 301 plan > drawing
+head -n 301 replanned | cmp - drawing
+
+"$PROGRAM" options hall B2 --top 1000000 > options
+awk 'NR > 3 { gsub(",", "", $3); if (NR > 4 && $3 + 0 > last) exit 1; last = $3 + 0 } END { if (NR < 1000) exit 1 }' options
