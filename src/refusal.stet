@@ -42,7 +42,8 @@ fn places_are_taken(layout: Layout, suitable: [Rect]) -> Text {
     return "The only place that suits it, {place.text()}, is taken by {names}."
   }
 
-  "All {suitable.size.with_commas()} places that suit it are taken. Freeing {place.text()} would move {names}."
+  "The {suitable.size.with_commas()} places that suit it are taken. "
+    + "The least crowded, {place.text()}, is held by {names}."
 }
 
 fn occupants(layout: Layout, place: Rect) -> List<Booth> {
@@ -68,10 +69,10 @@ fn rivals_are_near(layout: Layout, booth: Booth, vacant: [Rect]) -> Text {
   places = if vacant.size == 1 {
     "The only free place that suits it, {vacant[0].text()}, is"
   } else {
-    "All {vacant.size.with_commas()} free places that suit it are"
+    "The {vacant.size.with_commas()} free places that suit it are"
   }
 
-  "{places} too near a rival. It has to be {in_words(limits, "and")}."
+  "{places} too near a rival. It has to be at least {in_words(limits, "and")}."
 }
 
 fn mention(hall: Hall, booth: Booth) -> Text {

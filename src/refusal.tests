@@ -20,23 +20,24 @@ test "other booths have the places" {
   expect reason(["A; 2x2; open 2", "B; 2x2; open 2"])
     == "The only place that suits it, B2:C3, is taken by A."
   expect reason(["A; 2x2; open 2; at B2:C3", "B; 2x2; open 1; at E2:F3", "C; 3x2; open 1+"])
-    == "All 5 places that suit it are taken. Freeing B2:D3 would move A (confirmed)."
+    == "The 5 places that suit it are taken. The least crowded, B2:D3, is held by A (confirmed)."
 }
 
 test "only the rivals that are in the way are named" {
   expect reason(["A; 2x2; open 2; at B2:C3; 4 from B", "B; 2x2; open 1"])
-    == "All 4 free places that suit it are too near a rival. It has to be 4 from A (confirmed)."
+    == "The 4 free places that suit it are too near a rival. It has to be at least 4 from A (confirmed)."
   expect reason([
     "A; 1x2; open 2; at B2:B3",
     "B; 3x2; open 1; at F2:H3",
     "C; 3x2; open 1; 1 from B",
   ])
-    == "The only free place that suits it, C2:E3, is too near a rival. It has to be 1 from B (confirmed)."
+    == "The only free place that suits it, C2:E3, is too near a rival. It has to be at least 1 from B (confirmed)."
   expect reason([
     "A; 1x2; open 2; at B2:B3",
     "B; 2x2; open 1; at C2:D3",
     "C; 2x2; open 1; 1 from A; 3 from B",
-  ]) == "All 3 free places that suit it are too near a rival. It has to be 3 from B (confirmed)."
+  ])
+    == "The 3 free places that suit it are too near a rival. It has to be at least 3 from B (confirmed)."
 }
 
 test "the reason is the one that the model finds" (seed: u64) {
