@@ -23,6 +23,10 @@ pub fn Floor.height(self) -> Size { @rows.size }
 
 // Everything outside the hall is blocked.
 pub fn Floor.at(self, x: Int, y: Int) -> Square {
+  // The rules about floor and open sides all read the hall through this.
+  claim result
+    == if 0 <= y and 0 <= x { @rows.get(y)?.get(x) else Square.blocked } else { Square.blocked }
+
   if 0 <= y < @rows.size and 0 <= x < @width { @rows[y][x] } else { :blocked }
 }
 
