@@ -64,7 +64,10 @@ pub proof fn no_point_is_nearer(
   require b.left <= x2 <= b.right and b.top <= y2 <= b.bottom
   claim (x1 - x2) * (x1 - x2) + (y1 - y2) * (y1 - y2) >= distance * distance
 
+  // The points are at least the gap apart from east to west,
   squares_keep_order(gap(a.left, a.right, b.left, b.right), x1 - x2)
+
+  // and from north to south.
   squares_keep_order(gap(a.top, a.bottom, b.top, b.bottom), y1 - y2)
 }
 

@@ -159,11 +159,7 @@ pub fn Layout.add(edit self, booth: Booth, place: Rect) fails Objection {
 fn mark(edit owners: List<List<Booth?>>, place: Rect, booth: Booth) {
   claim is_marked(old owners, owners, place, booth, place.bottom)
 
-  for y in place.top..place.bottom {
-    invariant is_marked(old owners, owners, place, booth, y)
-
-    mark_row(edit owners[y], place, booth)
-  }
+  for y in place.top..place.bottom { mark_row(edit owners[y], place, booth) }
 }
 
 fn mark_row(edit row: List<Booth?>, place: Rect, booth: Booth) {

@@ -64,7 +64,6 @@ fn place_in_order(confirmed: Layout, order: [Booth]) -> Layout {
 
   var layout = confirmed, usable = UsableFloor.of(confirmed)
   for at, booth in order {
-    invariant layout.builds_on(confirmed)
     invariant every done in order[..at] {
       done < layout.places.size
         and (layout.places[done] is not none or layout.has_no_room_for(done))

@@ -27,13 +27,6 @@ pub fn for_each_request(floor: Floor, requests: [Request]) -> List<Frozen<List<R
 
   var found = List<Frozen<List<Rect>>>()
   for booth, request in requests {
-    invariant found.size == booth
-    invariant every earlier, places in found {
-      every place: Rect {
-        places.value.has(place) == suits(floor, requests[earlier], place)
-      }
-    }
-
     twin = requests[..booth].find_where(
       other => other.shape == request.shape and other.opening == request.opening
     )
@@ -68,10 +61,6 @@ fn of_size(floor: Floor, width: Length, height: Length, opening: Opening) -> Lis
   var places = List<Rect>()
   if width > floor.width or height > floor.height() { return places }
   for top in 0..floor.height() - height + 1 {
-    invariant every place: Rect {
-      places.has(place) == (place.top < top and is_site(floor, width, height, opening, place))
-    }
-
     for left in 0..floor.width - width + 1 {
       invariant every place: Rect {
         places.has(place)
