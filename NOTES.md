@@ -18,3 +18,18 @@
 4. My rival is never nearer than I was promised, whichever of us was placed first.
 5. I'm never turned away while the plan still has a valid place for me, and I'm told why.
 6. No place is ranked above one that leaves more usable floor.
+
+## Other rules
+- A booth's number is its position among the file's booths, so adding requests at the end renumbers
+  nobody. A request that isn't placed leaves its number unused.
+- Of the places that leave as much usable floor, the one with the fewest open sides ranks first,
+  then the one that borders the least free floor, then the northmost, and then the westmost.
+- Of requests with equally many valid places, the one that's earlier in the file goes first.
+- A request may be smaller than `smallest`, and may then use scrap.
+- The edge of the drawing is a wall, not an aisle. Every `=` counts as an aisle, whether or not it
+  leads anywhere.
+- Names are unique, ignoring case, and can't have a `;` or a control character.
+- A file is refused whole, with the line, if a confirmed booth breaks a rule or a rival isn't in it.
+- A rival with no place restricts nobody.
+- `options` lists 10 places unless `--top` says otherwise, and refuses a confirmed booth.
+- `confirm` leaves the requests that it can't place as they were, and `plan` says why.
