@@ -1,3 +1,5 @@
+import ./model
+
 const sample = """
   # A comment.
   smallest 3x1
@@ -36,6 +38,11 @@ test "reads every part of a file" {
       line: 9,
     },
   ]
+}
+
+test "a random hall reads back as it was written" (seed: u64, scale: model.Scale) {
+  hall = model.random_hall(seed, scale)
+  expect parse(model.file_of(hall)) == hall
 }
 
 expect parse("floor\n.\nend").smallest == Shape { width: 2, height: 2 }

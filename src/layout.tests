@@ -40,10 +40,12 @@ test "a separation binds both booths, whichever came first" {
   expect objection_to(["{first}; 1 from B", "{second}; 4 from A"]) is :too_near(_)
 }
 
-test "finds each valid place once, as the model does" (seed: u64, pick: u16) {
-  hall = hall_file.parse(model.random_hall(seed))
+test "finds each valid place once, as the model does" (seed: u64, scale: model.Scale, pick: u16) {
+  hall = model.random_hall(seed, scale)
   var layout = Layout.confirmed(hall)
   for booth in 0..hall.requests.size {
+    if layout.places[booth] is not none { continue }
+
     found = layout.valid_places(booth)
     expected = model.valid_places(hall, layout.places, booth)
     expect found.size == expected.size and Set.of(found) == Set.of(expected)

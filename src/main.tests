@@ -91,8 +91,8 @@ test "confirm adds the new places, and leaves the rest of the file alone" with s
   })
 }
 
-test "booths that were confirmed stay put when more requests come" (seed: u64) {
-  text = model.random_hall(seed)
+test "booths that were confirmed stay put when more requests come" (seed: u64, scale: model.Scale) {
+  text = model.file_of(model.random_hall(seed, scale))
   first = planner.plan(confirmed_layout(text))
   saved = hall_file.with_confirmations(text, first)
   expect confirmed_layout(saved).places == first.places

@@ -1,49 +1,129 @@
-// Small random halls, and a slow model of the rules that goes square by square. The model shares
-// only its data types with the program.
+// Random halls, and a slow model of the rules that goes square by square. The model shares only its
+// data types with the program.
 import random
-import ./geometry { Rect }
-import ./hall { Hall }
+import ./floor { Floor, Square }
+import ./geometry { Rect, Shape }
+import ./hall { Hall, Opening, Request, Separation, SideCount }
 
-// The file of a hall with crossing aisles, a few stray columns and aisle squares, and some
-// requests.
-pub fn random_hall(seed: u64) -> Text {
+// The most of each thing that a random hall has. A large one has room for two-letter columns,
+// two-digit booth numbers and a `smallest` that spans many lanes.
+pub table Scale | width: Int | height: Int | aisle_every: Int | side: Int | booths: Int {
+  small         | 10         | 8           | 4                | 3         | 6
+  large         | 32         | 20          | 7                | 6         | 14
+}
+
+// A hall with some requests, which may have several rivals each and may be confirmed.
+pub fn random_hall(seed: u64, scale: Scale) -> Hall {
   var rng = random.new(seed)
-  (width, height) = (2 + rng.below(9), 2 + rng.below(7))
-  aisle_columns = List.filled_by(width, _ => rng.below(4) == 0)
-  aisle_rows = List.filled_by(height, _ => rng.below(4) == 0)
-  var text = "smallest {1 + rng.below(3)}x{1 + rng.below(3)}\nfloor\n"
-  for y in 0..height {
-    for x in 0..width {
-      text.add(match rng.below(30) {
-        0 => "#"
-        1 => "="
-        else => if aisle_columns[x] or aisle_rows[y] { "=" } else { "." }
-      })
+  floor = random_floor(edit rng, scale)
+  count = 1 + rng.below(scale.booths)
+  var requests = List<Request>(), separations = List<Separation>()
+  for asker in 0..count {
+    requests.push(random_request(edit rng, scale, "N{asker}", floor.rows.size + 4 + asker))
+    for _ in 0..rng.below(4) {
+      (rival, distance) = (rng.below(count + 1), 1 + rng.below(scale.width / 2))
+      if rival < count and rival != asker {
+        separations.push(Separation { asker, rival, distance })
+      }
     }
-
-    text.add("\n")
   }
 
-  text.add("end\n")
-  count = 1 + rng.below(6)
+  var hall = Hall { floor, smallest: random_shape(edit rng, scale), requests, separations }
+  thirds_confirmed = rng.below(3)
   for booth in 0..count {
-    sides = [1, 1, 1, 1, 2, 2, 3, 4][rng.below(8)]
-    or_more = if rng.below(2) == 0 { "+" } else { "" }
-    text.add("booth N{booth}; {1 + rng.below(3)}x{1 + rng.below(3)}; open {sides}{or_more}")
-    rival = rng.below(2 * count)
-    if rival < count and rival != booth { text.add("; {1 + rng.below(5)} from N{rival}") }
+    if rng.below(3) >= thirds_confirmed { continue }
+    places = valid_places(hall, confirmed_places(hall), booth)
+    if not places.is_empty() {
+      hall.requests[booth].confirmed = places[rng.below(places.size)]
+    }
+  }
+
+  hall
+}
+
+// Crossing aisles, with a few stray columns and aisle squares.
+fn random_floor(edit rng: random.Rng, scale: Scale) -> Floor {
+  (width, height) = (2 + rng.below(scale.width - 1), 2 + rng.below(scale.height - 1))
+  aisle_columns = List.filled_by(width, _ => rng.below(scale.aisle_every) == 0)
+  aisle_rows = List.filled_by(height, _ => rng.below(scale.aisle_every) == 0)
+  rows = List.filled_by(height, y => List.filled_by(width, x => match rng.below(3 * scale.width) {
+    0 => Square.blocked
+    1 => Square.aisle
+    else => if aisle_columns[x] or aisle_rows[y] { Square.aisle } else { Square.floor }
+  }))
+
+  Floor.of_rows(rows) else panic("the rows are of one length")
+}
+
+fn random_shape(edit rng: random.Rng, scale: Scale) -> Shape {
+  Shape { width: 1 + rng.below(scale.side), height: 1 + rng.below(scale.side) }
+}
+
+fn random_request(edit rng: random.Rng, scale: Scale, name: Str, line: Int) -> Request {
+  counts: List<SideCount> = [1, 1, 1, 1, 2, 2, 3, 4]
+  opening = Opening { sides: counts[rng.below(8)], or_more: rng.below(2) == 0 }
+  Request { name, shape: random_shape(edit rng, scale), opening, confirmed: none, line }
+}
+
+// Writes a hall in the format that README.md gives.
+pub fn file_of(hall: Hall) -> Text {
+  var text = "smallest {hall.smallest.width}x{hall.smallest.height}\nfloor\n"
+  for row in hall.floor.rows { text.add("{row.map(square => symbol(square)).join("")}\n") }
+  text.add("end\n")
+  for booth, request in hall.requests {
+    Request { name, shape, opening, confirmed, .. } = request
+    text.add("booth {name}; {shape.width}x{shape.height}; open {opening.sides}")
+    if opening.or_more { text.add("+") }
+    for Separation { asker, rival, distance } in hall.separations {
+      if asker == booth { text.add("; {distance} from {hall.requests[rival].name}") }
+    }
+
+    if confirmed is some(place) { text.add("; at {place_name(place)}") }
     text.add("\n")
   }
 
   text
 }
 
-pub fn all_rects(hall: Hall) -> List<Rect> {
+pub table symbol(square: Square) -> Str {
+  :floor   => "."
+  :aisle   => "="
+  :blocked => "#"
+}
+
+pub fn column_name(x: Int) -> Text {
+  letters = "ABCDEFGHIJKLMNOPQRSTUVWXYZ"
+  if x < 26 { copy letters[x..x + 1] } else { "A{letters[x - 26..x - 25]}" }
+}
+
+pub fn place_name(place: Rect) -> Text {
+  "{column_name(place.left)}{place.top + 1}:{column_name(place.right - 1)}{place.bottom}"
+}
+
+pub fn confirmed_places(hall: Hall) -> List<Rect?> {
+  hall.requests.map(request => request.confirmed)
+}
+
+// The requests that aren't confirmed.
+pub fn waiting(hall: Hall) -> List<Size> {
+  var booths = List<Size>()
+  for booth, request in hall.requests {
+    if request.confirmed is none { booths.push(booth) }
+  }
+
+  booths
+}
+
+// Every rectangle of free floor.
+pub fn free_rects(hall: Hall, places: [Rect?]) -> List<Rect> {
   var rects = List<Rect>()
   for top in 0..hall.floor.rows.size {
     for left in 0..hall.floor.width {
       for bottom in top + 1..=hall.floor.rows.size {
-        for right in left + 1..=hall.floor.width { rects.push(Rect { left, top, right, bottom }) }
+        for right in left + 1..=hall.floor.width {
+          if not is_free(hall, places, Rect { left: right - 1, top, right, bottom }) { break }
+          rects.push(Rect { left, top, right, bottom })
+        }
       }
     }
   }
@@ -85,12 +165,10 @@ pub fn open_sides(hall: Hall, rect: Rect) -> Int {
 pub fn usable_squares(hall: Hall, places: [Rect?]) -> Set<(Int, Int)> {
   (a, b) = (hall.smallest.width, hall.smallest.height)
   var usable = Set<(Int, Int)>()
-  for rect in all_rects(hall) {
+  for rect in free_rects(hall, places) {
     (width, height) = (rect.right - rect.left, rect.bottom - rect.top)
     is_large_enough = (width >= a and height >= b) or (width >= b and height >= a)
-    if is_large_enough and is_free(hall, places, rect) and open_sides(hall, rect) > 0 {
-      usable.extend(squares(rect))
-    }
+    if is_large_enough and open_sides(hall, rect) > 0 { usable.extend(squares(rect)) }
   }
 
   usable
@@ -108,14 +186,25 @@ fn distance_squared(a: Rect, b: Rect) -> Int {
   nearest
 }
 
+fn rects_of_shape(hall: Hall, shape: Shape) -> List<Rect> {
+  var rects = Set<Rect>()
+  for (width, height) in [(shape.width, shape.height), (shape.height, shape.width)] {
+    for bottom in height..=hall.floor.rows.size {
+      for right in width..=hall.floor.width {
+        rects.add(Rect { left: right - width, top: bottom - height, right, bottom })
+      }
+    }
+  }
+
+  rects.keys()
+}
+
 // Where a booth could stand, given the places of all the others.
 pub fn valid_places(hall: Hall, places: [Rect?], booth: Size) -> List<Rect> {
   request = hall.requests[booth]
   var others = copy places
   others[booth] = none
-  all_rects(hall).filter(rect => {
-    size = [rect.right - rect.left, rect.bottom - rect.top].sorted()
-    if size != [request.shape.width, request.shape.height].sorted() { return false }
+  rects_of_shape(hall, request.shape).filter(rect => {
     if not is_free(hall, others, rect) { return false }
 
     spare_sides = open_sides(hall, rect) - request.opening.sides

@@ -35,14 +35,14 @@ test "a new booth keeps a confirmed booth's promise" {
   expect planned("===== ..... .....", booths) == ["A2:B3", "none"]
 }
 
-test "by the model, each booth's place is valid, and the others have none" (seed: u64, pick: u16) {
-  var hall = hall_file.parse(model.random_hall(seed))
-  places = model.valid_places(hall, hall.requests.map(_ => none), 0)
-  if not places.is_empty() { hall.requests[0].confirmed = places[Int(pick) % places.size] }
-
+test "by the model, each booth's place is valid, and the others have none" (
+  seed: u64,
+  scale: model.Scale,
+) {
+  hall = model.random_hall(seed, scale)
   layout = plan(Layout.confirmed(hall))
-  expect layout.places[0] == hall.requests[0].confirmed
   for booth, place in layout.places {
+    if hall.requests[booth].confirmed is some(confirmed) { expect place == confirmed }
     valid = model.valid_places(hall, layout.places, booth)
     expect if place is some(rect) { valid.has(rect) } else { valid.is_empty() }
   }

@@ -16,15 +16,21 @@ test "of places that leave as much, a snug one comes first and a spare corner la
   expect ranked("======= =...... =......", "2x2; open 1+")[..3] == ["F2:G3 8", "D2:E3 8", "B2:C3 8"]
 }
 
-test "places are scored as in the model, and the best is the first of them" (seed: u64) {
-  hall = hall_file.parse(model.random_hall(seed))
+test "places are scored as in the model, and the best is the first of them" (
+  seed: u64,
+  scale: model.Scale,
+) {
+  hall = model.random_hall(seed, scale)
   var layout = Layout.confirmed(hall)
   var usable = UsableFloor.of(layout)
-  for booth in 0..min(hall.requests.size, 3) {
+  for booth in model.waiting(hall).first_items(3) {
     candidates = rank(layout, edit usable, booth)
-    for candidate in candidates {
-      after = layout.places + [some(candidate.place)]
-      expect candidate.usable_left == model.usable_squares(hall, after).size
+
+    // The model is slow on a large hall, so there it scores a few places from across the ranking.
+    step = if scale == :small { 1 } else { 1 + candidates.size / 4 }
+    for index in 0..candidates.size by step {
+      after = layout.places + [some(candidates[index].place)]
+      expect candidates[index].usable_left == model.usable_squares(hall, after).size
     }
 
     chosen = best(layout, edit usable, booth)

@@ -40,8 +40,8 @@ test "only the rivals that are in the way are named" {
     == "The 3 free places that suit it are too near a rival. It has to be at least 3 from B (confirmed)."
 }
 
-test "the reason is the one that the model finds" (seed: u64) {
-  hall = hall_file.parse(model.random_hall(seed))
+test "the reason is the one that the model finds" (seed: u64, scale: model.Scale) {
+  hall = model.random_hall(seed, scale)
   layout = planner.plan(Layout.confirmed(hall))
   without_rivals = Hall { ..hall, separations: [] }
   for booth, place in layout.places {

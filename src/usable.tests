@@ -27,11 +27,15 @@ test "a booth wastes the sliver beside it and the floor behind it" {
   expect usable.squares == 15
 }
 
-test "agrees with the model as booths are tried and added" (seed: u64, picks: [(u16, u16); 4]) {
-  hall = hall_file.parse(model.random_hall(seed))
-  var usable = UsableFloor.of(Layout.confirmed(hall)), places = List<Rect?>()
+test "agrees with the model as booths are tried and added" (
+  seed: u64,
+  scale: model.Scale,
+  picks: [(u16, u16); 4],
+) {
+  hall = model.random_hall(seed, scale)
+  var usable = UsableFloor.of(Layout.confirmed(hall)), places = model.confirmed_places(hall)
   for (tried, added) in picks {
-    free = model.all_rects(hall).filter(place => model.is_free(hall, places, place))
+    free = model.free_rects(hall, places)
     if free.is_empty() { break }
 
     trial = free[Int(tried) % free.size]
