@@ -218,3 +218,43 @@ pub fn valid_places(hall: Hall, places: [Rect?], booth: Size) -> List<Rect> {
     })
   })
 }
+
+pub fn booked(places: [Rect?]) -> Int {
+  places.sum(place => if place is some(rect) { squares(rect).size } else { 0 })
+}
+
+// How many steps out of a booth land on free floor.
+fn exposed(hall: Hall, places: [Rect?], rect: Rect) -> Int {
+  [(0, -1), (1, 0), (0, 1), (-1, 0)].sum(((dx, dy)) => squares(rect).count(((x, y)) => {
+    (left, top) = (x + dx, y + dy)
+    hall.floor.rows.get(top)?.get(left) is not none
+      and not is_inside(rect, left, top)
+      and is_free(hall, places, Rect { left, top, right: left + 1, bottom: top + 1 })
+  }))
+}
+
+// A request's places, best first, with ties settled as NOTES.md says.
+pub fn ranking(hall: Hall, places: [Rect?], booth: Size) -> List<Rect> {
+  scored = valid_places(hall, places, booth).map(rect => {
+    left = usable_squares(hall, places + [some(rect)]).size
+    (sides, outline) = (open_sides(hall, rect), exposed(hall, places, rect))
+    (rect, (-left, sides, outline, rect.top, rect.left, rect.bottom))
+  })
+
+  scored.sorted_by(((_, score)) => score).map(((rect, _)) => rect)
+}
+
+// The plan that README.md describes.
+pub fn plan(hall: Hall) -> List<Rect?> {
+  confirmed = confirmed_places(hall)
+  var order = waiting(hall).sorted_by(booth => (valid_places(hall, confirmed, booth).size, booth))
+  var best = copy confirmed
+  loop {
+    var places = copy confirmed
+    for booth in order { places[booth] = ranking(hall, places, booth).first() }
+    if booked(places) <= booked(best) { return best }
+    best = places
+    order =
+      order.filter(booth => best[booth] is none) + order.filter(booth => best[booth] is not none)
+  }
+}

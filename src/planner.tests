@@ -29,6 +29,13 @@ test "a request that was crowded out gets another try" {
   expect planned("======= ..#.... ..#....", booths) == ["E2:G3", "A2:B3"]
 }
 
+test "it starts again as often as that helps" {
+  // The first try leaves out B, the second leaves out C, and the third fits them all.
+  rows = "=.==.=. =.==.=. =.==.=. =.==.=. =.==.=."
+  booths = ["A; 3x1; open 2", "B; 1x3; open 1+", "C; 2x1; open 1; 3 from B"]
+  expect planned(rows, booths) == ["E1:E3", "B1:B3", "G1:G2"]
+}
+
 test "a new booth keeps a confirmed booth's promise" {
   booths = ["Old; 2x2; open 1; at A2:B3; 2 from New", "New; 2x2; open 1"]
   expect planned("====== ...... ......", booths) == ["A2:B3", "E2:F3"]
@@ -46,4 +53,27 @@ test "by the model, each booth's place is valid, and the others have none" (
     valid = model.valid_places(hall, layout.places, booth)
     expect if place is some(rect) { valid.has(rect) } else { valid.is_empty() }
   }
+}
+
+test "the plan is the model's" (seed: u64) {
+  hall = model.random_hall(seed, :small)
+  expect plan(Layout.confirmed(hall)).places == model.plan(hall)
+}
+
+// Only about one hall in forty gains by starting again, so generated seeds would try few of them.
+test "where starting again helps, the plan is the model's" {
+  var helped = 0
+  for seed in 0..2000 {
+    hall = model.random_hall(u64(seed), :small)
+    confirmed = Layout.confirmed(hall)
+    first_try = place_in_order(confirmed, hardest_first(confirmed)).places
+    places = plan(confirmed).places
+    if places == first_try { continue }
+
+    helped += 1
+    expect model.booked(places) > model.booked(first_try)
+    expect places == model.plan(hall)
+  }
+
+  expect helped >= 40
 }

@@ -40,3 +40,13 @@ test "places are scored as in the model, and the best is the first of them" (
     usable.occupy(place)
   }
 }
+
+test "the whole ranking is the model's, with its ties" (seed: u64) {
+  hall = model.random_hall(seed, :small)
+  layout = Layout.confirmed(hall)
+  var usable = UsableFloor.of(layout)
+  for booth in model.waiting(hall) {
+    expect rank(layout, edit usable, booth).map(candidate => candidate.place)
+      == model.ranking(hall, layout.places, booth)
+  }
+}
