@@ -144,11 +144,14 @@ fn is_inside(rect: Rect, x: Int, y: Int) -> Bool {
   rect.left <= x < rect.right and rect.top <= y < rect.bottom
 }
 
+pub fn owner(places: [Rect?], x: Int, y: Int) -> Size? {
+  places.find_where(place => place is some(rect) and is_inside(rect, x, y))
+}
+
 pub fn is_free(hall: Hall, places: [Rect?], rect: Rect) -> Bool {
   for y in rect.top..rect.bottom {
     for x in rect.left..rect.right {
-      if hall.floor.rows[y][x] != :floor { return false }
-      if places.any(place => place is some(other) and is_inside(other, x, y)) { return false }
+      if hall.floor.rows[y][x] != :floor or owner(places, x, y) is not none { return false }
     }
   }
 
