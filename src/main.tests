@@ -1,6 +1,9 @@
 // These tests run the real main on a simulated machine.
 import server/scenarios { CommandResult, run_command }
 import ./model
+import ./model_output { words_by_line }
+import ./ranking
+import ./usable { UsableFloor }
 
 const strip = """
   floor
@@ -53,6 +56,14 @@ test "plan draws the booths, lists their frontage and explains the rest" with sc
   })
 }
 
+test "an island's frontage has all four sides" with scenarios {
+  hall = "floor\n=====\n=...=\n=...=\n=====\nend\nbooth A; 2x3; open 4"
+  with_tool(() => {
+    expect run_command("plan -", input: hall).stdout
+      .contains("3x2   B2:D3  new     10 (north 3, east 2, south 3, west 2)\n")
+  })
+}
+
 test "options ranks the places that the confirmed booths leave" with scenarios {
   with_tool(() => {
     hall = strip + "booth Globex; 2x2; open 1; 1 from Acme"
@@ -88,6 +99,58 @@ test "confirm adds the new places, and leaves the rest of the file alone" with s
   with_tool(() => {
     expect run_command("confirm -", input: before) == CommandResult { exit_code: 1, stdout: after }
     expect run_command("confirm strip") == CommandResult { stdout: strip }
+  })
+}
+
+// Other tests compare the planner's places, the ranking and the reasons with the model. These three
+// take them as given, and check what's printed of them.
+test "plan prints what the model does" (seed: u64, scale: model.Scale) with scenarios {
+  hall = model.random_hall(seed, scale)
+  layout = planner.plan(Layout.confirmed(hall))
+  expected = model_output.plan(hall, layout.places, booth => refusal.of_request(layout, booth))
+  with_tool(() => {
+    ran = run_command("plan -", input: model.file_of(hall))
+    expect ran.stdout.starts_with(model_output.drawing(hall, layout.places))
+    expect words_by_line(ran.stdout) == words_by_line(expected)
+    expect ran.exit_code == if expected.contains("Not placed") { 1 } else { 0 }
+  })
+}
+
+type FewPlaces = Int where 1 <= it <= 3
+
+test "options prints what the model does" (seed: u64, scale: model.Scale, few: FewPlaces)
+    with scenarios {
+  hall = model.random_hall(seed, scale)
+  layout = Layout.confirmed(hall)
+  var usable = UsableFloor.of(layout)
+  (flag, top) = if scale == :small { ("", 10) } else { (" --top {few}", few) }
+  with_tool(() => {
+    for booth in model.waiting(hall).first_items(3) {
+      ranked = ranking.rank(layout, edit usable, booth).map(candidate => candidate.place)
+      ran = run_command("options - N{booth}{flag}", input: model.file_of(hall))
+      if ranked.is_empty() {
+        stdout = "N{booth} has no valid place. {refusal.of_request(layout, booth)}\n"
+        expect ran == CommandResult { exit_code: 1, stdout }
+      } else {
+        expected = model_output.options(hall, booth, ranked, top)
+        expect ran.exit_code == 0 and words_by_line(ran.stdout) == words_by_line(expected)
+      }
+    }
+  })
+}
+
+test "confirm prints the hall with the plan's places" (seed: u64, scale: model.Scale)
+    with scenarios {
+  hall = model.random_hall(seed, scale)
+  var settled = copy hall
+  for booth, place in planner.plan(Layout.confirmed(hall)).places {
+    settled.requests[booth].confirmed = place
+  }
+
+  exit_code = if model.waiting(settled).is_empty() { 0 } else { 1 }
+  with_tool(() => {
+    expect run_command("confirm -", input: model.file_of(hall))
+      == CommandResult { exit_code, stdout: model.file_of(settled) }
   })
 }
 

@@ -158,11 +158,20 @@ pub fn is_free(hall: Hall, places: [Rect?], rect: Rect) -> Bool {
   true
 }
 
+const steps = [(0, -1), (1, 0), (0, 1), (-1, 0)]
+
+// Where a step in one direction can land that leaves the booth.
+pub fn squares_beside(rect: Rect, dx: Int, dy: Int) -> List<(Int, Int)> {
+  squares(rect).map(((x, y)) => (x + dx, y + dy)).filter(((x, y)) => not is_inside(rect, x, y))
+}
+
+pub fn is_aisle(hall: Hall, x: Int, y: Int) -> Bool {
+  hall.floor.rows.get(y)?.get(x) is some(:aisle)
+}
+
 // A side is open if every step out of the booth in its direction lands on an aisle.
 pub fn open_sides(hall: Hall, rect: Rect) -> Int {
-  [(0, -1), (1, 0), (0, 1), (-1, 0)].count(((dx, dy)) => squares(rect).all(((x, y)) => {
-    is_inside(rect, x + dx, y + dy) or hall.floor.rows.get(y + dy)?.get(x + dx) is some(:aisle)
-  }))
+  steps.count(((dx, dy)) => squares_beside(rect, dx, dy).all(((x, y)) => is_aisle(hall, x, y)))
 }
 
 pub fn usable_squares(hall: Hall, places: [Rect?]) -> Set<(Int, Int)> {
@@ -228,11 +237,8 @@ pub fn booked(places: [Rect?]) -> Int {
 
 // How many steps out of a booth land on free floor.
 fn exposed(hall: Hall, places: [Rect?], rect: Rect) -> Int {
-  [(0, -1), (1, 0), (0, 1), (-1, 0)].sum(((dx, dy)) => squares(rect).count(((x, y)) => {
-    (left, top) = (x + dx, y + dy)
-    hall.floor.rows.get(top)?.get(left) is not none
-      and not is_inside(rect, left, top)
-      and is_free(hall, places, Rect { left, top, right: left + 1, bottom: top + 1 })
+  steps.sum(((dx, dy)) => squares_beside(rect, dx, dy).count(((x, y)) => {
+    hall.floor.rows.get(y)?.get(x) is some(:floor) and owner(places, x, y) is none
   }))
 }
 

@@ -37,6 +37,16 @@ awk '
   END { for (n = 1; n <= count; n++) if (area[n] != 0) { print "wrong area for " n; exit 1 } }
 ' hall plan
 
+# The totals are those of the drawing.
+totals=$(awk '
+  NR > 1 && NR <= 301 { for (x = 2; x <= NF; x++) count[$x ~ /^[0-9]/ ? "booked" : $x]++ }
+  END {
+    printf "Of %d squares of floor: ", count["booked"] + count["."] + count["x"]
+    printf "%d booked %d usable %d scrap", count["booked"], count["."], count["x"]
+  }
+' plan)
+tail -n 1 plan | tr -d , | grep -qF "$totals ("
+
 # Once it's confirmed, the plan stays the same.
 "$PROGRAM" confirm hall > confirmed
 "$PROGRAM" plan confirmed > replanned
