@@ -48,7 +48,7 @@ pub fn best(layout: Layout, edit usable: UsableFloor, booth: Booth) -> Rect? {
   var leader: Candidate? = none
   for place in layout.valid_places(booth) {
     // At best, a place costs only the usable squares that it stands on.
-    hope = Candidate.of(layout, place, usable.squares - usable.count_in(place))
+    hope = Candidate.of(layout, place, usable.squares() - usable.count_in(place))
     if not hope.beats(leader) { continue }
 
     candidate = Candidate { ..hope, usable_left: usable.left_by(place) }

@@ -52,10 +52,10 @@ fn totals(layout: Layout, usable: UsableFloor) -> Text {
   count = layout.places.count(place => place is not none)
   floor = layout.hall.floor.rows.sum(row => row.count(square => square == :floor))
   booked = layout.booked_squares()
-  scrap = floor - booked - usable.squares
+  scrap = floor - booked - usable.squares()
   "Placed {count.with_commas()} of {layout.places.size.with_noun("booth")}.\n"
     + "Of {floor.with_noun("square")} of floor: {booked.with_commas()} booked, "
-    + "{usable.squares.with_commas()} usable, {scrap.with_commas()} scrap "
+    + "{usable.squares().with_commas()} usable, {scrap.with_commas()} scrap "
     + "(no use to a booth of {layout.hall.smallest.text()} or more).\n"
 }
 
@@ -69,7 +69,7 @@ pub fn options(layout: Layout, booth: Booth, top: Int) -> Text {
       "{index + 1}",
       candidate.place.text(),
       candidate.usable_left.with_commas(),
-      (usable.squares - usable.count_in(candidate.place) - candidate.usable_left).with_commas(),
+      (usable.squares() - usable.count_in(candidate.place) - candidate.usable_left).with_commas(),
       frontage(layout.hall.floor, candidate.place),
     ])
   }

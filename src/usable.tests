@@ -12,11 +12,11 @@ fn rect(name: Str) -> Rect {
 }
 
 test "floor that's too narrow, too shallow or cut off from the aisles is scrap" {
-  expect usable_in("==== ..#. ..#.", "2x2").squares == 4
-  expect usable_in("==== ....", "2x2").squares == 0
-  expect usable_in("==== ....", "1x4").squares == 4
-  expect usable_in("==== #### .... ....", "1x1").squares == 0
-  expect usable_in("==== .... ....", "9223372036854775807x1").squares == 0
+  expect usable_in("==== ..#. ..#.", "2x2").squares() == 4
+  expect usable_in("==== ....", "2x2").squares() == 0
+  expect usable_in("==== ....", "1x4").squares() == 4
+  expect usable_in("==== #### .... ....", "1x1").squares() == 0
+  expect usable_in("==== .... ....", "9223372036854775807x1").squares() == 0
 }
 
 test "a booth wastes the sliver beside it and the floor behind it" {
@@ -24,7 +24,7 @@ test "a booth wastes the sliver beside it and the floor behind it" {
   expect usable.left_by(rect("A2:B4")) == 9
   expect usable.left_by(rect("B2:C4")) == 6
   expect usable.left_by(rect("A2:B3")) == 9
-  expect usable.squares == 15
+  expect usable.squares() == 15
 }
 
 test "agrees with the model as booths are tried and added" (
@@ -45,7 +45,7 @@ test "agrees with the model as booths are tried and added" (
     usable.occupy(place)
     places.push(place)
     expected = model.usable_squares(hall, places)
-    expect usable.squares == expected.size
+    expect usable.squares() == expected.size
     for y in 0..hall.floor.height() {
       for x in 0..hall.floor.width { expect usable.has(x, y) == expected.has((x, y)) }
     }
