@@ -12,13 +12,56 @@ pub fn Smallest.of(shape: Shape) -> Smallest {
   Smallest { short: min(shape.width, shape.height), long: max(shape.width, shape.height) }
 }
 
+pub spec fn Smallest.fits_in(self, width: Int, depth: Int) -> Bool {
+  (width >= @short and depth >= @long) or (width >= @long and depth >= @short)
+}
+
+// The first `depth` squares of each of the lanes first..end.
+pub spec data Bundle { first: Int, end: Int, depth: Int }
+
+// Whether `bundle` is free, is large enough for a booth, and has `lane` in it.
+pub spec fn Bundle.serves(self, depths: [Size], smallest: Smallest, lane: Int) -> Bool {
+  0 <= @first <= lane < @end <= depths.size
+    and smallest.fits_in(@end - @first, @depth)
+    and every each in @first..@end { depths[each] >= @depth }
+}
+
+// Whether the deepest bundle that serves `lane` is `reach` deep, counting 0 if there's none. A
+// bundle never has to be wider than the smallest booth's long side, which is what keeps a change
+// local.
+pub spec fn is_reach(depths: [Size], smallest: Smallest, lane: Int, reach: Int) -> Bool {
+  (reach == 0 or any bundle: Bundle {
+    bundle.serves(depths, smallest, lane)
+      and bundle.depth == reach
+      and bundle.end - bundle.first <= smallest.long
+  })
+    and every bundle: Bundle {
+      if bundle.serves(depths, smallest, lane) { bundle.depth <= reach }
+    }
+}
+
 // Works out a lane's reach. A bundle is as deep as its shallowest lane, so the deepest bundle of
 // each width comes from always adding the deeper of its two neighbors.
 pub fn measure(depths: [Size], smallest: Smallest, lane: Size) -> Size {
+  claim is_reach(depths, smallest, lane, result)
+  claim result <= depths[lane]
+
   var first = lane, end = lane + 1, reach = depths[lane]
   while reach >= smallest.short {
+    invariant first <= lane < end and end - first <= smallest.long and reach <= depths[lane]
+    invariant if reach > 0 {
+      0 <= first and end <= depths.size and every each in first..end { depths[each] >= reach }
+    }
+
+    invariant every bundle: Bundle {
+      if bundle.serves(depths, smallest, lane) {
+        bundle.end - bundle.first >= end - first and bundle.depth <= reach
+      }
+    }
+
     width = end - first
     if width >= smallest.long or (width >= smallest.short and reach >= smallest.long) {
+      prove Bundle { first, end, depth: reach }.serves(depths, smallest, lane)
       return reach
     }
 
@@ -31,10 +74,48 @@ pub fn measure(depths: [Size], smallest: Smallest, lane: Size) -> Size {
   0
 }
 
+// Whether a bundle that has `lane`, and is no wider than it has to be, stays inside first..end.
+pub spec fn is_around(depths: [Size], smallest: Smallest, lane: Int, first: Int, end: Int) -> Bool {
+  0 <= first <= lane < end <= depths.size
+    and (first == 0 or depths[first - 1] == 0 or lane - first + 1 >= smallest.long)
+    and (end == depths.size or depths[end] == 0 or end - lane >= smallest.long)
+}
+
 // Returns the range of lanes whose reach may depend on `lane`.
 pub fn around(depths: [Size], smallest: Smallest, lane: Size) -> (Size, Size) {
+  require lane < depths.size
+  claim is_around(depths, smallest, lane, result.0, result.1)
+
   var first = lane, end = lane + 1
   while lane - first + 1 < smallest.long and first > 0 and depths[first - 1] > 0 { first -= 1 }
   while end - lane < smallest.long and end < depths.size and depths[end] > 0 { end += 1 }
   (first, end)
+}
+
+// Shortening a lane doesn't change the reach of any lane but those around it.
+pub proof fn far_lane_keeps_its_reach(
+  before: [Size],
+  after: [Size],
+  smallest: Smallest,
+  shortened: Int,
+  first: Int,
+  end: Int,
+  lane: Int,
+  reach: Int,
+) {
+  require is_around(after, smallest, shortened, first, end)
+  require after.size == before.size and after[shortened] <= before[shortened]
+  require every each in 0..after.size { each == shortened or after[each] == before[each] }
+  require (lane < first or lane >= end) and is_reach(before, smallest, lane, reach)
+  claim is_reach(after, smallest, lane, reach)
+
+  prove every bundle: Bundle {
+    if bundle.serves(after, smallest, lane) { bundle.serves(before, smallest, lane) }
+  }
+
+  prove every bundle: Bundle {
+    if bundle.serves(before, smallest, lane) and bundle.end - bundle.first <= smallest.long {
+      bundle.serves(after, smallest, lane)
+    }
+  }
 }
