@@ -1,6 +1,6 @@
 // The hall as it looks from one side, so that a booth which opens on that side opens at the top.
 // A view has columns and rows, where the hall itself has x and y.
-import ./floor { Side }
+import ./floor { Floor, Side, Square }
 import ./geometry { Rect }
 
 // `width` and `height` are the hall's.
@@ -14,14 +14,64 @@ pub fn View.rows(self) -> Size {
   if @side is :north | :south { @height } else { @width }
 }
 
+pub spec fn View.is_of(self, floor: Floor) -> Bool {
+  @width == floor.width and @height == floor.rows.size
+}
+
+pub spec fn View.x_of(self, column: Int, row: Int) -> Int {
+  match @side {
+    :north | :south => column
+    :east => @width - 1 - row
+    :west => row
+  }
+}
+
+pub spec fn View.y_of(self, column: Int, row: Int) -> Int {
+  match @side {
+    :north => row
+    :south => @height - 1 - row
+    :east | :west => column
+  }
+}
+
+pub spec fn View.column_of(self, x: Int, y: Int) -> Int {
+  if @side is :north | :south { x } else { y }
+}
+
+pub spec fn View.row_of(self, x: Int, y: Int) -> Int {
+  match @side {
+    :north => y
+    :east => @width - 1 - x
+    :south => @height - 1 - y
+    :west => x
+  }
+}
+
 // Returns the x and y of a square, which may be outside the hall.
 pub fn View.square(self, column: Int, row: Int) -> (Int, Int) {
+  claim @column_of(result.0, result.1) == column and @row_of(result.0, result.1) == row
+
   match @side {
     :north => (column, row)
     :east => (@width - 1 - row, column)
     :south => (column, @height - 1 - row)
     :west => (row, column)
   }
+}
+
+pub spec fn View.shows(self, floor: Floor, column: Int, row: Int, square: Square) -> Bool {
+  0 <= column < @columns()
+    and 0 <= row < @rows()
+    and floor.at(@x_of(column, row), @y_of(column, row)) == square
+}
+
+pub fn View.at(self, floor: Floor, column: Int, row: Int) -> Square {
+  proved require @is_of(floor)
+  claim (result == :floor) == @shows(floor, column, row, :floor)
+  claim (result == :aisle) == @shows(floor, column, row, :aisle)
+
+  (x, y) = @square(column, row)
+  floor.at(x, y)
 }
 
 // Returns the columns and rows that a place in the hall has in this view.
