@@ -1,6 +1,7 @@
 // All the lanes of booths that would open on one side.
 import ./floor { Floor, Side }
-import ./geometry { Rect }
+import ./geometry { Rect, Shape }
+import ./ground { Ground, is_taken }
 import ./lanes { Smallest }
 import ./tally { Tally }
 import ./view { View }
@@ -69,6 +70,32 @@ pub spec fn Approach.is_measured(self) -> Bool {
   }
 }
 
+// Whether a lane starts at an aisle and ends at the first square that isn't free.
+spec fn is_depth(
+  floor: Floor,
+  places: [Rect?],
+  view: View,
+  mouth: Int,
+  column: Int,
+  depth: Int,
+) -> Bool {
+  if not view.shows(floor, column, mouth - 1, :aisle) { return depth == 0 }
+  (every row in mouth..mouth + depth { view.is_free(floor, places, column, row) })
+    and not view.is_free(floor, places, column, mouth + depth)
+}
+
+// Whether these are the lanes that `ground` has on one side.
+pub spec fn Approach.describes(self, ground: Ground, side: Side) -> Bool {
+  @view.side == side
+    and @view.is_of(ground.floor)
+    and @smallest == Smallest.of(ground.smallest)
+    and every mouth in 0..@view.rows() {
+      every column in 0..@view.columns() {
+        is_depth(ground.floor, ground.places, @view, mouth, column, @depths[mouth][column])
+      }
+    }
+}
+
 // A lane's depth or reach, as it was before a change.
 data Change { mouth: Size, column: Size, was: Size }
 
@@ -109,7 +136,8 @@ pub spec fn Approach.can_restore(self, undo: Undo, earlier: Approach) -> Bool {
 pub fn Undo.new() -> Undo { Undo {} }
 
 // Finds the lanes of an empty hall, and adds the squares that they reach to `tally`.
-pub fn Approach.of(floor: Floor, side: Side, smallest: Smallest, edit tally: Tally) -> Approach {
+pub fn Approach.of(floor: Floor, side: Side, smallest: Shape, edit tally: Tally) -> Approach {
+  claim result.describes(Ground { floor, smallest, places: [] }, side)
   claim result.is_measured()
   claim tally.has_size_of(old tally)
   claim every x: Int, y: Int { tally.at(x, y) == (old tally).at(x, y) + result.share(x, y) }
@@ -123,12 +151,17 @@ pub fn Approach.of(floor: Floor, side: Side, smallest: Smallest, edit tally: Tal
       invariant every row in 0..approach.view.rows() {
         every each in 0..approach.view.columns() {
           if row < mouth or (row == mouth and each < column) {
-            lanes.is_reach(approach.depths[row], smallest, each, approach.reaches[row][each])
+            lanes.is_reach(
+              approach.depths[row],
+              approach.smallest,
+              each,
+              approach.reaches[row][each],
+            )
           }
         }
       }
 
-      reach = lanes.measure(approach.depths[mouth], smallest, column)
+      reach = lanes.measure(approach.depths[mouth], approach.smallest, column)
       approach.set_reach(mouth, column, reach, edit tally)
     }
   }
@@ -137,8 +170,8 @@ pub fn Approach.of(floor: Floor, side: Side, smallest: Smallest, edit tally: Tal
 }
 
 // Finds the lanes and their depths, but not yet their reaches.
-fn Approach.unmeasured(floor: Floor, side: Side, smallest: Smallest) -> Approach {
-  claim result.smallest == smallest
+fn Approach.unmeasured(floor: Floor, side: Side, smallest: Shape) -> Approach {
+  claim result.describes(Ground { floor, smallest, places: [] }, side)
   claim every x: Int, y: Int { result.share(x, y) == 0 }
 
   view = View { side, width: floor.width, height: floor.height() }
@@ -149,7 +182,7 @@ fn Approach.unmeasured(floor: Floor, side: Side, smallest: Smallest) -> Approach
 
   prove depths.size == rows and every mouth in 0..rows {
     depths[mouth].size == columns and every column in 0..columns {
-      is_empty_depth(floor, view, mouth, column, depths[mouth][column])
+      is_depth(floor, [], view, mouth, column, depths[mouth][column])
     }
   }
 
@@ -176,18 +209,18 @@ fn Approach.unmeasured(floor: Floor, side: Side, smallest: Smallest) -> Approach
     }
   }
 
-  Approach { view, smallest, mouths, depths, reaches: List.filled(rows, List.filled(columns, 0)) }
-}
-
-spec fn is_empty_depth(floor: Floor, view: View, mouth: Int, column: Int, depth: Int) -> Bool {
-  if not view.shows(floor, column, mouth - 1, :aisle) { return depth == 0 }
-  (every row in mouth..mouth + depth { view.shows(floor, column, row, :floor) })
-    and not view.shows(floor, column, mouth + depth, :floor)
+  Approach {
+    view,
+    smallest: Smallest.of(smallest),
+    mouths,
+    depths,
+    reaches: List.filled(rows, List.filled(columns, 0)),
+  }
 }
 
 fn empty_depth(floor: Floor, view: View, mouth: Size, column: Size) -> Size {
   proved require view.is_of(floor)
-  claim is_empty_depth(floor, view, mouth, column, result)
+  claim is_depth(floor, [], view, mouth, column, result)
 
   if view.at(floor, column, mouth - 1) != :aisle { return 0 }
   var depth: Size = 0
@@ -202,16 +235,33 @@ fn empty_depth(floor: Floor, view: View, mouth: Size, column: Size) -> Size {
 
 // Ends each lane where it meets `place`, which has to be plain floor, and notes in `undo` how to
 // put them back.
-pub fn Approach.cut(edit self, place: Rect, edit tally: Tally, edit undo: Undo) {
+pub fn Approach.cut(
+  edit self,
+  place: Rect,
+  edit tally: Tally,
+  edit undo: Undo,
+  ground: ProofOnly<Ground>,
+) {
+  proved require @describes(ground, @view.side) and ground.floor.is_all_floor(place)
   proved require @is_measured()
+  claim @describes(ground.adding(place), @view.side)
   claim @is_measured()
   claim @is_tallied(tally, old self, old tally)
   claim @can_restore(undo, old self)
 
   undo.depths.clear()
   undo.reaches.clear()
-  Rect { left, top, right, .. } = @view.turn(place)
+  turned = @view.turn(place)
+  Rect { left, top, right, .. } = turned
   for column in left..right {
+    invariant every row in 0..@view.rows() {
+      every each in 0..@view.columns() {
+        before = (old @depths)[row][each]
+        @depths[row][each]
+          == if left <= each < column and row <= top < row + before { top - row } else { before }
+      }
+    }
+
     invariant @is_measured()
     invariant @is_tallied(tally, old self, old tally)
     invariant @can_restore(undo, old self)
@@ -222,6 +272,66 @@ pub fn Approach.cut(edit self, place: Rect, edit tally: Tally, edit undo: Undo) 
 
     undo.depths.push(Change { mouth, column, was })
     @shorten(mouth, column, top - mouth, edit tally, edit undo.reaches)
+  }
+
+  prove every mouth in 0..@view.rows() {
+    every column in 0..@view.columns() {
+      is_depth(
+        ground.floor,
+        ground.adding(place).places,
+        @view,
+        mouth,
+        column,
+        @depths[mouth][column],
+      )
+    }
+  } by {
+    a_booth_ends_a_lane(
+      ground,
+      @view,
+      place,
+      turned,
+      mouth,
+      column,
+      (old @depths)[mouth][column],
+      @depths[mouth][column],
+    )
+  }
+}
+
+// A lane can only meet a booth at the booth's top, since there's no aisle inside it to start from.
+proof fn a_booth_ends_a_lane(
+  ground: Ground,
+  view: View,
+  place: Rect,
+  turned: Rect,
+  mouth: Size,
+  column: Size,
+  before: Size,
+  after: Size,
+) {
+  require view.is_of(ground.floor) and ground.floor.is_all_floor(place)
+  require every across: Int, down: Int {
+    turned.covers(across, down) == place.covers(view.x_of(across, down), view.y_of(across, down))
+  }
+
+  require is_depth(ground.floor, ground.places, view, mouth, column, before)
+  require after
+    == if turned.left <= column < turned.right and mouth <= turned.top < mouth + before {
+      turned.top - mouth
+    } else {
+      before
+    }
+
+  claim is_depth(ground.floor, ground.adding(place).places, view, mouth, column, after)
+
+  prove if view.shows(ground.floor, column, mouth - 1, :aisle) {
+    not turned.covers(column, mouth - 1)
+  }
+
+  prove every row: Int {
+    view.is_free(ground.floor, ground.adding(place).places, column, row)
+      == (view.is_free(ground.floor, ground.places, column, row) and not turned.covers(column, row))
   }
 }
 

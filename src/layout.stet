@@ -1,5 +1,6 @@
 // Where the booths stand. Only this module can change a Layout, and every Layout keeps the rules.
 import ./geometry { Rect, are_apart }
+import ./ground { Ground }
 import ./hall { Booth, Hall, Separation }
 import ./sites { suits }
 
@@ -48,6 +49,10 @@ pub type Objection =
   | wrong_opening(open_count: Int)
   | overlaps(Booth)
   | too_near(Separation)
+
+pub spec fn Layout.ground(self) -> Ground {
+  Ground { floor: @hall.floor, smallest: @hall.smallest, places: @places }
+}
 
 pub spec fn Layout.is_vacant(self, place: Rect) -> Bool {
   every other in @places {
@@ -146,6 +151,7 @@ pub fn Layout.add(edit self, booth: Booth, place: Rect) fails Objection {
   require booth < @places.size and @places[booth] is none
   claim succeeds == (old self).is_valid(booth, place)
   claim @hall == old @hall
+  claim if succeeds { @ground().is_like((old self).ground().adding(place)) }
   claim if succeeds { @places[booth] == place } else { identical(self, old self) }
   claim every other in 0..@places.size {
     if other != booth { @places[other] == (old @places)[other] }

@@ -64,6 +64,7 @@ fn place_in_order(confirmed: Layout, order: [Booth]) -> Layout {
 
   var layout = confirmed, usable = UsableFloor.of(confirmed)
   for at, booth in order {
+    invariant usable.measures(layout)
     invariant every done in order[..at] {
       done < layout.places.size
         and (layout.places[done] is not none or layout.has_no_room_for(done))

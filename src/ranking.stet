@@ -17,8 +17,10 @@ fn Candidate.order(self) -> (Int, Int, Int, Int, Int, Int) {
   (-@usable_left, @open_count, @exposed, @place.top, @place.left, @place.bottom)
 }
 
-// Returns every valid place, best first. `usable` has to match `layout`, and is left as it was.
+// Returns every valid place, best first.
 pub fn rank(layout: Layout, edit usable: UsableFloor, booth: Booth) -> List<Candidate> {
+  proved require usable.measures(layout)
+  claim usable.measures(layout)
   claim every candidate in result { layout.is_valid(booth, candidate.place) }
   claim every place: Rect {
     if layout.is_valid(booth, place) {
@@ -29,7 +31,11 @@ pub fn rank(layout: Layout, edit usable: UsableFloor, booth: Booth) -> List<Cand
   claim every i in 1..result.size { result[i - 1].usable_left >= result[i].usable_left }
 
   var candidates = List<Candidate>()
-  for place in layout.valid_places(booth) {
+  places = layout.valid_places(booth)
+  for at, place in places {
+    invariant identical(usable.ground, (old usable).ground)
+    invariant candidates.size == at and every i in 0..at { candidates[i].place == places[i] }
+
     candidates.push(Candidate.of(layout, place, usable.left_by(place)))
   }
 
@@ -39,6 +45,8 @@ pub fn rank(layout: Layout, edit usable: UsableFloor, booth: Booth) -> List<Cand
 
 // Returns the place that `rank` would put first, without trying those that can't beat the leader.
 pub fn best(layout: Layout, edit usable: UsableFloor, booth: Booth) -> Rect? {
+  proved require usable.measures(layout)
+  claim usable.measures(layout)
   claim if result is some(place) {
     layout.is_valid(booth, place)
   } else {
@@ -46,7 +54,11 @@ pub fn best(layout: Layout, edit usable: UsableFloor, booth: Booth) -> Rect? {
   }
 
   var leader: Candidate? = none
-  for place in layout.valid_places(booth) {
+  places = layout.valid_places(booth)
+  for at, place in places {
+    invariant identical(usable.ground, (old usable).ground)
+    invariant if leader is some(found) { places.has(found.place) } else { at == 0 }
+
     // At best, a place costs only the usable squares that it stands on.
     hope = Candidate.of(layout, place, usable.squares() - usable.count_in(place))
     if not hope.beats(leader) { continue }

@@ -5,20 +5,31 @@
 // any of the four sides (see lanes.stet). A new booth only shortens the lanes that it crosses, so
 // what it costs can be worked out without looking at the rest of the hall.
 import ./approach { Approach, Undo }
-import ./floor { Floor }
-import ./geometry { Rect }
-import ./lanes { Smallest }
+import ./floor { Floor, Side }
+import ./geometry { Rect, Shape }
+import ./ground { Ground }
 import ./layout { Layout }
 import ./tally { Tally }
 
 pub type UsableFloor {
+  pub readonly ground: ProofOnly<Ground>,  // what this is a measure of
   tally: Tally,
   approaches: List<Approach>,  // by Side
   undos: List<Undo>,           // one for each approach, kept so that a trial needn't allocate
 }
   claim @approaches.size == 4 and @undos.size == 4
   claim every approach in @approaches { approach.is_measured() }
+  claim every at, approach in @approaches { approach.describes(@ground, side_at(at)) }
   claim is_tally_of(@tally, @approaches)
+
+spec fn side_at(at: Int) -> Side {
+  match at {
+    0 => :north
+    1 => :east
+    2 => :south
+    else => :west
+  }
+}
 
 spec fn is_tally_of(tally: Tally, approaches: [Approach]) -> Bool {
   approaches.size == 4 and every x: Int, y: Int {
@@ -30,16 +41,24 @@ spec fn is_tally_of(tally: Tally, approaches: [Approach]) -> Bool {
   }
 }
 
+pub spec fn UsableFloor.measures(self, layout: Layout) -> Bool { @ground.is_like(layout.ground()) }
+
 pub fn UsableFloor.of(layout: Layout) -> UsableFloor {
-  var usable = UsableFloor.of_empty(layout.hall.floor, Smallest.of(layout.hall.smallest))
-  for place in layout.places {
+  claim result.measures(layout)
+
+  var usable = UsableFloor.of_empty(layout.hall.floor, layout.hall.smallest)
+  for at, place in layout.places {
+    invariant usable.ground.is_like(Ground { ..layout.ground(), places: layout.places[..at] })
+
     if place is some(rect) { usable.occupy(rect) }
   }
 
   usable
 }
 
-fn UsableFloor.of_empty(floor: Floor, smallest: Smallest) -> UsableFloor {
+fn UsableFloor.of_empty(floor: Floor, smallest: Shape) -> UsableFloor {
+  claim identical(result.ground, Ground { floor, smallest, places: [] })
+
   var tally = Tally.new(floor.width, floor.height())
   approaches: List<Approach> = [
     Approach.of(floor, :north, smallest, edit tally),
@@ -48,7 +67,12 @@ fn UsableFloor.of_empty(floor: Floor, smallest: Smallest) -> UsableFloor {
     Approach.of(floor, :west, smallest, edit tally),
   ]
 
-  UsableFloor { tally, approaches, undos: List.filled(approaches.size, Undo.new()) }
+  UsableFloor {
+    ground: proof_only(Ground { floor, smallest, places: [] }),
+    tally,
+    approaches,
+    undos: List.filled(approaches.size, Undo.new()),
+  }
 }
 
 pub fn UsableFloor.squares(self) -> Int { @tally.squares }
@@ -68,13 +92,21 @@ pub fn UsableFloor.count_in(self, place: Rect) -> Int {
 
 // Takes away `place`, which has to be plain floor.
 pub fn UsableFloor.occupy(edit self, place: Rect) {
-  claim @undos.size == 4
+  proved require @ground.floor.is_all_floor(place)
+  claim identical(@ground, (old @ground).adding(place))
   claim every side in 0..4 {
     @approaches[side].can_restore(@undos[side], (old @approaches)[side])
   }
 
   for side in 0..4 {
     invariant @undos.size == 4 and is_tally_of(@tally, @approaches)
+    invariant every each in 0..4 {
+      @approaches[each].describes(
+        if each < side { @ground.adding(place) } else { @ground },
+        side_at(each),
+      )
+    }
+
     invariant every each in 0..4 {
       @approaches[each].is_measured()
         and if each < side {
@@ -84,13 +116,16 @@ pub fn UsableFloor.occupy(edit self, place: Rect) {
         }
     }
 
-    @approaches[side].cut(place, edit @tally, edit @undos[side])
+    @approaches[side].cut(place, edit @tally, edit @undos[side], @ground)
   }
+
+  @ground = proof_only(@ground.adding(place))
 }
 
 // How many squares would be usable with a booth at `place`. It leaves everything as it was.
 pub fn UsableFloor.left_by(edit self, place: Rect) -> Int {
-  claim identical(@approaches, old @approaches)
+  proved require @ground.floor.is_all_floor(place)
+  claim identical(@ground, old @ground)
 
   spec before = self
   @occupy(place)
@@ -108,5 +143,6 @@ pub fn UsableFloor.left_by(edit self, place: Rect) -> Int {
     @approaches[side].restore(@undos[side], edit @tally, proof_only(before.approaches[side]))
   }
 
+  @ground = proof_only(before.ground)
   left
 }

@@ -2,6 +2,7 @@
 // A view has columns and rows, where the hall itself has x and y.
 import ./floor { Floor, Side, Square }
 import ./geometry { Rect }
+import ./ground { is_taken }
 
 // `width` and `height` are the hall's.
 pub data View { side: Side, width: Size, height: Size }
@@ -65,6 +66,11 @@ pub spec fn View.shows(self, floor: Floor, column: Int, row: Int, square: Square
     and floor.at(@x_of(column, row), @y_of(column, row)) == square
 }
 
+pub spec fn View.is_free(self, floor: Floor, places: [Rect?], column: Int, row: Int) -> Bool {
+  @shows(floor, column, row, :floor)
+    and not is_taken(places, @x_of(column, row), @y_of(column, row))
+}
+
 pub fn View.at(self, floor: Floor, column: Int, row: Int) -> Square {
   proved require @is_of(floor)
   claim (result == :floor) == @shows(floor, column, row, :floor)
@@ -76,6 +82,10 @@ pub fn View.at(self, floor: Floor, column: Int, row: Int) -> Square {
 
 // Returns the columns and rows that a place in the hall has in this view.
 pub fn View.turn(self, place: Rect) -> Rect {
+  claim every column: Int, row: Int {
+    result.covers(column, row) == place.covers(@x_of(column, row), @y_of(column, row))
+  }
+
   Rect { left, top, right, bottom } = place
   match @side {
     :north => place

@@ -1,0 +1,40 @@
+// What "usable" means, square by square. This is only for claims, and knows nothing about lanes.
+import ./floor { Floor }
+import ./geometry { Rect, Shape }
+
+// A hall's floor, with some booths on it.
+pub spec data Ground { floor: Floor, smallest: Shape, places: List<Rect?> }
+
+pub spec fn Ground.adding(self, place: Rect) -> Ground {
+  Ground { ..self, places: @places + [some(place)] }
+}
+
+pub spec fn is_taken(places: [Rect?], x: Int, y: Int) -> Bool {
+  any place in places { place is some(rect) and rect.covers(x, y) }
+}
+
+// Whether the same squares of the same hall are taken, in whatever order they were.
+pub spec fn Ground.is_like(self, other: Ground) -> Bool {
+  identical(@floor, other.floor)
+    and @smallest == other.smallest
+    and every x: Int, y: Int { is_taken(@places, x, y) == is_taken(other.places, x, y) }
+}
+
+pub spec fn Ground.is_large_enough(self, booth: Rect) -> Bool {
+  (width, height) = (booth.right - booth.left, booth.bottom - booth.top)
+  (width >= @smallest.width and height >= @smallest.height)
+    or (width >= @smallest.height and height >= @smallest.width)
+}
+
+// Whether a booth that's worth renting out could still stand at `booth`.
+pub spec fn Ground.has_room_for(self, booth: Rect) -> Bool {
+  @is_large_enough(booth) and @floor.is_all_floor(booth) and every x: Int, y: Int {
+    if booth.covers(x, y) { not is_taken(@places, x, y) }
+  }
+}
+
+pub spec fn Ground.is_usable(self, x: Int, y: Int) -> Bool {
+  any booth: Rect {
+    booth.covers(x, y) and @has_room_for(booth) and @floor.sides_on_aisles(booth) > 0
+  }
+}
