@@ -2,9 +2,9 @@
 import ./floor { Floor, Side }
 import ./geometry { Rect, Shape }
 import ./ground { Ground, is_taken }
-import ./lanes { Smallest }
+import ./lanes { Bundle, Smallest }
 import ./tally { Tally }
-import ./view { View }
+import ./view { View, a_booth_is_the_same_in_any_view }
 
 // Each grid is by the view's row and column. A lane's depth and reach are kept at its mouth, and
 // any other square has 0 for both.
@@ -462,4 +462,84 @@ spec fn is_set(
             == if row == mouth and each == column { value } else { before[row][each] }
         }
     }
+}
+
+// A lane reaches a square exactly if a booth that opens on this side could cover it.
+pub proof fn reached_means_rentable(
+  approach: Approach,
+  ground: Ground,
+  side: Side,
+  x: Int,
+  y: Int,
+) {
+  require approach.describes(ground, side) and approach.is_measured()
+  claim (approach.share(x, y) > 0) == ground.is_usable_from(side, x, y)
+
+  prove every booth: Rect {
+    if booth.covers(x, y) and ground.has_room_for(booth) and ground.floor.meets_aisle(booth, side) {
+      approach.share(x, y) > 0
+    }
+  } by {
+    a_booth_is_a_bundle(approach, ground, booth, x, y)
+  }
+
+  (column, row) = (approach.view.column_of(x, y), approach.view.row_of(x, y))
+  if approach.share(x, y) > 0 and approach.mouths[row][column] is some(mouth) {
+    prove every bundle: Bundle {
+      if bundle.serves(approach.depths[mouth], approach.smallest, column)
+          and row < mouth + bundle.depth {
+        ground.is_usable_from(side, x, y)
+      }
+    } by {
+      a_bundle_is_a_booth(approach, ground, mouth, bundle, x, y)
+    }
+  }
+}
+
+proof fn a_booth_is_a_bundle(approach: Approach, ground: Ground, booth: Rect, x: Int, y: Int) {
+  require approach.describes(ground, approach.view.side) and approach.is_measured()
+  require booth.covers(x, y)
+    and ground.has_room_for(booth)
+    and ground.floor.meets_aisle(booth, approach.view.side)
+  claim approach.share(x, y) > 0
+
+  view = approach.view
+  turned = view.turn(booth)
+  a_booth_is_the_same_in_any_view(view, ground, turned, booth)
+  (column, row) = (view.column_of(x, y), view.row_of(x, y))
+  prove turned.covers(column, row)
+  prove every each in turned.left..turned.right {
+    approach.depths[turned.top][each] >= turned.bottom - turned.top
+  }
+
+  prove Bundle { first: turned.left, end: turned.right, depth: turned.bottom - turned.top }.serves(
+    approach.depths[turned.top],
+    approach.smallest,
+    column,
+  )
+  prove approach.reaches[turned.top][column] >= turned.bottom - turned.top
+  prove approach.mouths[row][column] == turned.top
+}
+
+proof fn a_bundle_is_a_booth(
+  approach: Approach,
+  ground: Ground,
+  mouth: Size,
+  bundle: Bundle,
+  x: Int,
+  y: Int,
+) {
+  require approach.describes(ground, approach.view.side) and mouth < approach.view.rows()
+  require bundle.serves(approach.depths[mouth], approach.smallest, approach.view.column_of(x, y))
+  require mouth <= approach.view.row_of(x, y) < mouth + bundle.depth
+  claim ground.is_usable_from(approach.view.side, x, y)
+
+  view = approach.view
+  prove approach.depths[mouth][bundle.first] >= bundle.depth
+  prove view.is_free(ground.floor, ground.places, bundle.first, mouth + bundle.depth - 1)
+  turned = Rect { left: bundle.first, top: mouth, right: bundle.end, bottom: mouth + bundle.depth }
+  prove view.has_room_for(ground, turned)
+  booth = view.turn_back(turned)
+  a_booth_is_the_same_in_any_view(view, ground, turned, booth)
+  prove booth.covers(x, y)
 }

@@ -1,5 +1,5 @@
 // What "usable" means, square by square. This is only for claims, and knows nothing about lanes.
-import ./floor { Floor }
+import ./floor { Floor, Side }
 import ./geometry { Rect, Shape }
 
 // A hall's floor, with some booths on it.
@@ -36,5 +36,11 @@ pub spec fn Ground.has_room_for(self, booth: Rect) -> Bool {
 pub spec fn Ground.is_usable(self, x: Int, y: Int) -> Bool {
   any booth: Rect {
     booth.covers(x, y) and @has_room_for(booth) and @floor.sides_on_aisles(booth) > 0
+  }
+}
+
+pub spec fn Ground.is_usable_from(self, side: Side, x: Int, y: Int) -> Bool {
+  any booth: Rect {
+    booth.covers(x, y) and @has_room_for(booth) and @floor.meets_aisle(booth, side)
   }
 }

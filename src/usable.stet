@@ -4,7 +4,7 @@
 // size, stands on free floor and has an open side. Those are the squares that a lane reaches, from
 // any of the four sides (see lanes.stet). A new booth only shortens the lanes that it crosses, so
 // what it costs can be worked out without looking at the rest of the hall.
-import ./approach { Approach, Undo }
+import ./approach { Approach, Undo, reached_means_rentable }
 import ./floor { Floor, Side }
 import ./geometry { Rect, Shape }
 import ./ground { Ground }
@@ -20,6 +20,7 @@ pub type UsableFloor {
   claim @approaches.size == 4 and @undos.size == 4
   claim every approach in @approaches { approach.is_measured() }
   claim every at, approach in @approaches { approach.describes(@ground, side_at(at)) }
+  claim @tally.has_size(@ground.floor.width, @ground.floor.rows.size)
   claim is_tally_of(@tally, @approaches)
 
 spec fn side_at(at: Int) -> Side {
@@ -77,7 +78,11 @@ fn UsableFloor.of_empty(floor: Floor, smallest: Shape) -> UsableFloor {
 
 pub fn UsableFloor.squares(self) -> Int { @tally.squares }
 
-pub fn UsableFloor.has(self, x: Int, y: Int) -> Bool { @tally.has(x, y) }
+pub fn UsableFloor.has(self, x: Int, y: Int) -> Bool {
+  claim result == @ground.is_usable(x, y) by { counted_means_usable(self, x, y) }
+
+  @tally.has(x, y)
+}
 
 pub fn UsableFloor.count_in(self, place: Rect) -> Int {
   var count = 0
@@ -100,6 +105,7 @@ pub fn UsableFloor.occupy(edit self, place: Rect) {
 
   for side in 0..4 {
     invariant @undos.size == 4 and is_tally_of(@tally, @approaches)
+    invariant @tally.has_size(@ground.floor.width, @ground.floor.rows.size)
     invariant every each in 0..4 {
       @approaches[each].describes(
         if each < side { @ground.adding(place) } else { @ground },
@@ -132,6 +138,7 @@ pub fn UsableFloor.left_by(edit self, place: Rect) -> Int {
   left = @tally.squares
   for side in 0..4 {
     invariant @undos.size == 4 and is_tally_of(@tally, @approaches)
+    invariant @tally.has_size(@ground.floor.width, @ground.floor.rows.size)
     invariant every each in 0..4 {
       if each < side {
         identical(@approaches[each], before.approaches[each])
@@ -145,4 +152,14 @@ pub fn UsableFloor.left_by(edit self, place: Rect) -> Int {
 
   @ground = proof_only(before.ground)
   left
+}
+
+proof fn counted_means_usable(usable: UsableFloor, x: Int, y: Int) {
+  require 0 <= x < usable.ground.floor.width and 0 <= y < usable.ground.floor.rows.size
+  claim (usable.tally.at(x, y) > 0) == usable.ground.is_usable(x, y)
+
+  reached_means_rentable(usable.approaches[0], usable.ground, :north, x, y)
+  reached_means_rentable(usable.approaches[1], usable.ground, :east, x, y)
+  reached_means_rentable(usable.approaches[2], usable.ground, :south, x, y)
+  reached_means_rentable(usable.approaches[3], usable.ground, :west, x, y)
 }

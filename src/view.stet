@@ -2,7 +2,7 @@
 // A view has columns and rows, where the hall itself has x and y.
 import ./floor { Floor, Side, Square }
 import ./geometry { Rect }
-import ./ground { is_taken }
+import ./ground { Ground, is_taken }
 
 // `width` and `height` are the hall's.
 pub data View { side: Side, width: Size, height: Size }
@@ -82,6 +82,8 @@ pub fn View.at(self, floor: Floor, column: Int, row: Int) -> Square {
 
 // Returns the columns and rows that a place in the hall has in this view.
 pub fn View.turn(self, place: Rect) -> Rect {
+  require place.right <= @width and place.bottom <= @height
+  claim result.right <= @columns() and result.bottom <= @rows()
   claim every column: Int, row: Int {
     result.covers(column, row) == place.covers(@x_of(column, row), @y_of(column, row))
   }
@@ -92,5 +94,61 @@ pub fn View.turn(self, place: Rect) -> Rect {
     :east => Rect { left: top, top: @width - right, right: bottom, bottom: @width - left }
     :south => Rect { left, top: @height - bottom, right, bottom: @height - top }
     :west => Rect { left: top, top: left, right: bottom, bottom: right }
+  }
+}
+
+// The place in the hall that has these columns and rows.
+pub spec fn View.turn_back(self, turned: Rect) -> Rect {
+  require turned.right <= @columns() and turned.bottom <= @rows()
+
+  Rect { left, top, right, bottom } = turned
+  match @side {
+    :north => turned
+    :east => Rect { left: @width - bottom, top: left, right: @width - top, bottom: right }
+    :south => Rect { left, top: @height - bottom, right, bottom: @height - top }
+    :west => Rect { left: top, top: left, right: bottom, bottom: right }
+  }
+}
+
+// Whether a booth could stand in these columns and rows, and open at the top.
+pub spec fn View.has_room_for(self, ground: Ground, turned: Rect) -> Bool {
+  ground.is_large_enough(turned) and every column in turned.left..turned.right {
+    @shows(ground.floor, column, turned.top - 1, :aisle)
+      and every row in turned.top..turned.bottom {
+        @is_free(ground.floor, ground.places, column, row)
+      }
+  }
+}
+
+pub proof fn a_booth_is_the_same_in_any_view(
+  view: View,
+  ground: Ground,
+  turned: Rect,
+  booth: Rect,
+) {
+  require view.is_of(ground.floor)
+    and turned.right <= view.columns()
+    and turned.bottom <= view.rows()
+  require booth == view.turn_back(turned)
+  claim view.has_room_for(ground, turned)
+    == (ground.has_room_for(booth) and ground.floor.meets_aisle(booth, view.side))
+
+  prove if view.has_room_for(ground, turned) {
+    every x: Int, y: Int {
+      if booth.covers(x, y) {
+        view.is_free(ground.floor, ground.places, view.column_of(x, y), view.row_of(x, y))
+      }
+    }
+  }
+
+  prove if view.has_room_for(ground, turned) { ground.has_room_for(booth) } by { cases view.side }
+  prove if view.has_room_for(ground, turned) { ground.floor.meets_aisle(booth, view.side) } by {
+    cases view.side
+  }
+
+  prove if ground.has_room_for(booth) and ground.floor.meets_aisle(booth, view.side) {
+    view.has_room_for(ground, turned)
+  } by {
+    cases view.side
   }
 }
