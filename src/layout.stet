@@ -54,6 +54,11 @@ pub spec fn Layout.ground(self) -> Ground {
   Ground { floor: @hall.floor, smallest: @hall.smallest, places: @places }
 }
 
+// How many squares of the hall would be usable with one more booth, at `place`.
+pub spec fn Layout.usable_left_by(self, place: Rect) -> Int {
+  @ground().adding(place).usable_squares()
+}
+
 pub spec fn Layout.is_vacant(self, place: Rect) -> Bool {
   every other in @places {
     if other is some(rect) { not share_a_square(rect, place) }
@@ -79,6 +84,13 @@ pub spec fn Layout.is_valid(self, booth: Booth, place: Rect) -> Bool {
     and suits(@hall.floor, request, place)
     and @is_vacant(place)
     and every separation in @hall.separations { @keeps(separation, booth, place) }
+}
+
+// Whether `place` is valid, and no valid place leaves more usable floor.
+pub spec fn Layout.is_best(self, booth: Booth, place: Rect) -> Bool {
+  @is_valid(booth, place) and every other: Rect {
+    if @is_valid(booth, other) { @usable_left_by(other) <= @usable_left_by(place) }
+  }
 }
 
 pub spec fn Layout.has_no_room_for(self, booth: Booth) -> Bool {

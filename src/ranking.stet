@@ -1,5 +1,6 @@
 // Ranks the valid places for a booth by the usable floor that they leave.
 import ./geometry { Rect }
+import ./ground { a_booth_costs_its_own_squares, like_grounds_leave_as_much }
 import ./hall { Booth }
 import ./layout { Layout }
 import ./usable { UsableFloor }
@@ -29,13 +30,27 @@ pub fn rank(layout: Layout, edit usable: UsableFloor, booth: Booth) -> List<Cand
   }
 
   claim every i in 1..result.size { result[i - 1].usable_left >= result[i].usable_left }
+  claim every candidate in result {
+    candidate.usable_left == layout.usable_left_by(candidate.place)
+  }
+
+  // No place is ranked above one that leaves more usable floor.
+  claim every lower in 0..result.size {
+    every higher in 0..lower {
+      layout.usable_left_by(result[higher].place) >= layout.usable_left_by(result[lower].place)
+    }
+  }
 
   var candidates = List<Candidate>()
   places = layout.valid_places(booth)
   for at, place in places {
     invariant identical(usable.ground, (old usable).ground)
     invariant candidates.size == at and every i in 0..at { candidates[i].place == places[i] }
+    invariant every candidate in candidates {
+      candidate.usable_left == layout.usable_left_by(candidate.place)
+    }
 
+    proof like_grounds_leave_as_much(usable.ground, layout.ground(), place)
     candidates.push(Candidate.of(layout, place, usable.left_by(place)))
   }
 
@@ -48,7 +63,7 @@ pub fn best(layout: Layout, edit usable: UsableFloor, booth: Booth) -> Rect? {
   proved require usable.measures(layout)
   claim usable.measures(layout)
   claim if result is some(place) {
-    layout.is_valid(booth, place)
+    layout.is_best(booth, place)
   } else {
     layout.has_no_room_for(booth)
   }
@@ -57,7 +72,16 @@ pub fn best(layout: Layout, edit usable: UsableFloor, booth: Booth) -> Rect? {
   places = layout.valid_places(booth)
   for at, place in places {
     invariant identical(usable.ground, (old usable).ground)
-    invariant if leader is some(found) { places.has(found.place) } else { at == 0 }
+    invariant if leader is some(found) {
+      places.has(found.place)
+        and found.usable_left == layout.usable_left_by(found.place)
+        and every tried in places[..at] { layout.usable_left_by(tried) <= found.usable_left }
+    } else {
+      at == 0
+    }
+
+    proof like_grounds_leave_as_much(usable.ground, layout.ground(), place)
+    proof a_booth_costs_its_own_squares(usable.ground, place)
 
     // At best, a place costs only the usable squares that it stands on.
     hope = Candidate.of(layout, place, usable.squares() - usable.count_in(place))
@@ -75,7 +99,7 @@ fn Candidate.beats(self, leader: Candidate?) -> Bool {
 }
 
 fn Candidate.of(layout: Layout, place: Rect, usable_left: Int) -> Candidate {
-  claim result.place == place
+  claim result.place == place and result.usable_left == usable_left
 
   open_count = layout.hall.floor.open_count(place)
   Candidate { place, usable_left, open_count, exposed: exposed_length(layout, place) }

@@ -54,3 +54,16 @@ pub fn Tally.remove(edit self, x: Int, y: Int) {
   count -= 1
   if count == 0 { @squares -= 1 }
 }
+
+pub spec fn Tally.reached_in_row(self, y: Int, width: Int) -> Int {
+  range_list(0, width).count(x => @at(x, y) > 0)
+}
+
+pub proof fn squares_are_counted(tally: Tally, width: Size, height: Size) {
+  require tally.has_size(width, height)
+  claim tally.squares == range_list(0, height).sum(y => tally.reached_in_row(y, width))
+
+  prove every y in 0..height {
+    tally.counts[y].count(count => count > 0) == tally.reached_in_row(y, width)
+  }
+}

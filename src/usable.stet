@@ -9,7 +9,7 @@ import ./floor { Floor, Side }
 import ./geometry { Rect, Shape }
 import ./ground { Ground }
 import ./layout { Layout }
-import ./tally { Tally }
+import ./tally { Tally, squares_are_counted }
 
 pub type UsableFloor {
   pub readonly ground: ProofOnly<Ground>,  // what this is a measure of
@@ -76,7 +76,11 @@ fn UsableFloor.of_empty(floor: Floor, smallest: Shape) -> UsableFloor {
   }
 }
 
-pub fn UsableFloor.squares(self) -> Int { @tally.squares }
+pub fn UsableFloor.squares(self) -> Int {
+  claim result == @ground.usable_squares() by { the_total_is_the_usable_floor(self) }
+
+  @tally.squares
+}
 
 pub fn UsableFloor.has(self, x: Int, y: Int) -> Bool {
   claim result == @ground.is_usable(x, y) by { counted_means_usable(self, x, y) }
@@ -85,9 +89,17 @@ pub fn UsableFloor.has(self, x: Int, y: Int) -> Bool {
 }
 
 pub fn UsableFloor.count_in(self, place: Rect) -> Int {
+  claim result == @ground.usable_in(place)
+
   var count = 0
   for y in place.top..place.bottom {
+    invariant count
+      == range_list(place.top, y).sum(row => @ground.usable_in_row(row, place.left, place.right))
+
+    spec above = count
     for x in place.left..place.right {
+      invariant count == above + @ground.usable_in_row(y, place.left, x)
+
       if @has(x, y) { count += 1 }
     }
   }
@@ -131,11 +143,12 @@ pub fn UsableFloor.occupy(edit self, place: Rect) {
 // How many squares would be usable with a booth at `place`. It leaves everything as it was.
 pub fn UsableFloor.left_by(edit self, place: Rect) -> Int {
   proved require @ground.floor.is_all_floor(place)
+  claim result == @ground.adding(place).usable_squares()
   claim identical(@ground, old @ground)
 
   spec before = self
   @occupy(place)
-  left = @tally.squares
+  left = @squares()
   for side in 0..4 {
     invariant @undos.size == 4 and is_tally_of(@tally, @approaches)
     invariant @tally.has_size(@ground.floor.width, @ground.floor.rows.size)
@@ -162,4 +175,18 @@ proof fn counted_means_usable(usable: UsableFloor, x: Int, y: Int) {
   reached_means_rentable(usable.approaches[1], usable.ground, :east, x, y)
   reached_means_rentable(usable.approaches[2], usable.ground, :south, x, y)
   reached_means_rentable(usable.approaches[3], usable.ground, :west, x, y)
+}
+
+proof fn the_total_is_the_usable_floor(usable: UsableFloor) {
+  claim usable.tally.squares == usable.ground.usable_squares()
+
+  (width, height) = (usable.ground.floor.width, usable.ground.floor.rows.size)
+  squares_are_counted(usable.tally, width, height)
+  prove every y in 0..height {
+    usable.tally.reached_in_row(y, width) == usable.ground.usable_in_row(y, 0, width)
+  } by {
+    prove every x in 0..width { (usable.tally.at(x, y) > 0) == usable.ground.is_usable(x, y) } by {
+      counted_means_usable(usable, x, y)
+    }
+  }
 }
