@@ -2,7 +2,7 @@
 import ./geometry { Rect, are_apart }
 import ./ground { Ground }
 import ./hall { Booth, Hall, Separation }
-import ./sites { suits }
+import ./sites { has_no_repeats, suits }
 
 pub type Layout {
   pub readonly hall: Hall,
@@ -15,6 +15,7 @@ pub type Layout {
   claim every row in @owners { row.size == @hall.floor.width }
 
   claim @suitable.size == @hall.requests.size
+  claim every places in @suitable { has_no_repeats(places.value) }
   claim every booth, places in @suitable {
     every place: Rect {
       places.value.has(place) == suits(@hall.floor, @hall.requests[booth], place)
@@ -154,7 +155,19 @@ pub fn Layout.is_free(self, x: Int, y: Int) -> Bool {
   @hall.floor.at(x, y) == :floor and @owners[y][x] is none
 }
 
-pub fn Layout.booked_squares(self) -> Int { @places.sum(place => place?.area() else 0) }
+pub spec fn Layout.booked_area(self) -> Int {
+  @places.sum(place => if place is some(rect) {
+    (rect.right - rect.left) * (rect.bottom - rect.top)
+  } else {
+    0
+  })
+}
+
+pub fn Layout.booked_squares(self) -> Int {
+  claim result == @booked_area()
+
+  @places.sum(place => place?.area() else 0)
+}
 
 pub fn Layout.is_complete(self) -> Bool { @places.all(place => place is not none) }
 
@@ -261,6 +274,7 @@ pub fn Layout.would_break(self, separation: Separation, booth: Booth, place: Rec
 pub fn Layout.valid_places(self, booth: Booth) -> List<Rect> {
   require booth < @places.size
   claim every place: Rect { result.has(place) == @is_valid(booth, place) }
+  claim has_no_repeats(result)
 
   separations = @hall.separations.filter(separation => separation.other_than(booth) is not none)
   @suitable[booth].value.filter(place => {

@@ -10,16 +10,45 @@ spec fn turns_nobody_away_needlessly(layout: Layout) -> Bool {
   }
 }
 
+// Whether `after` is `before` once `booth` has taken a best place, or has found none.
+spec fn is_turn(before: Layout, booth: Booth, after: Layout) -> Bool {
+  after.builds_on(before)
+    and booth < after.places.size
+    and (every other, place in before.places { other == booth or after.places[other] == place })
+    and if after.places[booth] is some(place) {
+      before.is_best(booth, place)
+    } else {
+      before.has_no_room_for(booth)
+    }
+}
+
+// Whether `end` comes from `start` by giving each booth in `order` its turn.
+spec fn takes_turns(start: Layout, order: [Booth], end: Layout) -> Bool {
+  last = order.last() else return identical(end, start)
+  any before: Layout {
+    takes_turns(start, order[..order.size - 1], before) and is_turn(before, last, end)
+  }
+}
+
 pub fn plan(confirmed: Layout) -> Layout {
   claim result.builds_on(confirmed)
   claim turns_nobody_away_needlessly(result)
+  claim any order: List<Booth> { takes_turns(confirmed, order, result) }
+
+  // The plan is the one in which the hardest go first, unless starting again booked more floor.
+  claim if place_in_order(confirmed, hardest_first(confirmed)) returns first_try {
+    identical(result, first_try) or result.booked_area() > first_try.booked_area()
+  }
 
   var order = hardest_first(confirmed)
   var best = place_in_order(confirmed, order)
+  spec first_try = best
 
   // Let those who were crowded out go first, for as long as that books more floor.
   while order.any(booth => is_crowded_out(confirmed, best, booth)) {
     invariant best.builds_on(confirmed) and turns_nobody_away_needlessly(best)
+    invariant any earlier: List<Booth> { takes_turns(confirmed, earlier, best) }
+    invariant identical(best, first_try) or best.booked_area() > first_try.booked_area()
     invariant every booth, place in confirmed.places {
       if place is none { order.has(booth) }
     }
@@ -40,12 +69,23 @@ fn is_crowded_out(confirmed: Layout, layout: Layout, booth: Booth) -> Bool {
 
 // The requests with the fewest places go first, or the others would use those places up.
 fn hardest_first(confirmed: Layout) -> List<Booth> {
-  claim every booth, place in confirmed.places {
-    if place is none { result.has(booth) }
+  claim every booth, place in confirmed.places { result.has(booth) == (place is none) }
+
+  claim every later in 0..result.size {
+    every earlier in 0..later {
+      (confirmed.valid_places(result[earlier]).size, result[earlier])
+        < (confirmed.valid_places(result[later]).size, result[later])
+    }
   }
 
   var waiting = List<Booth>(), choices = List.filled(confirmed.places.size, 0)
   for booth, place in confirmed.places {
+    invariant every later in 0..waiting.size {
+      waiting[later] < booth and every earlier in 0..later { waiting[earlier] < waiting[later] }
+    }
+
+    invariant every each in waiting { choices[each] == confirmed.valid_places(each).size }
+
     if place is none {
       waiting.push(booth)
       choices[booth] = confirmed.valid_places(booth).size
@@ -58,6 +98,7 @@ fn hardest_first(confirmed: Layout) -> List<Booth> {
 // Gives each booth in turn its best place.
 fn place_in_order(confirmed: Layout, order: [Booth]) -> Layout {
   claim result.builds_on(confirmed)
+  claim takes_turns(confirmed, order, result)
   claim every booth in order {
     result.places[booth] is not none or result.has_no_room_for(booth)
   }
@@ -65,17 +106,28 @@ fn place_in_order(confirmed: Layout, order: [Booth]) -> Layout {
   var layout = confirmed, usable = UsableFloor.of(confirmed)
   for at, booth in order {
     invariant usable.measures(layout)
+    invariant takes_turns(confirmed, order[..at], layout)
     invariant every done in order[..at] {
       done < layout.places.size
         and (layout.places[done] is not none or layout.has_no_room_for(done))
     }
 
-    place = ranking.best(layout, edit usable, booth) else continue
     spec before = layout
-    layout.add(booth, place) catch _ { panic("the best place is a valid one") }
+    take_turn(edit layout, edit usable, booth)
     proof more_booths_make_no_room(before, layout)
-    usable.occupy(place)
+    prove identical(order[..at + 1][..at], order[..at])
   }
 
   layout
+}
+
+fn take_turn(edit layout: Layout, edit usable: UsableFloor, booth: Booth) {
+  require booth < layout.places.size and layout.places[booth] is none
+  proved require usable.measures(layout)
+  claim usable.measures(layout)
+  claim is_turn(old layout, booth, layout)
+
+  place = ranking.best(layout, edit usable, booth) else return
+  layout.add(booth, place) catch _ { panic("the best place is a valid one") }
+  usable.occupy(place)
 }

@@ -29,6 +29,7 @@ pub fn rank(layout: Layout, edit usable: UsableFloor, booth: Booth) -> List<Cand
     }
   }
 
+  claim result.all_distinct(candidate => candidate.place)
   claim every i in 1..result.size { result[i - 1].usable_left >= result[i].usable_left }
   claim every candidate in result {
     candidate.usable_left == layout.usable_left_by(candidate.place)

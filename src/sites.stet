@@ -15,10 +15,13 @@ pub spec fn suits(floor: Floor, request: Request, place: Rect) -> Bool {
     }
 }
 
+pub spec fn has_no_repeats(places: [Rect]) -> Bool { places.all_distinct(place => place) }
+
 // Returns the suitable places for each request. Most halls rent out only a few kinds of booth, so
 // requests of one kind share a search.
 pub fn for_each_request(floor: Floor, requests: [Request]) -> List<Frozen<List<Rect>>> {
   claim result.size == requests.size
+  claim every places in result { has_no_repeats(places.value) }
   claim every booth, places in result {
     every place: Rect {
       places.value.has(place) == suits(floor, requests[booth], place)
@@ -40,6 +43,7 @@ pub fn for_each_request(floor: Floor, requests: [Request]) -> List<Frozen<List<R
 
 pub fn suitable(floor: Floor, request: Request) -> List<Rect> {
   claim every place: Rect { result.has(place) == suits(floor, request, place) }
+  claim has_no_repeats(result)
 
   (width, height) = (request.shape.width, request.shape.height)
   upright = of_size(floor, width, height, request.opening)
@@ -58,10 +62,13 @@ fn of_size(floor: Floor, width: Length, height: Length, opening: Opening) -> Lis
     result.has(place) == is_site(floor, width, height, opening, place)
   }
 
+  claim has_no_repeats(result)
+
   var places = List<Rect>()
   if width > floor.width or height > floor.height() { return places }
   for top in 0..floor.height() - height + 1 {
     for left in 0..floor.width - width + 1 {
+      invariant has_no_repeats(places)
       invariant every place: Rect {
         places.has(place)
           == ((place.top < top or (place.top == top and place.left < left))
