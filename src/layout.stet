@@ -133,8 +133,25 @@ pub fn Layout.empty(take hall: Hall) -> Layout {
 // A confirmed booth that breaks a rule.
 pub data BadConfirmation { booth: Booth, objection: Objection }
 
+spec fn confirmations_keep_the_rules(hall: Hall) -> Bool {
+  (every booth, request in hall.requests {
+    if request.confirmed is some(place) {
+      suits(hall.floor, request, place) and every earlier in 0..booth {
+        not (hall.requests[earlier].confirmed is some(other) and share_a_square(other, place))
+      }
+    }
+  })
+    and every separation in hall.separations {
+      if hall.requests[separation.asker].confirmed is some(asker)
+          and hall.requests[separation.rival].confirmed is some(rival) {
+        are_apart(asker, rival, separation.distance)
+      }
+    }
+}
+
 // Returns the layout that has just the confirmed booths.
 pub fn Layout.confirmed(hall: Hall) -> Layout {
+  claim succeeds == confirmations_keep_the_rules(hall)
   claim if succeeds {
     result.hall == hall
       and every booth, request in hall.requests { result.places[booth] == request.confirmed }
@@ -142,6 +159,18 @@ pub fn Layout.confirmed(hall: Hall) -> Layout {
 
   var layout = Layout.empty(hall)
   for booth, request in hall.requests {
+    invariant layout.hall == hall and every each, place in layout.places {
+      place == if each < booth { hall.requests[each].confirmed } else { none }
+    }
+
+    invariant every later in 0..booth {
+      every earlier in 0..later {
+        not (layout.places[earlier] is some(a)
+          and layout.places[later] is some(b)
+          and share_a_square(a, b))
+      }
+    }
+
     place = request.confirmed else continue
     layout.add(booth, place) catch objection { fail BadConfirmation { booth, objection } }
   }
