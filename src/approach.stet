@@ -146,7 +146,6 @@ pub fn Approach.of(floor: Floor, side: Side, smallest: Shape, edit tally: Tally)
   spec unmeasured = approach
   for mouth in 0..approach.view.rows() {
     for column in 0..approach.view.columns() {
-      invariant approach.has_hall_of(unmeasured) and identical(approach.depths, unmeasured.depths)
       invariant approach.is_tallied(tally, unmeasured, old tally)
       invariant every row in 0..approach.view.rows() {
         every each in 0..approach.view.columns() {
@@ -179,12 +178,6 @@ fn Approach.unmeasured(floor: Floor, side: Side, smallest: Shape) -> Approach {
   depths = List.filled_by(rows, row => {
     List.filled_by(columns, column => empty_depth(floor, view, row, column))
   })
-
-  prove depths.size == rows and every mouth in 0..rows {
-    depths[mouth].size == columns and every column in 0..columns {
-      is_depth(floor, [], view, mouth, column, depths[mouth][column])
-    }
-  }
 
   var mouths: List<List<Size?>> = List.filled(rows, List.filled(columns, none))
   for row in 0..rows {
@@ -262,8 +255,6 @@ pub fn Approach.cut(
       }
     }
 
-    invariant @is_measured()
-    invariant @is_tallied(tally, old self, old tally)
     invariant @can_restore(undo, old self)
 
     mouth = @mouths[top][column] else continue
@@ -324,15 +315,6 @@ proof fn a_booth_ends_a_lane(
     }
 
   claim is_depth(ground.floor, ground.adding(place).places, view, mouth, column, after)
-
-  prove if view.shows(ground.floor, column, mouth - 1, :aisle) {
-    not turned.covers(column, mouth - 1)
-  }
-
-  prove every row: Int {
-    view.is_free(ground.floor, ground.adding(place).places, column, row)
-      == (view.is_free(ground.floor, ground.places, column, row) and not turned.covers(column, row))
-  }
 }
 
 // Shortens a lane, and measures it again along with each that could have shared a booth with it.
@@ -414,9 +396,7 @@ pub fn Approach.restore(edit self, undo: Undo, edit tally: Tally, earlier: Proof
 
   prove identical(@depths, earlier.depths)
   for at, change in reverse undo.reaches {
-    invariant @has_hall_of(earlier) and identical(@depths, earlier.depths)
     invariant @leads_back(undo.reaches[..at], @reaches, earlier.reaches)
-    invariant @is_tallied(tally, old self, old tally)
 
     @set_reach(change.mouth, change.column, change.was, edit tally)
   }
@@ -506,19 +486,10 @@ proof fn a_booth_is_a_bundle(approach: Approach, ground: Ground, booth: Rect, x:
   view = approach.view
   turned = view.turn(booth)
   a_booth_is_the_same_in_any_view(view, ground, turned, booth)
-  (column, row) = (view.column_of(x, y), view.row_of(x, y))
-  prove turned.covers(column, row)
-  prove every each in turned.left..turned.right {
-    approach.depths[turned.top][each] >= turned.bottom - turned.top
-  }
 
-  prove Bundle { first: turned.left, end: turned.right, depth: turned.bottom - turned.top }.serves(
-    approach.depths[turned.top],
-    approach.smallest,
-    column,
-  )
-  prove approach.reaches[turned.top][column] >= turned.bottom - turned.top
-  prove approach.mouths[row][column] == turned.top
+  // The lanes under the booth are a bundle, so the square's lane reaches the booth's far end.
+  bundle = Bundle { first: turned.left, end: turned.right, depth: turned.bottom - turned.top }
+  prove bundle.serves(approach.depths[turned.top], approach.smallest, view.column_of(x, y))
 }
 
 proof fn a_bundle_is_a_booth(
@@ -535,11 +506,7 @@ proof fn a_bundle_is_a_booth(
   claim ground.is_usable_from(approach.view.side, x, y)
 
   view = approach.view
-  prove approach.depths[mouth][bundle.first] >= bundle.depth
-  prove view.is_free(ground.floor, ground.places, bundle.first, mouth + bundle.depth - 1)
   turned = Rect { left: bundle.first, top: mouth, right: bundle.end, bottom: mouth + bundle.depth }
-  prove view.has_room_for(ground, turned)
   booth = view.turn_back(turned)
   a_booth_is_the_same_in_any_view(view, ground, turned, booth)
-  prove booth.covers(x, y)
 }

@@ -63,7 +63,6 @@ pub proof fn like_grounds_leave_as_much(a: Ground, b: Ground, place: Rect) {
   claim a.adding(place).usable_squares() == b.adding(place).usable_squares()
 
   (first, second) = (a.adding(place), b.adding(place))
-  prove first.is_like(second)
   like_grounds_measure_alike(first, second)
 }
 
@@ -74,8 +73,6 @@ pub proof fn like_grounds_measure_alike(a: Ground, b: Ground) {
   prove every booth: Rect { a.has_room_for(booth) == b.has_room_for(booth) }
   prove every y in 0..a.floor.rows.size {
     a.usable_in_row(y, 0, a.floor.width) == b.usable_in_row(y, 0, a.floor.width)
-  } by {
-    count_same(range_list(0, a.floor.width), x => a.is_usable(x, y), x => b.is_usable(x, y))
   }
 }
 

@@ -48,11 +48,7 @@ pub fn measure(depths: [Size], smallest: Smallest, lane: Size) -> Size {
 
   var first = lane, end = lane + 1, reach = depths[lane]
   while reach >= smallest.short {
-    invariant first <= lane < end and end - first <= smallest.long and reach <= depths[lane]
-    invariant if reach > 0 {
-      0 <= first and end <= depths.size and every each in first..end { depths[each] >= reach }
-    }
-
+    // No narrower bundle is large enough, and none that's as wide is deeper.
     invariant every bundle: Bundle {
       if bundle.serves(depths, smallest, lane) {
         bundle.end - bundle.first >= end - first and bundle.depth <= reach
@@ -109,10 +105,7 @@ pub proof fn far_lane_keeps_its_reach(
   require (lane < first or lane >= end) and is_reach(before, smallest, lane, reach)
   claim is_reach(after, smallest, lane, reach)
 
-  prove every bundle: Bundle {
-    if bundle.serves(after, smallest, lane) { bundle.serves(before, smallest, lane) }
-  }
-
+  // A narrow bundle that has this lane can't also have the shortened one.
   prove every bundle: Bundle {
     if bundle.serves(before, smallest, lane) and bundle.end - bundle.first <= smallest.long {
       bundle.serves(after, smallest, lane)

@@ -42,13 +42,10 @@ pub fn plan(confirmed: Layout) -> Layout {
 
   var order = hardest_first(confirmed)
   var best = place_in_order(confirmed, order)
-  spec first_try = best
 
   // Let those who were crowded out go first, for as long as that books more floor.
   while order.any(booth => is_crowded_out(confirmed, best, booth)) {
     invariant best.builds_on(confirmed) and turns_nobody_away_needlessly(best)
-    invariant any earlier: List<Booth> { takes_turns(confirmed, earlier, best) }
-    invariant identical(best, first_try) or best.booked_area() > first_try.booked_area()
     invariant every booth, place in confirmed.places {
       if place is none { order.has(booth) }
     }
@@ -84,8 +81,6 @@ fn hardest_first(confirmed: Layout) -> List<Booth> {
       waiting[later] < booth and every earlier in 0..later { waiting[earlier] < waiting[later] }
     }
 
-    invariant every each in waiting { choices[each] == confirmed.valid_places(each).size }
-
     if place is none {
       waiting.push(booth)
       choices[booth] = confirmed.valid_places(booth).size
@@ -105,8 +100,6 @@ fn place_in_order(confirmed: Layout, order: [Booth]) -> Layout {
 
   var layout = confirmed, usable = UsableFloor.of(confirmed)
   for at, booth in order {
-    invariant usable.measures(layout)
-    invariant takes_turns(confirmed, order[..at], layout)
     invariant every done in order[..at] {
       done < layout.places.size
         and (layout.places[done] is not none or layout.has_no_room_for(done))
@@ -115,7 +108,6 @@ fn place_in_order(confirmed: Layout, order: [Booth]) -> Layout {
     spec before = layout
     take_turn(edit layout, edit usable, booth)
     proof more_booths_make_no_room(before, layout)
-    prove identical(order[..at + 1][..at], order[..at])
   }
 
   layout

@@ -45,11 +45,7 @@ pub fn rank(layout: Layout, edit usable: UsableFloor, booth: Booth) -> List<Cand
   var candidates = List<Candidate>()
   places = layout.valid_places(booth)
   for at, place in places {
-    invariant identical(usable.ground, (old usable).ground)
     invariant candidates.size == at and every i in 0..at { candidates[i].place == places[i] }
-    invariant every candidate in candidates {
-      candidate.usable_left == layout.usable_left_by(candidate.place)
-    }
 
     proof like_grounds_leave_as_much(usable.ground, layout.ground(), place)
     candidates.push(Candidate.of(layout, place, usable.left_by(place)))
@@ -72,7 +68,6 @@ pub fn best(layout: Layout, edit usable: UsableFloor, booth: Booth) -> Rect? {
   var leader: Candidate? = none
   places = layout.valid_places(booth)
   for at, place in places {
-    invariant identical(usable.ground, (old usable).ground)
     invariant if leader is some(found) {
       places.has(found.place)
         and found.usable_left == layout.usable_left_by(found.place)

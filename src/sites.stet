@@ -68,7 +68,6 @@ fn of_size(floor: Floor, width: Length, height: Length, opening: Opening) -> Lis
   if width > floor.width or height > floor.height() { return places }
   for top in 0..floor.height() - height + 1 {
     for left in 0..floor.width - width + 1 {
-      invariant has_no_repeats(places)
       invariant every place: Rect {
         places.has(place)
           == ((place.top < top or (place.top == top and place.left < left))

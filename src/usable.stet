@@ -93,9 +93,6 @@ pub fn UsableFloor.count_in(self, place: Rect) -> Int {
 
   var count = 0
   for y in place.top..place.bottom {
-    invariant count
-      == range_list(place.top, y).sum(row => @ground.usable_in_row(row, place.left, place.right))
-
     spec above = count
     for x in place.left..place.right {
       invariant count == above + @ground.usable_in_row(y, place.left, x)
@@ -116,22 +113,11 @@ pub fn UsableFloor.occupy(edit self, place: Rect) {
   }
 
   for side in 0..4 {
-    invariant @undos.size == 4 and is_tally_of(@tally, @approaches)
-    invariant @tally.has_size(@ground.floor.width, @ground.floor.rows.size)
     invariant every each in 0..4 {
       @approaches[each].describes(
         if each < side { @ground.adding(place) } else { @ground },
         side_at(each),
       )
-    }
-
-    invariant every each in 0..4 {
-      @approaches[each].is_measured()
-        and if each < side {
-          @approaches[each].can_restore(@undos[each], (old @approaches)[each])
-        } else {
-          identical(@approaches[each], (old @approaches)[each])
-        }
     }
 
     @approaches[side].cut(place, edit @tally, edit @undos[side], @ground)
@@ -150,16 +136,6 @@ pub fn UsableFloor.left_by(edit self, place: Rect) -> Int {
   @occupy(place)
   left = @squares()
   for side in 0..4 {
-    invariant @undos.size == 4 and is_tally_of(@tally, @approaches)
-    invariant @tally.has_size(@ground.floor.width, @ground.floor.rows.size)
-    invariant every each in 0..4 {
-      if each < side {
-        identical(@approaches[each], before.approaches[each])
-      } else {
-        @approaches[each].can_restore(@undos[each], before.approaches[each])
-      }
-    }
-
     @approaches[side].restore(@undos[side], edit @tally, proof_only(before.approaches[side]))
   }
 

@@ -140,15 +140,4 @@ pub proof fn a_booth_is_the_same_in_any_view(
       }
     }
   }
-
-  prove if view.has_room_for(ground, turned) { ground.has_room_for(booth) } by { cases view.side }
-  prove if view.has_room_for(ground, turned) { ground.floor.meets_aisle(booth, view.side) } by {
-    cases view.side
-  }
-
-  prove if ground.has_room_for(booth) and ground.floor.meets_aisle(booth, view.side) {
-    view.has_room_for(ground, turned)
-  } by {
-    cases view.side
-  }
 }
