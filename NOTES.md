@@ -23,7 +23,8 @@
 - A booth's number is its position among the file's booths, so adding requests at the end renumbers
   nobody. A request that isn't placed leaves its number unused.
 - Of the places that leave as much usable floor, the one with the fewest open sides ranks first,
-  then the one that borders the least free floor, then the northmost, and then the westmost.
+  then the one that borders the least free floor, then the northmost, then the westmost, and then
+  the one whose long side runs east to west.
 - Of requests with equally many valid places, the one that's earlier in the file goes first.
 - A request may be smaller than `smallest`, and may then use scrap.
 - The edge of the drawing is a wall, not an aisle. Every `=` counts as an aisle, whether or not it

@@ -103,14 +103,29 @@ Proved, for every hall as it has been read:
 - Each booth has the size and the open sides that were asked for, counting only sides whose whole
   length meets an aisle.
 - Every separation is kept, whichever of the two booths asked for it.
-- A plan has each confirmed booth where it was confirmed.
+- Confirmed booths are refused only if they break one of those rules, and a plan has each of them
+  where it was confirmed.
 - A request is left out only if the finished plan has no valid place for it.
-- A ranking has every valid place and no other, in order of the usable floor measured for each.
+- A square is counted as usable exactly if a booth of the `smallest` size or more could still cover
+  it and have an open side. src/ground.stet has that definition.
+- A ranking has every valid place once, and no other. Each place's score is the usable floor that it
+  would leave, and none is ranked above one that leaves more.
+- Each new booth took, on its turn, a place that left as much usable floor as any it could have had.
+- In the first try, the requests with the fewest valid places go first, and of those with equally
+  many, the earlier in the file. The plan is that first try, or else it books more floor.
 
-Only tested:
-- Measuring the usable floor, that the planner takes the best-ranked place, and which kind of reason
-  a refusal gives. These are checked against a slow model on random halls.
-- Reading the file, and all that's printed: the drawing, the frontage, the totals, the wording of
-  the reasons and the output of `confirm`.
+The proofs start from the hall that was read, and stop at the plan or the ranking that's handed over
+to be printed. They're about runs that finish, and don't say that a plan is the best possible.
+
+Only tested, against a slow model on random halls. Small ones are up to 10x8, with 6 requests and a
+`smallest` of up to 3x3, and large ones up to 32x20, with 14 requests and up to 6x6. Both have
+confirmed booths, and requests with several rivals.
+- On small halls: which of two places that leave as much floor ranks first and is taken, who goes
+  first when the planner starts again, and when it stops.
+- On both: reading the file, every word of why a request is left out, and all that the three
+  commands print, including the drawing, the frontage, the totals and "New scrap".
+
+The messages for bad input, and how the tables line up, are tested only on fixed cases. A script
+checks the built program's drawing and totals for a hall of 300x300.
 
 Overflow and indexes are checked at run time where they aren't proved safe.
