@@ -84,3 +84,9 @@ test "a damaged file is read or refused, and never panics" (position: u16, symbo
   rest = if symbol is some(new) { "{new}{sample[at + 1..]}" } else { "" }
   _ = mistake_in("{sample[..at]}{rest}")
 }
+
+test "a row that's drawn further in isn't slid back under the others" {
+  // As drawn, only half of the floor's north side meets the aisle.
+  expect mistake_in("floor\n====\n  ....\n  ....\nend\nbooth A; 4x2; open 1")
+    == "3: this row isn't indented like the first; draw what's outside the hall as #"
+}
