@@ -90,3 +90,24 @@ test "a row that's drawn further in isn't slid back under the others" {
   expect mistake_in("floor\n====\n  ....\n  ....\nend\nbooth A; 4x2; open 1")
     == "3: this row isn't indented like the first; draw what's outside the hall as #"
 }
+
+const margins: List<Text> = ["", " ", "  ", "\t", " \t", "\u{A0}", "\u{3000}"]
+
+test "a floor is read exactly if its rows line up" (seed: u64, usual: u8, picks: [(u8, u8); 8]) {
+  floor = model.random_hall(seed, :small).floor
+  var text = "floor\n", indents = Set<Text>()
+  for y, row in floor.rows {
+    // One row in eight is drawn with a margin of its own.
+    (before, after) = picks[y]
+    indent = margins[Int(if before % 8 == 7 { before } else { usual }) % margins.size]
+    squares = row.map(square => model.symbol(square)).join("")
+    text.add("{indent}{squares}{margins[Int(after) % margins.size]}\n")
+    indents.add(indent)
+  }
+
+  if indents.size == 1 {
+    expect parse("{text}end").floor == floor
+  } else {
+    expect parse("{text}end") fails Mistake { .. }
+  }
+}
