@@ -42,7 +42,8 @@ booth Wonka;     4x3; open 4
 ```
 
 - Between `floor` and `end`, `.` is floor, `=` is an aisle and `#` is a column or a wall. North is
-  up. Elsewhere, a line that begins with `#` is a comment.
+  up. The rows have to be equally long and indented alike, so draw what's outside the hall as `#`.
+  Elsewhere, a line that begins with `#` is a comment.
 - `smallest` is the smallest booth that's worth renting out, 2x2 if you leave it out. Free floor is
   *usable* if a booth of that size or more could cover it and have an open side. The rest is *scrap*.
 - A `booth` has a name, a size, which may be turned either way, and its open sides. `open 2` is

@@ -17,8 +17,8 @@ pub fn Mistake.text(self) -> Text {
 // A separation whose rival may be further down the file.
 data Wish { asker: Booth, rival: Text, distance: Length }
 
-// A floor whose `end` hasn't come yet.
-data Drawing { line: Int, rows: List<List<Square>> = [] }
+// A floor whose `end` hasn't come yet. `indent` is the space before each of its rows.
+data Drawing { line: Int, indent: Text = "", rows: List<List<Square>> = [] }
 
 // What the lines so far have said.
 data Draft {
@@ -32,9 +32,7 @@ data Draft {
 
 pub fn parse(text: Str) -> Hall {
   var draft = Draft {}
-  for index, line in text.trim_prefix("\u{FEFF}").lines() {
-    draft.read_line(unicode.trim(line), index + 1)
-  }
+  for index, line in text.trim_prefix("\u{FEFF}").lines() { draft.read_line(line, index + 1) }
 
   if draft.drawing is some(drawing) {
     fail Mistake { line: drawing.line, message: "this floor has no `end`" }
@@ -60,9 +58,11 @@ pub fn with_confirmations(text: Str, layout: Layout) -> Text {
   lines.join("\n")
 }
 
-fn Draft.read_line(edit self, text: Str, line: Int) {
+fn Draft.read_line(edit self, untrimmed: Str, line: Int) {
+  (indent, rest) = unicode.split_prefix_where(untrimmed, letter => letter.is_space())
+  text = unicode.trim(rest)
   if edit @drawing is some(drawing) {
-    if text != "end" { return drawing.add_row(text, line) }
+    if text != "end" { return drawing.add_row(indent, text, line) }
     @floor = Floor.of_rows(drawing.rows) else fail Mistake { line, message: "the floor is empty" }
     @drawing = none
     return
@@ -83,7 +83,7 @@ fn Draft.read_line(edit self, text: Str, line: Int) {
   }
 }
 
-fn Drawing.add_row(edit self, text: Str, line: Int) {
+fn Drawing.add_row(edit self, indent: Str, text: Str, line: Int) {
   row = text.char_list().map(symbol => {
     Square.all.first_where(square => square.symbol == symbol) else fail Mistake {
       line,
@@ -93,6 +93,14 @@ fn Drawing.add_row(edit self, text: Str, line: Int) {
 
   if row.is_empty() {
     fail Mistake { line, message: "a row of the floor can't be blank" }
+  }
+
+  if @rows.is_empty() { @indent = indent }
+  if indent != @indent {
+    fail Mistake {
+      line,
+      message: "this row isn't indented like the first; draw what's outside the hall as #",
+    }
   }
 
   if @rows.first() is some(first) and first.size != row.size {
