@@ -111,3 +111,8 @@ test "a floor is read exactly if its rows line up" (seed: u64, usual: u8, picks:
     expect parse("{text}end") fails Mistake { .. }
   }
 }
+
+test "a comment can't hide the confirmed booth on the next line" {
+  expect mistake_in("floor\n==\n..\n..\nend\n# Paid.\rbooth A; 2x2; open 1; at A2:B3\n")
+    == "6: this line has a line break in it; end each line with LF or CR LF"
+}
