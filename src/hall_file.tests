@@ -116,3 +116,18 @@ test "a comment can't hide the confirmed booth on the next line" {
   expect mistake_in("floor\n==\n..\n..\nend\n# Paid.\rbooth A; 2x2; open 1; at A2:B3\n")
     == "6: this line has a line break in it; end each line with LF or CR LF"
 }
+
+test "no line is lost after a comment, however that ends" (seed: u64, pick: u8) {
+  // These are all that Unicode's rules for breaking lines say must end one.
+  ending = each("\n", "\r\n", "\r", "\u{B}", "\u{C}", "\u{85}", "\u{2028}", "\u{2029}")
+  var hall = model.random_hall(seed, :small)
+  booth = Int(pick) % hall.requests.size
+  start = "booth {hall.requests[booth].name};"
+  text = model.file_of(hall).replace(start, "# Paid;\tsee the file.{ending}{start}")
+  if ending.ends_with("\n") {
+    for edit request in hall.requests[booth..] { request.line += 1 }
+    expect parse(text) == hall
+  } else {
+    expect parse(text) fails Mistake { .. }
+  }
+}
