@@ -31,6 +31,8 @@
   leads anywhere.
 - Names are unique, ignoring case, and can't have a `;` or a control character.
 - A file is refused whole, with the line, if a confirmed booth breaks a rule or a rival isn't in it.
+- Lines end with LF or CR LF. A file is refused if a line, even a comment, has another kind of line
+  break in the middle of it.
 - A rival with no place restricts nobody.
 - `options` lists 10 places unless `--top` says otherwise, and refuses a confirmed booth.
 - `confirm` leaves the requests that it can't place as they were, and `plan` says why.

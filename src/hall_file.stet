@@ -61,6 +61,13 @@ pub fn with_confirmations(text: Str, layout: Layout) -> Text {
 fn Draft.read_line(edit self, untrimmed: Str, line: Int) {
   (indent, rest) = unicode.split_prefix_where(untrimmed, letter => letter.is_space())
   text = unicode.trim(rest)
+  if text.char_list().any(letter => is_line_break(letter)) {
+    fail Mistake {
+      line,
+      message: "this line has a line break in it; end each line with LF or CR LF",
+    }
+  }
+
   if edit @drawing is some(drawing) {
     if text != "end" { return drawing.add_row(indent, text, line) }
     @floor = Floor.of_rows(drawing.rows) else fail Mistake { line, message: "the floor is empty" }
@@ -184,6 +191,11 @@ fn parse_wish(text: Str, asker: Booth) -> Wish? {
   ("from", rival) = first_word(rest) else return none
   if rival.is_empty() { return none }
   Wish { asker, rival, distance: try geometry.parse_length(number) }
+}
+
+// An editor may start a new line at any of these, so what follows one wouldn't look like a comment.
+fn is_line_break(letter: Char) -> Bool {
+  letter is '\r' | '\u{B}' | '\u{C}' | '\u{85}' | '\u{2028}' | '\u{2029}'
 }
 
 // Returns the first word, and the text after it.
