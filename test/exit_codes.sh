@@ -15,7 +15,10 @@ expect_exit 0 plan hall > out
 expect_exit 0 --help > out
 expect_exit 2 plan missing 2> err
 expect_exit 2 2> err
-if [ -w /dev/full ]; then expect_exit 3 confirm hall > /dev/full 2> err; fi
+if [ -w /dev/full ]; then
+  expect_exit 3 confirm hall > /dev/full 2> err
+  expect_exit 3 --help > /dev/full 2> err
+fi
 
 echo 'booth B; 2x2; open 1' >> hall
 expect_exit 1 plan - < hall > out
