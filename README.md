@@ -9,7 +9,8 @@ leaving scraps of floor that nobody could use. `stet build` builds it as tmp/mai
 
 It never changes a file. Send `confirm` to a new one, since the shell empties its target first. A
 file named `-` is standard input. The exit code is 0 if everything asked for has a place, 1 if a
-request has none, 2 for bad input and 3 if the output couldn't be written.
+request has none, 2 for bad input and 3 if the output couldn't be written. A closed pipe ends it
+quietly with 141.
 
 ## A hall's file
 

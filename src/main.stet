@@ -91,8 +91,21 @@ fn report_error(exit: Exit, message: Str) -> u8 {
   io.report(exit.code, "booths: {system.unquoted_line(message)}")
 }
 
+// Prints `output`, and returns `code` unless some of it was lost.
+fn finish(output: Str, code: u8) -> u8 {
+  io.with_stdout(add => add(output)) catch e {
+    return report_error(:lost_output, "the output is incomplete: {e}")
+  }
+
+  code
+}
+
 fn main() -> u8 {
-  command = cli.read<Command>("booths") catch e { return cli.report(e) }
+  command = cli.read<Command>("booths", prints_help: false) catch e {
+    if e.reason != :help { return cli.report(e) }
+    return finish(e.help.map(line => "{line.unquoted()}\n").join(""), 0)
+  }
+
   outcome = run(command) catch e {
     return report_error(:bad_input, match e {
       Mistake(mistake) => mistake.text()
@@ -100,9 +113,5 @@ fn main() -> u8 {
     })
   }
 
-  io.with_stdout(add => add(outcome.output)) catch e {
-    return report_error(:lost_output, "the output is incomplete: {e}")
-  }
-
-  outcome.exit.code
+  finish(outcome.output, outcome.exit.code)
 }
