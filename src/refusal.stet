@@ -1,5 +1,5 @@
 // Explains why a booth can't be placed.
-import ./geometry { Rect }
+import ./geometry { Rect, Shape }
 import ./hall { Booth, Hall, Opening, Request, SideCount }
 import ./layout { BadConfirmation, Layout }
 import ./sites
@@ -7,15 +7,30 @@ import ./sites
 // Names the first of these that leaves a request with no place: the floor itself, the other booths,
 // or its rivals.
 pub fn of_request(layout: Layout, booth: Booth) -> Text {
+  of_its_kind(layout, booth) else rivals_are_near(layout, booth)
+}
+
+// Explains each request that has no place, in the file's order. A waiting list has few kinds of
+// booth, so requests of one kind share a search.
+pub fn of_all_unplaced(layout: Layout) -> List<(Booth, Text)> {
+  var reasons = List<(Booth, Text)>(), by_kind = Map<(Shape, Opening), Text?>()
+  for booth, request in layout.hall.requests {
+    if layout.places[booth] is not none { continue }
+
+    common =
+      by_kind.get_or_insert_by((request.shape, request.opening), () => of_its_kind(layout, booth))
+    reasons.push((booth, common else rivals_are_near(layout, booth)))
+  }
+
+  reasons
+}
+
+// Why no booth of this size and opening has a place, or none if a free place suits one.
+fn of_its_kind(layout: Layout, booth: Booth) -> Text? {
   suitable = layout.suitable[booth].value
   if suitable.is_empty() { return floor_is_unsuitable(layout.hall, booth) }
-
-  vacant = suitable.filter(place => layout.occupant(place) is none)
-  if vacant.is_empty() {
-    places_are_taken(layout, suitable)
-  } else {
-    rivals_are_near(layout, booth, vacant)
-  }
+  if suitable.any(place => layout.occupant(place) is none) { return none }
+  places_are_taken(layout, suitable)
 }
 
 fn floor_is_unsuitable(hall: Hall, booth: Booth) -> Text {
@@ -57,7 +72,8 @@ fn occupants(layout: Layout, place: Rect) -> List<Booth> {
   booths
 }
 
-fn rivals_are_near(layout: Layout, booth: Booth, vacant: [Rect]) -> Text {
+fn rivals_are_near(layout: Layout, booth: Booth) -> Text {
+  vacant = layout.suitable[booth].value.filter(place => layout.occupant(place) is none)
   var limits = List<Text>()
   for separation in layout.hall.separations {
     rival = separation.other_than(booth) else continue

@@ -40,6 +40,15 @@ test "only the rivals that are in the way are named" {
     == "The 3 free places that suit it are too near a rival. It has to be at least 3 from B (confirmed)."
 }
 
+test "a reason is only shared by requests that it's true of" (seed: u64, scale: model.Scale) {
+  // With one size, the waiting requests differ just in their open sides and their rivals.
+  var hall = model.random_hall(seed, scale)
+  shape = hall.requests[0].shape
+  for booth in model.waiting(hall) { hall.requests[booth].shape = shape }
+
+  _ = checked_reasons(hall)
+}
+
 fn listed(items: [Text], conjunction: Str) -> Text {
   var text = ""
   for at, item in items {
@@ -127,16 +136,15 @@ fn model_reasons(hall: Hall, places: [Rect?], booth: Booth) -> List<Text> {
 // Returns the plan's reasons, once each has been compared with the model's.
 fn checked_reasons(hall: Hall) -> List<Text> {
   layout = planner.plan(Layout.confirmed(hall))
-  var reasons = List<Text>()
-  for booth, place in layout.places {
-    if place is not none { continue }
-
-    given = of_request(layout, booth)
+  reasons = of_all_unplaced(layout)
+  expect reasons.map(((booth, _)) => booth)
+    == model.waiting(hall).filter(booth => layout.places[booth] is none)
+  for (booth, given) in reasons {
     expect model_reasons(hall, layout.places, booth).has(given)
-    reasons.push(given)
+    expect given == of_request(layout, booth)
   }
 
-  reasons
+  reasons.map(((_, given)) => given)
 }
 
 test "a reason's counts, places, names and distances are the model's" (

@@ -39,10 +39,8 @@ fn placed(layout: Layout) -> Text {
 
 fn not_placed(layout: Layout) -> Text {
   var text = ""
-  for booth, request in layout.hall.requests {
-    if layout.places[booth] is none {
-      text.add("  {booth + 1}. {describe(request)}\n    {refusal.of_request(layout, booth)}\n")
-    }
+  for (booth, reason) in refusal.of_all_unplaced(layout) {
+    text.add("  {booth + 1}. {describe(layout.hall.requests[booth])}\n    {reason}\n")
   }
 
   if text.is_empty() { "" } else { "Not placed:\n{text}" }
