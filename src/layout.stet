@@ -98,6 +98,19 @@ pub spec fn Layout.has_no_room_for(self, booth: Booth) -> Bool {
   every place: Rect { not @is_valid(booth, place) }
 }
 
+pub spec fn Layout.turns_nobody_away_needlessly(self) -> Bool {
+  every booth, place in @places {
+    if place is none { @has_no_room_for(booth) }
+  }
+}
+
+// Whether each confirmed booth stands where it was confirmed.
+pub spec fn Layout.keeps_confirmations(self) -> Bool {
+  every booth, request in @hall.requests {
+    if request.confirmed is not none { @places[booth] == request.confirmed }
+  }
+}
+
 // Whether this is the same hall as `earlier`, with each of its booths still in the same place.
 pub spec fn Layout.builds_on(self, earlier: Layout) -> Bool {
   identical(@hall, earlier.hall) and every booth, place in earlier.places {
@@ -119,7 +132,7 @@ pub proof fn booths_never_overlap(layout: Layout, first: Booth, second: Booth, x
   claim first == second
 }
 
-pub fn Layout.empty(take hall: Hall) -> Layout {
+fn Layout.empty(take hall: Hall) -> Layout {
   claim result.hall == old hall
   claim every place in result.places { place is none }
 

@@ -38,6 +38,8 @@ fn read_text(file: cli.FileOrDash) -> Text {
 }
 
 fn confirmed_layout(text: Str) -> Layout {
+  claim if succeeds { result.keeps_confirmations() }
+
   hall = hall_file.parse(text)
   Layout.confirmed(hall) catch bad {
     fail Mistake {
@@ -48,6 +50,8 @@ fn confirmed_layout(text: Str) -> Layout {
 }
 
 fn list_options(confirmed: Layout, name: Str, top: Top) -> Outcome {
+  proved require confirmed.keeps_confirmations()
+
   booth = confirmed.hall.find(name)
     else fail Mistake { line: none, message: "there's no booth named {name}" }
 

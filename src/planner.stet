@@ -4,12 +4,6 @@ import ./layout { Layout, more_booths_make_no_room }
 import ./ranking
 import ./usable { UsableFloor }
 
-spec fn turns_nobody_away_needlessly(layout: Layout) -> Bool {
-  every booth, place in layout.places {
-    if place is none { layout.has_no_room_for(booth) }
-  }
-}
-
 // Whether `after` is `before` once `booth` has taken a best place, or has found none.
 spec fn is_turn(before: Layout, booth: Booth, after: Layout) -> Bool {
   after.builds_on(before)
@@ -32,7 +26,7 @@ spec fn takes_turns(start: Layout, order: [Booth], end: Layout) -> Bool {
 
 pub fn plan(confirmed: Layout) -> Layout {
   claim result.builds_on(confirmed)
-  claim turns_nobody_away_needlessly(result)
+  claim result.turns_nobody_away_needlessly()
   claim any order: List<Booth> { takes_turns(confirmed, order, result) }
 
   // The plan is the one in which the hardest go first, unless starting again booked more floor.
@@ -45,7 +39,7 @@ pub fn plan(confirmed: Layout) -> Layout {
 
   // Let those who were crowded out go first, for as long as that books more floor.
   while order.any(booth => is_crowded_out(confirmed, best, booth)) {
-    invariant best.builds_on(confirmed) and turns_nobody_away_needlessly(best)
+    invariant best.builds_on(confirmed) and best.turns_nobody_away_needlessly()
     invariant every booth, place in confirmed.places {
       if place is none { order.has(booth) }
     }

@@ -7,12 +7,16 @@ import ./sites
 // Names the first of these that leaves a request with no place: the floor itself, the other booths,
 // or its rivals.
 pub fn of_request(layout: Layout, booth: Booth) -> Text {
+  proved require layout.has_no_room_for(booth)
+
   of_its_kind(layout, booth) else rivals_are_near(layout, booth)
 }
 
 // Explains each request that has no place, in the file's order. A waiting list has few kinds of
 // booth, so requests of one kind share a search.
 pub fn of_all_unplaced(layout: Layout) -> List<(Booth, Text)> {
+  proved require layout.turns_nobody_away_needlessly()
+
   var reasons = List<(Booth, Text)>(), by_kind = Map<(Shape, Opening), Text?>()
   for booth, request in layout.hall.requests {
     if layout.places[booth] is not none { continue }

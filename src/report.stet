@@ -10,6 +10,8 @@ import ./refusal
 import ./usable { UsableFloor }
 
 pub fn plan(layout: Layout) -> Text {
+  proved require layout.keeps_confirmations() and layout.turns_nobody_away_needlessly()
+
   usable = UsableFloor.of(layout)
   sections = [
     drawing.draw(layout, usable),
@@ -38,6 +40,8 @@ fn placed(layout: Layout) -> Text {
 }
 
 fn not_placed(layout: Layout) -> Text {
+  proved require layout.turns_nobody_away_needlessly()
+
   var text = ""
   for (booth, reason) in refusal.of_all_unplaced(layout) {
     text.add("  {booth + 1}. {describe(layout.hall.requests[booth])}\n    {reason}\n")
@@ -59,6 +63,8 @@ fn totals(layout: Layout, usable: UsableFloor) -> Text {
 
 // Lists the best `top` places for a booth.
 pub fn options(layout: Layout, booth: Booth, top: Int) -> Text {
+  proved require layout.keeps_confirmations()
+
   var usable = UsableFloor.of(layout)
   candidates = ranking.rank(layout, edit usable, booth)
   var rows: List<List<Text>> = [["Rank", "Place", "Usable left", "New scrap", "Frontage"]]
