@@ -1,14 +1,25 @@
 # Notes
 
 ## Open questions about the spec
+- **May a booth be given a worse place, so that its rival fits too?** Here it may not. Each takes
+  the place that leaves the most usable floor, so a nearly empty hall can turn a rival away. Put
+  `.....#..#.....` twice under an aisle, and ask for two 2x2 booths 6 apart: one takes the niche and
+  the other is refused, though both would fit at the ends. Confirming one of them gets round it. The
+  alternative is to try a new booth's lower-ranked places, which is slower and may leave more scrap.
 - **Is "two open sides" exactly two, or at least two?** Corners and islands are usually priced
   apart, so `open 2` is exactly two. A request that would take more says `open 2+`.
+  Any two will do, so it may get two opposite sides and not a corner.
+- **Which side of a booth faces the aisle?** Here either may, so `6x2; open 1` can get a frontage of
+  2. The alternative is that the first number is the frontage.
 - **What makes floor usable?** Here, a free square is usable if a booth of the hall's smallest size
   or larger could still cover it and have an open side. Any other free square is scrap.
+  There's no largest size, so a strip 2 wide and 30 deep counts as usable. A limit on depth would
+  call its far end scrap.
 - **How is the distance from a rival measured?** Here, in a straight line between the nearest points
   of the two booths, in squares. It's never more than the walk between them.
 - **Who goes without when the hall is full?** The spec gives no priority, so it isn't first come,
-  first served. To guarantee a booth, confirm it.
+  first served. To guarantee a booth, confirm it. Of two tries, the one that books more floor
+  wins, so one large booth can displace two small ones. The alternative is to count exhibitors.
 
 ## Rules that must always hold
 1. No two booths share a square, and no booth stands on an aisle, a column or outside the hall.

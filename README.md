@@ -92,11 +92,12 @@ Of 126 squares of floor: 51 booked, 74 usable, 1 scrap (no use to a booth of 2x2
 
 The requests with the fewest valid places go first, and each takes the place that leaves the most
 usable floor. If some are crowded out, it starts again with those first, for as long as that books
-more floor. This is a heuristic, so another arrangement may fit more. `options` ranks a request's
-places among the confirmed booths alone.
+more floor. This is a heuristic, so another arrangement may fit more, especially if there are rivals.
+`options` ranks a request's places among the confirmed booths alone.
 
 A hall of 300x300 squares with 3,000 requests takes a few seconds, and one of 1,000x1,000 with 5,000
-about a minute.
+a minute or two. Many rivals or a large `smallest` slow it down: the first takes about 25 seconds if
+each request names 50 rivals.
 
 ## What's proved and what's tested
 
@@ -127,7 +128,9 @@ confirmed booths, and requests with several rivals.
 - On both: reading the file, every word of why a request is left out, and all that the three
   commands print, including the drawing, the frontage, the totals and "New scrap".
 
-The messages for bad input, and how the tables line up, are tested only on fixed cases. A script
-checks the built program's drawing and totals for a hall of 300x300.
+Random files also check that a floor is refused unless its rows line up, and that a comment never
+hides the line after it. The messages for bad input, and how the tables line up, are tested only on
+fixed cases. On halls of 300x300, scripts check the built program's drawing and totals, and that it
+explains a waiting list of 10,000 alike requests about as fast as it plans them.
 
 Overflow and indexes are checked at run time where they aren't proved safe.
