@@ -4,8 +4,8 @@
 - **May a booth be given a worse place, so that its rival fits too?** Here it may not. Each takes
   the place that leaves the most usable floor, so a nearly empty hall can turn a rival away. Put
   `.....#..#.....` twice under an aisle, and ask for two 2x2 booths 6 apart: one takes the niche and
-  the other is refused, though both would fit at the ends. Confirming one of them gets round it. The
-  alternative is to try a new booth's lower-ranked places, which is slower and may leave more scrap.
+  the other is refused, though both would fit at the ends. An `at` for one of them gets round it.
+  The alternative is to try a booth's lower-ranked places, which is slower and may leave more scrap.
 - **Is "two open sides" exactly two, or at least two?** Corners and islands are usually priced
   apart, so `open 2` is exactly two. A request that would take more says `open 2+`.
   Any two will do, so it may get two opposite sides and not a corner.
