@@ -6,20 +6,6 @@
   `.....#..#.....` twice under an aisle, and ask for two 2x2 booths 6 apart: one takes the niche and
   the other is refused, though both would fit at the ends. An `at` for one of them gets round it.
   The alternative is to try a booth's lower-ranked places, which is slower and may leave more scrap.
-- **Is "two open sides" exactly two, or at least two?** Corners and islands are usually priced
-  apart, so `open 2` is exactly two. A request that would take more says `open 2+`.
-  Any two will do, so it may get two opposite sides and not a corner.
-- **Which side of a booth faces the aisle?** Here either may, so `6x2; open 1` can get a frontage of
-  2. The alternative is that the first number is the frontage.
-- **What makes floor usable?** Here, a free square is usable if a booth of the hall's smallest size
-  or larger could still cover it and have an open side. Any other free square is scrap.
-  There's no largest size, so a strip 2 wide and 30 deep counts as usable. A limit on depth would
-  call its far end scrap.
-- **How is the distance from a rival measured?** Here, in a straight line between the nearest points
-  of the two booths, in squares. It's never more than the walk between them.
-- **Who goes without when the hall is full?** The spec gives no priority, so it isn't first come,
-  first served. To guarantee a booth, confirm it. Of two tries, the one that books more floor
-  wins, so one large booth can displace two small ones. The alternative is to count exhibitors.
 
 ## Rules that must always hold
 1. No two booths share a square, and no booth stands on an aisle, a column or outside the hall.
@@ -31,6 +17,12 @@
 6. No place is ranked above one that leaves more usable floor.
 
 ## Other rules
+- `open 2` is exactly two sides, and any two, so it may get opposite sides and not a corner.
+- Either side of a booth may face the aisle, so `6x2; open 1` can get a frontage of 2.
+- Usable floor has no limit on depth, so a strip 2 wide and 30 deep counts.
+- Distance is a straight line between the nearest points of two booths, and not the walk.
+- A full hall isn't first come, first served. Floor booked decides between tries, since floor is
+  what's rented, so one large booth can displace two small ones.
 - A booth's number is its position among the file's booths, so adding requests at the end renumbers
   nobody. A request that isn't placed leaves its number unused.
 - Of the places that leave as much usable floor, the one with the fewest open sides ranks first,
