@@ -56,6 +56,41 @@ test "plan draws the booths, lists their frontage and explains the rest" with sc
   })
 }
 
+const niche = """
+  smallest 2x2
+  floor
+  ==============
+  .....#..#.....
+  .....#..#.....
+  end
+  booth Acme; 2x2; open 1
+  booth Globex; 2x2; open 1; 6 from Acme
+
+  """
+
+test "a booth gives up the best place so that its rival fits too" with scenarios {
+  with_tool(() => {
+    expect run_command("plan -", input: niche) == CommandResult {
+      stdout: """
+           A B C D E F G H I J K L M N
+        1  = = = = = = = = = = = = = =
+        2  2 2 . . . # . . # 1 1 . . .
+        3  2 2 . . . # . . # 1 1 . . .
+
+        Each booth's squares show its number.  = aisle  # column  . usable  x scrap
+
+        No.  Exhibitor  Size  Place  Status  Frontage
+          1  Acme       2x2   J2:K3  new     2 (north 2)
+          2  Globex     2x2   A2:B3  new     2 (north 2)
+
+        Placed 2 of 2 booths.
+        Of 24 squares of floor: 8 booked, 16 usable, 0 scrap (no use to a booth of 2x2 or more).
+
+        """,
+    }
+  })
+}
+
 test "an island's frontage has all four sides" with scenarios {
   hall = "floor\n=====\n=...=\n=...=\n=====\nend\nbooth A; 2x3; open 4"
   with_tool(() => {
