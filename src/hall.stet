@@ -46,6 +46,12 @@ pub data Hall {
     each.asker < requests.size and each.rival < requests.size and each.asker != each.rival
   }
 
+pub spec fn Hall.are_rivals(self, a: Booth, b: Booth) -> Bool {
+  any each in @separations {
+    (each.asker == a and each.rival == b) or (each.asker == b and each.rival == a)
+  }
+}
+
 pub fn Hall.find(self, name: Str) -> Booth? {
   key = unicode.name_key(name)
   @requests.find_where(request => unicode.name_key(request.name) == key)

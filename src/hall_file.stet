@@ -47,6 +47,7 @@ pub fn parse(text: Str) -> Hall {
 // Returns `text`, the file that `layout`'s hall came from, with an `at` added for each new booth.
 pub fn with_confirmations(text: Str, layout: Layout) -> Text {
   proved require layout.keeps_confirmations() and layout.turns_nobody_away_needlessly()
+  proved require layout.turns_nobody_away_for_a_rival()
 
   var lines: List<Text> = text.split('\n').map(line => copy line)
   for booth, request in layout.hall.requests {

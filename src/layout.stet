@@ -104,6 +104,38 @@ pub spec fn Layout.turns_nobody_away_needlessly(self) -> Bool {
   }
 }
 
+// Whether `rival` is a rival of `booth`'s that has a place, and isn't confirmed.
+pub spec fn Layout.may_move_for(self, booth: Booth, rival: Booth) -> Bool {
+  @hall.are_rivals(booth, rival)
+    and @places[rival] is not none
+    and @hall.requests[rival].confirmed is none
+}
+
+// Whether this has places for both `booth` and `rival`, and is otherwise the same as `earlier`.
+pub spec fn Layout.fits_both(self, earlier: Layout, booth: Booth, rival: Booth) -> Bool {
+  identical(@hall, earlier.hall) and every each, place in @places {
+    if each == booth or each == rival { place is not none } else { place == earlier.places[each] }
+  }
+}
+
+// Every Layout keeps the rules, so this covers each valid way to place the two.
+pub spec fn Layout.has_no_room_by_moving(self, booth: Booth, rival: Booth) -> Bool {
+  every other: Layout { not other.fits_both(self, booth, rival) }
+}
+
+pub spec fn Layout.has_no_rival_to_move(self, booth: Booth) -> Bool {
+  every rival in 0..@places.size {
+    if @may_move_for(booth, rival) { @has_no_room_by_moving(booth, rival) }
+  }
+}
+
+// Whether nobody is left out who'd fit if just one of their unconfirmed rivals moved.
+pub spec fn Layout.turns_nobody_away_for_a_rival(self) -> Bool {
+  every booth, place in @places {
+    if place is none { @has_no_rival_to_move(booth) }
+  }
+}
+
 // Whether each confirmed booth stands where it was confirmed.
 pub spec fn Layout.keeps_confirmations(self) -> Bool {
   every booth, request in @hall.requests {

@@ -31,14 +31,44 @@ pub fn random_hall(seed: u64, scale: Scale) -> Hall {
   var hall = Hall { floor, smallest: random_shape(edit rng, scale), requests, separations }
   thirds_confirmed = rng.below(3)
   for booth in 0..count {
-    if rng.below(3) >= thirds_confirmed { continue }
-    places = valid_places(hall, confirmed_places(hall), booth)
-    if not places.is_empty() {
-      hall.requests[booth].confirmed = places[rng.below(places.size)]
-    }
+    if rng.below(3) < thirds_confirmed { confirm_anywhere(edit rng, edit hall, booth) }
   }
 
   hall
+}
+
+// A small hall in which most requests would fit but for their rivals, as few of `random_hall`'s do.
+pub fn hall_of_rivals(seed: u64) -> Hall {
+  var rng = random.new(seed)
+  var hall = random_hall(seed, :small)
+  (width, height) = (6 + rng.below(5), 3 + rng.below(4))
+  aisle = rng.below(height)
+  rows = List.filled_by(height, y => List.filled_by(width, _ => match rng.below(16) {
+    0 | 1 => Square.blocked
+    2 => Square.aisle
+    else => if y == aisle { Square.aisle } else { Square.floor }
+  }))
+
+  hall.floor = Floor.of_rows(rows) else panic("the rows are of one length")
+  for booth in 0..hall.requests.size {
+    edit request = hall.requests[booth]
+    request.shape = Shape { width: 1 + rng.below(3), height: 1 + rng.below(2) }
+    request.opening = Opening { sides: 1, or_more: rng.below(2) == 0 }
+    request.confirmed = none
+  }
+
+  if rng.below(3) == 0 {
+    confirm_anywhere(edit rng, edit hall, rng.below(hall.requests.size))
+  }
+
+  hall
+}
+
+fn confirm_anywhere(edit rng: random.Rng, edit hall: Hall, booth: Size) {
+  places = valid_places(hall, confirmed_places(hall), booth)
+  if not places.is_empty() {
+    hall.requests[booth].confirmed = places[rng.below(places.size)]
+  }
 }
 
 // Crossing aisles, with a few stray columns and aisle squares.
@@ -251,6 +281,21 @@ pub fn ranking(hall: Hall, places: [Rect?], booth: Size) -> List<Rect> {
   })
 
   scored.sorted_by(((_, score)) => score).map(((rect, _)) => rect)
+}
+
+// The rivals of a booth that have a place and aren't confirmed, in the file's order.
+pub fn movable_rivals(hall: Hall, places: [Rect?], booth: Size) -> List<Size> {
+  waiting(hall).filter(other => {
+    places[other] is not none and hall.separations.any(each => {
+      (each.asker, each.rival) == (booth, other) or (each.asker, each.rival) == (other, booth)
+    })
+  })
+}
+
+pub fn with_place(places: [Rect?], booth: Size, place: Rect?) -> List<Rect?> {
+  var changed = copy places
+  changed[booth] = place
+  changed
 }
 
 // The plan that README.md describes.

@@ -27,6 +27,7 @@ spec fn takes_turns(start: Layout, order: [Booth], end: Layout) -> Bool {
 pub fn plan(confirmed: Layout) -> Layout {
   claim result.builds_on(confirmed)
   claim result.turns_nobody_away_needlessly()
+  claim result.turns_nobody_away_for_a_rival()
   claim any order: List<Booth> { takes_turns(confirmed, order, result) }
 
   // The plan is the one in which the hardest go first, unless starting again booked more floor.

@@ -55,6 +55,18 @@ test "by the model, each booth's place is valid, and the others have none" (
   }
 }
 
+test "nobody is left out who'd fit if one unconfirmed rival stood elsewhere" (seed: u64) {
+  hall = model.hall_of_rivals(seed)
+  places = plan(Layout.confirmed(hall)).places
+  for booth in model.waiting(hall).filter(each => places[each] is none) {
+    for rival in model.movable_rivals(hall, places, booth) {
+      for elsewhere in model.valid_places(hall, places, rival) {
+        expect model.valid_places(hall, model.with_place(places, rival, elsewhere), booth) == []
+      }
+    }
+  }
+}
+
 test "the plan is the model's" (seed: u64) {
   hall = model.random_hall(seed, :small)
   expect plan(Layout.confirmed(hall)).places == model.plan(hall)

@@ -11,6 +11,7 @@ import ./usable { UsableFloor }
 
 pub fn plan(layout: Layout) -> Text {
   proved require layout.keeps_confirmations() and layout.turns_nobody_away_needlessly()
+  proved require layout.turns_nobody_away_for_a_rival()
 
   usable = UsableFloor.of(layout)
   sections = [
