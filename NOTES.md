@@ -1,11 +1,7 @@
 # Notes
 
 ## Open questions about the spec
-- **May a booth be given a worse place, so that its rival fits too?** Here it may not. Each takes
-  the place that leaves the most usable floor, so a nearly empty hall can turn a rival away. Put
-  `.....#..#.....` twice under an aisle, and ask for two 2x2 booths 6 apart: one takes the niche and
-  the other is refused, though both would fit at the ends. An `at` for one of them gets round it.
-  The alternative is to try a booth's lower-ranked places, which is slower and may leave more scrap.
+None.
 
 ## Rules that must always hold
 1. No two booths share a square, and no booth stands on an aisle, a column or outside the hall.
@@ -15,6 +11,11 @@
 4. My rival is never nearer than I was promised, whichever of us was placed first.
 5. I'm never turned away while the plan still has a valid place for me, and I'm told why.
 6. No place is ranked above one that leaves more usable floor.
+7. I'm never turned away if moving just one of my unconfirmed rivals to another valid place would
+   make room for me.
+8. Making room for someone never costs another booth its place in the plan, never moves a confirmed
+   booth, and never breaks anyone's size, open sides or separation.
+9. If a try places everybody, no booth is moved.
 
 ## Other rules
 - `open 2` is exactly two sides, and any two, so it may get opposite sides and not a corner.

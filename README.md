@@ -92,8 +92,19 @@ Of 126 squares of floor: 51 booked, 74 usable, 1 scrap (no use to a booth of 2x2
 
 The requests with the fewest valid places go first, and each takes the place that leaves the most
 usable floor. If some are crowded out, it starts again with those first, for as long as that books
-more floor. This is a heuristic, so another arrangement may fit more, especially if there are rivals.
-`options` ranks a request's places among the confirmed booths alone.
+more floor.
+
+Then it goes through the requests that are left out, in the file's order, until a whole round places
+nobody. Two booths are rivals if either asks for a distance from the other.
+1. A request that now has a valid place takes its best one.
+2. Otherwise each of its rivals that's placed but not confirmed is tried, in the file's order. With
+   that rival off the floor, the request takes its highest ranked place that still leaves the rival
+   one, and the rival then takes its own best. The first rival for which that works is the one that
+   moves, even if it has only just been moved or let in.
+
+Only one booth moves for a request, and only its rival. A request that would need more stays out, so
+another arrangement may fit more. `options` ranks a request's places among the confirmed booths
+alone.
 
 A hall of 300x300 squares with 3,000 requests takes a few seconds, and one of 1,000x1,000 with 5,000
 a minute or two. Many rivals or a large `smallest` slow it down: the first takes about 25 seconds if

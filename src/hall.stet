@@ -52,6 +52,19 @@ pub spec fn Hall.are_rivals(self, a: Booth, b: Booth) -> Bool {
   }
 }
 
+// Each rival of a booth once, in the file's order.
+pub fn Hall.rivals_of(self, booth: Booth) -> List<Booth> {
+  var rivals = @separations.filter_map(each => each.other_than(booth)).sorted()
+  rivals.dedup()
+  rivals
+}
+
+// The greatest distance that either of two rivals asks from the other.
+pub fn Hall.distance_between(self, a: Booth, b: Booth) -> Length {
+  between = @separations.filter(each => each.other_than(a) == b)
+  between.max_by(each => each.distance)?.distance else panic("the two are rivals")
+}
+
 pub fn Hall.find(self, name: Str) -> Booth? {
   key = unicode.name_key(name)
   @requests.find_where(request => unicode.name_key(request.name) == key)

@@ -94,6 +94,10 @@ pub spec fn Layout.is_best(self, booth: Booth, place: Rect) -> Bool {
   }
 }
 
+pub spec fn Layout.is_best_of(self, places: [Rect], place: Rect) -> Bool {
+  places.has(place) and every other in places { @usable_left_by(other) <= @usable_left_by(place) }
+}
+
 pub spec fn Layout.has_no_room_for(self, booth: Booth) -> Bool {
   every place: Rect { not @is_valid(booth, place) }
 }
@@ -261,16 +265,26 @@ pub fn Layout.add(edit self, booth: Booth, place: Rect) fails Objection {
   @places[booth] = place
 }
 
-fn mark(edit owners: List<List<Booth?>>, place: Rect, booth: Booth) {
+// Takes a booth that isn't confirmed off the floor, and returns where it stood.
+pub fn Layout.remove(edit self, booth: Booth) -> Rect {
+  require booth < @places.size and @hall.requests[booth].confirmed is none
+
+  place = @places[booth] else panic("the booth has a place")
+  mark(edit @owners, place, none)
+  @places[booth] = none
+  place
+}
+
+fn mark(edit owners: List<List<Booth?>>, place: Rect, booth: Booth?) {
   claim is_marked(old owners, owners, place, booth, place.bottom)
 
   for y in place.top..place.bottom { mark_row(edit owners[y], place, booth) }
 }
 
-fn mark_row(edit row: List<Booth?>, place: Rect, booth: Booth) {
+fn mark_row(edit row: List<Booth?>, place: Rect, booth: Booth?) {
   claim row.size == (old row).size
   claim every x, owner in row {
-    owner == if place.left <= x < place.right { some(booth) } else { (old row)[x] }
+    owner == if place.left <= x < place.right { booth } else { (old row)[x] }
   }
 
   for x in place.left..place.right { row[x] = booth }
@@ -281,12 +295,12 @@ spec fn is_marked(
   before: [List<Booth?>],
   after: [List<Booth?>],
   place: Rect,
-  booth: Booth,
+  booth: Booth?,
   end: Int,
 ) -> Bool {
   after.size == before.size and every y, row in after {
     row.size == before[y].size and every x, owner in row {
-      owner == if y < end and place.covers(x, y) { some(booth) } else { before[y][x] }
+      owner == if y < end and place.covers(x, y) { booth } else { before[y][x] }
     }
   }
 }

@@ -53,6 +53,22 @@ test "finds each valid place once, as the model does" (seed: u64, scale: model.S
   }
 }
 
+test "taking a booth off the floor frees its squares and its rivals" (seed: u64) {
+  hall = model.hall_of_rivals(seed)
+  var layout = Layout.confirmed(hall)
+  waiting = model.waiting(hall)
+  for booth in waiting {
+    if layout.valid_places(booth).first() is some(place) { layout.add(booth, place) }
+  }
+
+  for booth in waiting {
+    place = layout.places[booth] else continue
+    expect layout.remove(booth) == place
+    expect Set.of(layout.valid_places(booth))
+      == Set.of(model.valid_places(hall, layout.places, booth))
+  }
+}
+
 test "a booth of an absurd size has no place" {
   expect confirm(["A; 9223372036854775807x1; open 1+"]).valid_places(0) == []
 }

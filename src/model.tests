@@ -300,6 +300,33 @@ pub fn with_place(places: [Rect?], booth: Size, place: Rect?) -> List<Rect?> {
 
 // The plan that README.md describes.
 pub fn plan(hall: Hall) -> List<Rect?> {
+  var places = best_try(hall)
+  loop {
+    before = copy places
+    for booth in waiting(hall).filter(each => before[each] is none) {
+      places = let_in(hall, places, booth)
+    }
+
+    if places == before { return places }
+  }
+}
+
+fn let_in(hall: Hall, places: [Rect?], booth: Size) -> List<Rect?> {
+  if ranking(hall, places, booth).first() is some(best) { return with_place(places, booth, best) }
+
+  for rival in movable_rivals(hall, places, booth) {
+    remaining = with_place(places, rival, none)
+    for place in ranking(hall, remaining, booth) {
+      after = with_place(remaining, booth, place)
+      if ranking(hall, after, rival).first() is some(best) { return with_place(after, rival, best) }
+    }
+  }
+
+  copy places
+}
+
+// The plan before any booth is moved.
+pub fn best_try(hall: Hall) -> List<Rect?> {
   confirmed = confirmed_places(hall)
   var order = waiting(hall).sorted_by(booth => (valid_places(hall, confirmed, booth).size, booth))
   var best = copy confirmed

@@ -1,4 +1,7 @@
 // Places all of a hall's requests. It's a heuristic, so another plan may fit more of them.
+part making_room
+
+import ./geometry { Rect }
 import ./hall { Booth }
 import ./layout { Layout, more_booths_make_no_room }
 import ./ranking
@@ -28,6 +31,14 @@ pub fn plan(confirmed: Layout) -> Layout {
   claim result.builds_on(confirmed)
   claim result.turns_nobody_away_needlessly()
   claim result.turns_nobody_away_for_a_rival()
+
+  make_room(best_try(confirmed))
+}
+
+// The plan before any booth is moved.
+fn best_try(confirmed: Layout) -> Layout {
+  claim result.builds_on(confirmed)
+  claim result.turns_nobody_away_needlessly()
   claim any order: List<Booth> { takes_turns(confirmed, order, result) }
 
   // The plan is the one in which the hardest go first, unless starting again booked more floor.
@@ -114,7 +125,12 @@ fn take_turn(edit layout: Layout, edit usable: UsableFloor, booth: Booth) {
   claim usable.measures(layout)
   claim is_turn(old layout, booth, layout)
 
-  place = ranking.best(layout, edit usable, booth) else return
+  take_best_of(edit layout, edit usable, booth, layout.valid_places(booth))
+}
+
+// Gives `booth` the best of some valid places, unless there are none.
+fn take_best_of(edit layout: Layout, edit usable: UsableFloor, booth: Booth, places: [Rect]) {
+  place = ranking.best(layout, edit usable, places) else return
   layout.add(booth, place) catch _ { panic("the best place is a valid one") }
   usable.occupy(place)
 }

@@ -79,13 +79,80 @@ test "where starting again helps, the plan is the model's" {
     hall = model.random_hall(u64(seed), :small)
     confirmed = Layout.confirmed(hall)
     first_try = place_in_order(confirmed, hardest_first(confirmed)).places
-    places = plan(confirmed).places
+    places = best_try(confirmed).places
     if places == first_try { continue }
 
     helped += 1
     expect model.booked(places) > model.booked(first_try)
-    expect places == model.plan(hall)
+    expect places == model.best_try(hall)
+    expect plan(confirmed).places == model.plan(hall)
   }
 
   expect helped >= 40
+}
+
+test "a rival moves though it was the one who asked for the distance" {
+  booths = ["Acme; 2x2; open 1; 3 from Globex", "Globex; 2x2; open 1"]
+  expect planned("======== ...#.... ...#....", booths) == ["A2:B3", "G2:H3"]
+}
+
+test "a booth moves to let in a request that has several rivals" {
+  booths = [
+    "Acme; 2x2; open 1",
+    "Globex; 2x2; open 1; 4 from Initech",
+    "Initech; 2x2; open 1; 3 from Acme",
+  ]
+  expect planned("=========== ...#..#.... ...#..#....", booths) == ["J2:K3", "H2:I3", "A2:B3"]
+}
+
+test "a rival moves that stood in the very spot" {
+  booths = ["Acme; 4x2; open 1+", "Globex; 4x2; open 1+; 2 from Acme"]
+  expect planned("=========== ..........= ..........= ...#..#...=", booths) == ["G2:J3", "A2:D3"]
+}
+
+test "a move can make room for a request that was passed over" {
+  rows = "============== .....#.....#.= .............= ....#.#......="
+  booths = [
+    "Acme; 2x2; open 1+; 4 from Globex",
+    "Globex; 2x2; open 1+",
+    "Initech; 4x3; open 1",
+    "Hooli; 2x2; open 1; 5 from Acme; 1 from Stark",
+    "Stark; 3x2; open 1+; 3 from Acme; 5 from Initech",
+  ]
+  expect planned(rows, booths) == ["L3:M4", "C2:D3", "H2:K4", "none", "A2:B4"]
+}
+
+test "a request stays out if more than one rival would have to move" {
+  booths = [
+    "Acme; 2x2; open 1",
+    "Globex; 2x2; open 1; 3 from Initech",
+    "Initech; 2x2; open 1; 2 from Acme",
+  ]
+  expect planned("======== ........ ........", booths) == ["A2:B3", "C2:D3", "none"]
+}
+
+// Only about one hall of rivals in forty gains by a move.
+test "where room is made, the plan is the model's, and nobody loses by it" {
+  var helped = 0
+  for seed in 0..8000 {
+    hall = model.hall_of_rivals(u64(seed))
+    confirmed = Layout.confirmed(hall)
+    (before, after) = (best_try(confirmed).places, plan(confirmed).places)
+    if after == before { continue }
+
+    helped += 1
+    expect after == model.plan(hall)
+    expect model.booked(after) > model.booked(before)
+    for booth, place in after {
+      if hall.requests[booth].confirmed is some(promised) { expect place == promised }
+      valid = model.valid_places(hall, after, booth)
+      expect if place is some(rect) {
+        valid.has(rect)
+      } else {
+        before[booth] is none and valid == []
+      }
+    }
+  }
+
+  expect helped >= 150
 }

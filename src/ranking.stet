@@ -55,18 +55,15 @@ pub fn rank(layout: Layout, edit usable: UsableFloor, booth: Booth) -> List<Cand
   candidates
 }
 
-// Returns the place that `rank` would put first, without trying those that can't beat the leader.
-pub fn best(layout: Layout, edit usable: UsableFloor, booth: Booth) -> Rect? {
+// Returns the one of `places` that `rank` would put highest, without trying those that can't beat
+// the leader.
+pub fn best(layout: Layout, edit usable: UsableFloor, places: [Rect]) -> Rect? {
   proved require usable.measures(layout)
+  proved require every place in places { layout.hall.floor.is_all_floor(place) }
   claim usable.measures(layout)
-  claim if result is some(place) {
-    layout.is_best(booth, place)
-  } else {
-    layout.has_no_room_for(booth)
-  }
+  claim if result is some(place) { layout.is_best_of(places, place) } else { places.is_empty() }
 
   var leader: Candidate? = none
-  places = layout.valid_places(booth)
   for at, place in places {
     invariant if leader is some(found) {
       places.has(found.place)

@@ -33,7 +33,7 @@ test "places are scored as in the model, and the best is the first of them" (
       expect candidates[index].usable_left == model.usable_squares(hall, after).size
     }
 
-    chosen = best(layout, edit usable, booth)
+    chosen = best(layout, edit usable, layout.valid_places(booth))
     expect chosen == candidates.first()?.place
     place = chosen else continue
     layout.add(booth, place)

@@ -1,0 +1,52 @@
+// Goes back over the requests that were left out, and moves a rival where that lets one in.
+part of planner
+
+fn make_room(take layout: Layout) -> Layout {
+  var usable = UsableFloor.of(layout)
+  loop {
+    var has_let_in = false
+    for booth in 0..layout.places.size {
+      if layout.places[booth] is not none { continue }
+
+      take_turn(edit layout, edit usable, booth)
+      if layout.places[booth] is none { move_a_rival(edit layout, edit usable, booth) }
+      if layout.places[booth] is not none { has_let_in = true }
+    }
+
+    if not has_let_in { return layout }
+  }
+}
+
+// Lets `booth` in by moving the first of its rivals for which that works, if there is one.
+fn move_a_rival(edit layout: Layout, edit usable: UsableFloor, booth: Booth) {
+  for rival in layout.hall.rivals_of(booth) {
+    if layout.places[rival] is none or layout.hall.requests[rival].confirmed is not none {
+      continue
+    }
+
+    try_moving(edit layout, edit usable, booth, rival)
+    if layout.places[booth] is not none { return }
+  }
+}
+
+// Places `booth` and moves `rival`, or else changes nothing.
+fn try_moving(edit layout: Layout, edit usable: UsableFloor, booth: Booth, rival: Booth) {
+  home = layout.remove(rival)
+  places = places_that_leave_room(layout, booth, rival)
+  if places.is_empty() {
+    layout.add(rival, home) catch _ { panic("the rival's place is as it left it") }
+    return
+  }
+
+  usable = UsableFloor.of(layout)
+  take_best_of(edit layout, edit usable, booth, places)
+  take_turn(edit layout, edit usable, rival)
+}
+
+// The valid places for `booth` that leave one for `rival`, where neither has a place. Booths that
+// are any distance apart can't overlap, so the distance is all that matters between the two.
+fn places_that_leave_room(layout: Layout, booth: Booth, rival: Booth) -> List<Rect> {
+  distance = layout.hall.distance_between(booth, rival)
+  spots = layout.valid_places(rival)
+  layout.valid_places(booth).filter(place => spots.any(spot => place.is_apart(spot, distance)))
+}
