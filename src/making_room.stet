@@ -47,6 +47,5 @@ fn try_moving(edit layout: Layout, edit usable: UsableFloor, booth: Booth, rival
 // are any distance apart can't overlap, so the distance is all that matters between the two.
 fn places_that_leave_room(layout: Layout, booth: Booth, rival: Booth) -> List<Rect> {
   distance = layout.hall.distance_between(booth, rival)
-  spots = layout.valid_places(rival)
-  layout.valid_places(booth).filter(place => spots.any(spot => place.is_apart(spot, distance)))
+  spacing.apart_from_any(layout.valid_places(booth), layout.valid_places(rival), distance)
 }

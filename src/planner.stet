@@ -5,6 +5,7 @@ import ./geometry { Rect }
 import ./hall { Booth }
 import ./layout { Layout, more_booths_make_no_room }
 import ./ranking
+import ./spacing
 import ./usable { UsableFloor }
 
 // Whether `after` is `before` once `booth` has taken a best place, or has found none.
