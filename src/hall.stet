@@ -52,11 +52,9 @@ pub spec fn Hall.are_rivals(self, a: Booth, b: Booth) -> Bool {
   }
 }
 
-// Each rival of a booth once, in the file's order.
-pub fn Hall.rivals_of(self, booth: Booth) -> List<Booth> {
-  var rivals = @separations.filter_map(each => each.other_than(booth)).sorted()
-  rivals.dedup()
-  rivals
+// The separations that bind a booth, whoever asked for them.
+pub fn Hall.separations_of(self, booth: Booth) -> List<Separation> {
+  @separations.filter(separation => separation.other_than(booth) is not none)
 }
 
 // The greatest distance that either of two rivals asks from the other.

@@ -364,7 +364,7 @@ pub fn Layout.valid_places(self, booth: Booth) -> List<Rect> {
   claim every place: Rect { result.has(place) == @is_valid(booth, place) }
   claim has_no_repeats(result)
 
-  separations = @hall.separations.filter(separation => separation.other_than(booth) is not none)
+  separations = @hall.separations_of(booth)
   @suitable[booth].value.filter(place => {
     @occupant(place) is none
       and not separations.any(separation => @would_break(separation, booth, place))

@@ -19,14 +19,41 @@ fn make_room(take layout: Layout) -> Layout {
 
 // Lets `booth` in by moving the first of its rivals for which that works, if there is one.
 fn move_a_rival(edit layout: Layout, edit usable: UsableFloor, booth: Booth) {
-  for rival in layout.hall.rivals_of(booth) {
-    if layout.places[rival] is none or layout.hall.requests[rival].confirmed is not none {
-      continue
-    }
-
+  for rival in rivals_in_the_way(layout, booth) {
     try_moving(edit layout, edit usable, booth, rival)
     if layout.places[booth] is not none { return }
   }
+}
+
+// The rivals that may move for `booth`, in the file's order. It leaves out one whose leaving would
+// plainly free no place, so that a request with many rivals doesn't search the hall for each.
+fn rivals_in_the_way(layout: Layout, booth: Booth) -> List<Booth> {
+  separations = layout.hall.separations_of(booth)
+  movable = Set.of(separations.filter_map(each => each.other_than(booth)).filter(rival => {
+    layout.places[rival] is not none and layout.hall.requests[rival].confirmed is none
+  }))
+
+  if movable.is_empty() { return [] }
+
+  var found = Set<Booth>()
+  for place in layout.suitable[booth].value {
+    rival = first_obstacle(layout, separations, booth, place) else continue
+    if not movable.has(rival) or found.has(rival) { continue }
+
+    is_alone = separations.all(each => {
+      each.other_than(booth) == rival or not layout.would_break(each, booth, place)
+    })
+
+    if is_alone { found.add(rival) }
+  }
+
+  found.keys().sorted()
+}
+
+// Returns a booth that stands on `place`, or else a rival that's too near it.
+fn first_obstacle(layout: Layout, separations: [Separation], booth: Booth, place: Rect) -> Booth? {
+  layout.occupant(place)
+    else separations.first_where(each => layout.would_break(each, booth, place))?.other_than(booth)
 }
 
 // Places `booth` and moves `rival`, or else changes nothing.

@@ -2,7 +2,7 @@
 part making_room
 
 import ./geometry { Rect }
-import ./hall { Booth }
+import ./hall { Booth, Separation }
 import ./layout { Layout, more_booths_make_no_room }
 import ./ranking
 import ./spacing

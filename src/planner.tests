@@ -156,3 +156,23 @@ test "where room is made, the plan is the model's, and nobody loses by it" {
 
   expect helped >= 150
 }
+
+test "a rival is only searched if its leaving might free a place" {
+  hall = hall_file.parse("""
+    floor
+    ==========
+    ..........
+    end
+    booth West; 1x1; open 1
+    booth Middle; 1x1; open 1
+    booth East; 1x1; open 1
+    booth New; 1x1; open 1; 3 from East; 1 from Middle; 5 from West
+    """)
+  var layout = Layout.confirmed(hall)
+  for booth, left in [0, 2, 8] {
+    layout.add(booth, Rect { left, top: 1, right: left + 1, bottom: 2 })
+  }
+
+  // All that's too near Middle is too near West as well.
+  expect rivals_in_the_way(layout, 3) == [0, 2]
+}
