@@ -71,6 +71,22 @@ pub proof fn no_point_is_nearer(
   squares_keep_order(gap(a.top, a.bottom, b.top, b.bottom), y1 - y2)
 }
 
+// A place that's no nearer in either direction is no nearer in a straight line.
+pub proof fn wider_gaps_keep_apart(from: Rect, near: Rect, far: Rect, distance: Length) {
+  spec near_across = gap(from.left, from.right, near.left, near.right)
+  spec near_down = gap(from.top, from.bottom, near.top, near.bottom)
+  spec far_across = gap(from.left, from.right, far.left, far.right)
+  spec far_down = gap(from.top, from.bottom, far.top, far.bottom)
+  claim if near_across <= far_across and near_down <= far_down and are_apart(from, near, distance) {
+    are_apart(from, far, distance)
+  }
+
+  if near_across <= far_across and near_down <= far_down {
+    squares_keep_order(near_across, far_across)
+    squares_keep_order(near_down, far_down)
+  }
+}
+
 proof fn squares_keep_order(small: Int, large: Int) {
   require 0 <= small and (small <= large or small <= -large)
   claim small * small <= large * large

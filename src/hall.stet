@@ -1,7 +1,7 @@
 // A hall, and all that its exhibitors have asked for.
 import unicode
 import ./floor { Floor }
-import ./geometry { Length, Rect, Shape }
+import ./geometry { Length, Rect, Shape, are_apart }
 
 pub type SideCount = Int where 1 <= it <= 4
 
@@ -36,6 +36,10 @@ pub fn Separation.other_than(self, booth: Booth) -> Booth? {
   if @asker == booth { @rival } else if @rival == booth { @asker } else { none }
 }
 
+pub spec fn Separation.is_between(self, a: Booth, b: Booth) -> Bool {
+  (@asker == a and @rival == b) or (@asker == b and @rival == a)
+}
+
 pub data Hall {
   floor: Floor,
   smallest: Shape,  // Floor that's no use to a booth of this size or larger is scrap.
@@ -47,8 +51,13 @@ pub data Hall {
   }
 
 pub spec fn Hall.are_rivals(self, a: Booth, b: Booth) -> Bool {
-  any each in @separations {
-    (each.asker == a and each.rival == b) or (each.asker == b and each.rival == a)
+  any each in @separations { each.is_between(a, b) }
+}
+
+// Whether booth `a` at `place` and booth `b` at `spot` would keep all that they ask of each other.
+pub spec fn Hall.are_far_enough(self, a: Booth, place: Rect, b: Booth, spot: Rect) -> Bool {
+  every each in @separations {
+    if each.is_between(a, b) { are_apart(place, spot, each.distance) }
   }
 }
 
@@ -59,6 +68,12 @@ pub fn Hall.separations_of(self, booth: Booth) -> List<Separation> {
 
 // The greatest distance that either of two rivals asks from the other.
 pub fn Hall.distance_between(self, a: Booth, b: Booth) -> Length {
+  proved require @are_rivals(a, b)
+  claim any each in @separations { each.is_between(a, b) and each.distance == result }
+  claim every each in @separations {
+    if each.is_between(a, b) { each.distance <= result }
+  }
+
   between = @separations.filter(each => each.other_than(a) == b)
   between.max_by(each => each.distance)?.distance else panic("the two are rivals")
 }

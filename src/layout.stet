@@ -1,4 +1,6 @@
 // Where the booths stand. Only this module can change a Layout, and every Layout keeps the rules.
+part proofs/layout
+
 import ./geometry { Rect, are_apart }
 import ./ground { Ground }
 import ./hall { Booth, Hall, Separation }
@@ -87,6 +89,16 @@ pub spec fn Layout.is_valid(self, booth: Booth, place: Rect) -> Bool {
     and every separation in @hall.separations { @keeps(separation, booth, place) }
 }
 
+// Whether `other` stands on `place`, or is a rival of `booth`'s that's too near it.
+pub spec fn Layout.is_obstacle(self, other: Booth, booth: Booth, place: Rect) -> Bool {
+  @places.get(other) is some(some(rect))
+    and (share_a_square(rect, place) or not @hall.are_far_enough(booth, place, other, rect))
+}
+
+pub spec fn Layout.has_no_obstacle_but(self, rival: Booth, booth: Booth, place: Rect) -> Bool {
+  every other in 0..@places.size { other == rival or not @is_obstacle(other, booth, place) }
+}
+
 // Whether `place` is valid, and no valid place leaves more usable floor.
 pub spec fn Layout.is_best(self, booth: Booth, place: Rect) -> Bool {
   @is_valid(booth, place) and every other: Rect {
@@ -147,10 +159,32 @@ pub spec fn Layout.keeps_confirmations(self) -> Bool {
   }
 }
 
+// Whether the confirmed booths stand where they were confirmed, and no other has a place.
+pub spec fn Layout.has_only_confirmations(self) -> Bool {
+  every booth, request in @hall.requests { @places[booth] == request.confirmed }
+}
+
 // Whether this is the same hall as `earlier`, with each of its booths still in the same place.
 pub spec fn Layout.builds_on(self, earlier: Layout) -> Bool {
   identical(@hall, earlier.hall) and every booth, place in earlier.places {
     if place is not none { @places[booth] == place }
+  }
+}
+
+// Whether each booth of `earlier` still has a place, and the same one if it's confirmed.
+pub spec fn Layout.takes_nothing_from(self, earlier: Layout) -> Bool {
+  identical(@hall, earlier.hall) and every booth, place in earlier.places {
+    (if place is not none { @places[booth] is not none })
+      and if place is not none and @hall.requests[booth].confirmed is not none {
+        @places[booth] == place
+      }
+  }
+}
+
+// Whether this is `full` with one booth off the floor.
+pub spec fn Layout.is_without(self, full: Layout, booth: Booth) -> Bool {
+  identical(@hall, full.hall) and every each, place in @places {
+    place == if each == booth { none } else { full.places[each] }
   }
 }
 
@@ -268,6 +302,8 @@ pub fn Layout.add(edit self, booth: Booth, place: Rect) fails Objection {
 // Takes a booth that isn't confirmed off the floor, and returns where it stood.
 pub fn Layout.remove(edit self, booth: Booth) -> Rect {
   require booth < @places.size and @hall.requests[booth].confirmed is none
+  claim @is_without(old self, booth) and (old @places)[booth] == result
+  claim identical(@suitable, old @suitable)
 
   place = @places[booth] else panic("the booth has a place")
   mark(edit @owners, place, none)

@@ -38,7 +38,7 @@ fn read_text(file: cli.FileOrDash) -> Text {
 }
 
 fn confirmed_layout(text: Str) -> Layout {
-  claim if succeeds { result.keeps_confirmations() }
+  claim if succeeds { result.has_only_confirmations() }
 
   hall = hall_file.parse(text)
   Layout.confirmed(hall) catch bad {

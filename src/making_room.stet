@@ -1,25 +1,131 @@
 // Goes back over the requests that were left out, and moves a rival where that lets one in.
 part of planner
 
-fn make_room(take layout: Layout) -> Layout {
-  var usable = UsableFloor.of(layout)
+// Whether `after` is `before` once `rival` has moved for `booth`. With the rival off the floor, the
+// booth took a best place of those that let both fit, and then the rival had its turn.
+spec fn is_move(before: Layout, booth: Booth, rival: Booth, after: Layout) -> Bool {
+  before.may_move_for(booth, rival)
+    and after.fits_both(before, booth, rival)
+    and (any lifted: Layout {
+      lifted.is_without(before, rival) and every other: Layout {
+        if other.fits_both(before, booth, rival)
+            and other.places[booth] is some(alternative)
+            and after.places[booth] is some(place) {
+          lifted.usable_left_by(alternative) <= lifted.usable_left_by(place)
+        }
+      }
+    })
+    and any between: Layout {
+      between.is_without(after, rival) and is_turn(between, rival, after)
+    }
+}
+
+// Whether the move was that of the first rival for which any would work.
+spec fn is_first_move(before: Layout, booth: Booth, after: Layout) -> Bool {
+  any rival in 0..before.places.size {
+    is_move(before, booth, rival, after) and every earlier in 0..rival {
+      if before.may_move_for(booth, earlier) { before.has_no_room_by_moving(booth, earlier) }
+    }
+  }
+}
+
+// Whether `booth` was left out of `before`, and is let into `after`. A rival moves only if it must.
+spec fn is_let_in(before: Layout, booth: Booth, after: Layout) -> Bool {
+  booth < before.places.size
+    and before.places[booth] is none
+    and if before.has_no_room_for(booth) {
+      is_first_move(before, booth, after)
+    } else {
+      is_turn(before, booth, after)
+    }
+}
+
+spec data Latecomers { order: List<Booth> }
+
+// Whether `end` comes from `start` by letting in each booth in `order`.
+spec fn lets_in(start: Layout, order: [Booth], end: Layout) -> Bool {
+  last = order.last() else return identical(end, start)
+  any before: Layout {
+    lets_in(start, order[..order.size - 1], before) and is_let_in(before, last, end)
+  }
+}
+
+fn make_room(tried: Layout) -> Layout {
+  claim result.turns_nobody_away_needlessly() and result.turns_nobody_away_for_a_rival()
+  claim any late: Latecomers { lets_in(tried, late.order, result) }
+  claim result.takes_nothing_from(tried)
+  claim identical(result, tried) or result.booked_area() > tried.booked_area()
+  claim if tried.is_complete() { identical(result, tried) }
+
+  var layout = tried, usable = UsableFloor.of(tried)
+  spec var late = Latecomers { order: [] }
   loop {
+    invariant usable.measures(layout) and layout.takes_nothing_from(tried)
+    invariant lets_in(tried, late.order, layout)
+    invariant identical(layout, tried) or layout.booked_area() > tried.booked_area()
+    invariant if tried.is_complete() { identical(layout, tried) }
+
     var has_let_in = false
     for booth in 0..layout.places.size {
+      invariant usable.measures(layout) and layout.takes_nothing_from(tried)
+      invariant lets_in(tried, late.order, layout)
+      invariant identical(layout, tried) or layout.booked_area() > tried.booked_area()
+      invariant if tried.is_complete() { identical(layout, tried) }
+      invariant has_let_in or every done in 0..booth {
+        if layout.places[done] is none {
+          layout.has_no_room_for(done) and layout.has_no_rival_to_move(done)
+        }
+      }
+
       if layout.places[booth] is not none { continue }
 
-      take_turn(edit layout, edit usable, booth)
-      if layout.places[booth] is none { move_a_rival(edit layout, edit usable, booth) }
-      if layout.places[booth] is not none { has_let_in = true }
+      spec before = layout
+      try_again(edit layout, edit usable, booth)
+      if layout.places[booth] is not none {
+        has_let_in = true
+        spec late = Latecomers { order: late.order + [booth] }
+        proof more_booths_book_more(before, layout, booth)
+      }
     }
 
     if not has_let_in { return layout }
   }
 }
 
+fn try_again(edit layout: Layout, edit usable: UsableFloor, booth: Booth) {
+  require booth < layout.places.size and layout.places[booth] is none
+  proved require usable.measures(layout)
+  claim usable.measures(layout)
+  claim layout.takes_nothing_from(old layout)
+  claim if layout.places[booth] is none {
+    identical(layout, old layout)
+      and layout.has_no_room_for(booth)
+      and layout.has_no_rival_to_move(booth)
+  } else {
+    is_let_in(old layout, booth, layout)
+  }
+
+  take_turn(edit layout, edit usable, booth)
+  if layout.places[booth] is none { move_a_rival(edit layout, edit usable, booth) }
+}
+
 // Lets `booth` in by moving the first of its rivals for which that works, if there is one.
 fn move_a_rival(edit layout: Layout, edit usable: UsableFloor, booth: Booth) {
-  for rival in rivals_in_the_way(layout, booth) {
+  proved require booth < layout.places.size and layout.places[booth] is none
+  proved require usable.measures(layout) and layout.has_no_room_for(booth)
+  claim usable.measures(layout)
+  claim layout.takes_nothing_from(old layout)
+  claim if layout.places[booth] is none {
+    identical(layout, old layout) and layout.has_no_rival_to_move(booth)
+  } else {
+    is_first_move(old layout, booth, layout)
+  }
+
+  rivals = rivals_in_the_way(layout, booth)
+  for at, rival in rivals {
+    invariant usable.measures(layout) and identical(layout, old layout)
+    invariant every tried in rivals[..at] { layout.has_no_room_by_moving(booth, tried) }
+
     try_moving(edit layout, edit usable, booth, rival)
     if layout.places[booth] is not none { return }
   }
@@ -28,15 +134,41 @@ fn move_a_rival(edit layout: Layout, edit usable: UsableFloor, booth: Booth) {
 // The rivals that may move for `booth`, in the file's order. It leaves out one whose leaving would
 // plainly free no place, so that a request with many rivals doesn't search the hall for each.
 fn rivals_in_the_way(layout: Layout, booth: Booth) -> List<Booth> {
+  proved require booth < layout.places.size and layout.places[booth] is none
+  proved require layout.has_no_room_for(booth)
+  claim result.is_sorted()
+  claim every rival in result {
+    rival < layout.places.size and layout.may_move_for(booth, rival)
+  }
+
+  claim every rival in 0..layout.places.size {
+    if layout.may_move_for(booth, rival) and not result.has(rival) {
+      layout.has_no_room_by_moving(booth, rival)
+    }
+  }
+
   separations = layout.hall.separations_of(booth)
   movable = Set.of(separations.filter_map(each => each.other_than(booth)).filter(rival => {
     layout.places[rival] is not none and layout.hall.requests[rival].confirmed is none
   }))
 
+  prove every rival in 0..layout.places.size {
+    movable.has(rival) == layout.may_move_for(booth, rival)
+  }
+
+  prove every rival in movable { rival < layout.places.size }
   if movable.is_empty() { return [] }
 
   var found = Set<Booth>()
-  for place in layout.suitable[booth].value {
+  suitable = layout.suitable[booth].value
+  for at, place in suitable {
+    invariant every rival in found { movable.has(rival) }
+    invariant every done in suitable[..at] {
+      every rival in movable {
+        if layout.has_no_obstacle_but(rival, booth, done) { found.has(rival) }
+      }
+    }
+
     rival = first_obstacle(layout, separations, booth, place) else continue
     if not movable.has(rival) or found.has(rival) { continue }
 
@@ -44,35 +176,133 @@ fn rivals_in_the_way(layout: Layout, booth: Booth) -> List<Booth> {
       each.other_than(booth) == rival or not layout.would_break(each, booth, place)
     })
 
+    prove if layout.has_no_obstacle_but(rival, booth, place) { is_alone }
+
     if is_alone { found.add(rival) }
   }
 
-  found.keys().sorted()
+  prove every rival in movable {
+    every other: Layout {
+      if other.fits_both(layout, booth, rival) { found.has(rival) }
+    }
+  } by {
+    if other.places[booth] is some(place) {
+      only_the_rival_was_in_the_way(layout, other, booth, rival, place)
+    }
+  }
+
+  rivals = found.keys().sorted()
+  prove every rival in found { rivals.has(rival) }
+  prove every rival in 0..layout.places.size {
+    if movable.has(rival) and not found.has(rival) { layout.has_no_room_by_moving(booth, rival) }
+  }
+
+  rivals
 }
 
 // Returns a booth that stands on `place`, or else a rival that's too near it.
 fn first_obstacle(layout: Layout, separations: [Separation], booth: Booth, place: Rect) -> Booth? {
+  proved require booth < layout.places.size and layout.suitable[booth].value.has(place)
+  proved require every each: Separation {
+    separations.has(each)
+      == (layout.hall.separations.has(each) and each.other_than(booth) is not none)
+  }
+
+  claim if result is some(other) {
+    layout.is_obstacle(other, booth, place)
+  } else {
+    layout.is_valid(booth, place)
+  }
+
   layout.occupant(place)
     else separations.first_where(each => layout.would_break(each, booth, place))?.other_than(booth)
 }
 
 // Places `booth` and moves `rival`, or else changes nothing.
 fn try_moving(edit layout: Layout, edit usable: UsableFloor, booth: Booth, rival: Booth) {
+  proved require booth < layout.places.size and layout.places[booth] is none
+  proved require rival < layout.places.size and layout.may_move_for(booth, rival)
+  proved require usable.measures(layout)
+  claim usable.measures(layout)
+  claim if layout.places[booth] is none {
+    identical(layout, old layout) and layout.has_no_room_by_moving(booth, rival)
+  } else {
+    is_move(old layout, booth, rival, layout)
+  }
+
   home = layout.remove(rival)
   places = places_that_leave_room(layout, booth, rival)
   if places.is_empty() {
     layout.add(rival, home) catch _ { panic("the rival's place is as it left it") }
+    proof the_places_settle_the_rest(layout, old layout)
     return
   }
 
   usable = UsableFloor.of(layout)
+  spec lifted = layout
   take_best_of(edit layout, edit usable, booth, places)
+  spec between = layout
+  prove between.places[booth] is some(place) and places.has(place)
+  prove every spot: Rect {
+    if between.places[booth] is some(place)
+        and lifted.is_valid(rival, spot)
+        and lifted.hall.are_far_enough(booth, place, rival, spot)
+        and not share_a_square(place, spot) {
+      between.is_valid(rival, spot)
+    }
+  }
+
+  prove not between.has_no_room_for(rival)
   take_turn(edit layout, edit usable, rival)
+  prove layout.fits_both(old layout, booth, rival)
+  prove between.is_without(layout, rival) and is_turn(between, rival, layout)
+  prove every other: Layout {
+    other.fits_both(old layout, booth, rival) == other.fits_both(lifted, booth, rival)
+  }
 }
 
 // The valid places for `booth` that leave one for `rival`, where neither has a place. Booths that
 // are any distance apart can't overlap, so the distance is all that matters between the two.
 fn places_that_leave_room(layout: Layout, booth: Booth, rival: Booth) -> List<Rect> {
+  proved require layout.hall.are_rivals(booth, rival)
+  proved require layout.places[booth] is none and layout.places[rival] is none
+  claim every place in result { layout.is_valid(booth, place) }
+  claim every place in result {
+    any spot: Rect {
+      layout.is_valid(rival, spot)
+        and layout.hall.are_far_enough(booth, place, rival, spot)
+        and not share_a_square(place, spot)
+    }
+  }
+
+  claim every other: Layout {
+    if other.fits_both(layout, booth, rival) and other.places[booth] is some(place) {
+      result.has(place)
+    }
+  }
+
   distance = layout.hall.distance_between(booth, rival)
+  prove every place: Rect, spot: Rect {
+    are_apart(place, spot, distance) == layout.hall.are_far_enough(booth, place, rival, spot)
+  }
+
+  prove every place: Rect, spot: Rect {
+    if are_apart(place, spot, distance) { not share_a_square(place, spot) }
+  }
+
+  prove every other: Layout {
+    if other.fits_both(layout, booth, rival)
+        and other.places[booth] is some(place)
+        and other.places[rival] is some(spot) {
+      layout.is_valid(booth, place)
+        and layout.is_valid(rival, spot)
+        and are_apart(place, spot, distance)
+    }
+  } by {
+    if other.places[booth] is some(place) and other.places[rival] is some(spot) {
+      each_would_fit_alone(layout, other, booth, rival, place, spot)
+    }
+  }
+
   spacing.apart_from_any(layout.valid_places(booth), layout.valid_places(rival), distance)
 }

@@ -1,9 +1,12 @@
 // Places all of a hall's requests. It's a heuristic, so another plan may fit more of them.
 part making_room
 
-import ./geometry { Rect }
+import ./geometry { Rect, are_apart }
 import ./hall { Booth, Separation }
-import ./layout { Layout, more_booths_make_no_room }
+import ./layout {
+  Layout, more_booths_make_no_room, more_booths_book_more, share_a_square,
+  only_the_rival_was_in_the_way, each_would_fit_alone, the_places_settle_the_rest,
+}
 import ./ranking
 import ./spacing
 import ./usable { UsableFloor }
@@ -29,9 +32,25 @@ spec fn takes_turns(start: Layout, order: [Booth], end: Layout) -> Bool {
 }
 
 pub fn plan(confirmed: Layout) -> Layout {
+  proved require confirmed.has_only_confirmations()
   claim result.builds_on(confirmed)
   claim result.turns_nobody_away_needlessly()
   claim result.turns_nobody_away_for_a_rival()
+
+  // Making room costs nobody their place, and leaves a try that placed everybody as it is.
+  claim if best_try(confirmed) returns tried {
+    result.takes_nothing_from(tried) and if tried.is_complete() { identical(result, tried) }
+  }
+
+  // Each booth had its turn, and then some were let in.
+  claim any tried: Layout, order: List<Booth>, late: Latecomers {
+    takes_turns(confirmed, order, tried) and lets_in(tried, late.order, result)
+  }
+
+  // The plan is the one in which the hardest go first, or else it books more floor.
+  claim if place_in_order(confirmed, hardest_first(confirmed)) returns first_try {
+    identical(result, first_try) or result.booked_area() > first_try.booked_area()
+  }
 
   make_room(best_try(confirmed))
 }
@@ -125,12 +144,23 @@ fn take_turn(edit layout: Layout, edit usable: UsableFloor, booth: Booth) {
   proved require usable.measures(layout)
   claim usable.measures(layout)
   claim is_turn(old layout, booth, layout)
+  claim if layout.places[booth] is none { identical(layout, old layout) }
 
   take_best_of(edit layout, edit usable, booth, layout.valid_places(booth))
 }
 
 // Gives `booth` the best of some valid places, unless there are none.
 fn take_best_of(edit layout: Layout, edit usable: UsableFloor, booth: Booth, places: [Rect]) {
+  proved require booth < layout.places.size and layout.places[booth] is none
+  proved require usable.measures(layout) and every place in places { layout.is_valid(booth, place) }
+  claim usable.measures(layout)
+  claim (old layout).is_without(layout, booth)
+  claim if layout.places[booth] is some(place) {
+    (old layout).is_best_of(places, place)
+  } else {
+    places.is_empty() and identical(layout, old layout)
+  }
+
   place = ranking.best(layout, edit usable, places) else return
   layout.add(booth, place) catch _ { panic("the best place is a valid one") }
   usable.occupy(place)

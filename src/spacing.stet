@@ -1,5 +1,5 @@
 // Finds the places that are far enough from some other place, without comparing every pair.
-import ./geometry { Length, Rect, are_apart }
+import ./geometry { Length, Rect, are_apart, wider_gaps_keep_apart }
 
 spec fn is_apart_from_any(place: Rect, others: [Rect], distance: Int) -> Bool {
   any other in others { are_apart(place, other, distance) }
@@ -12,7 +12,24 @@ pub fn apart_from_any(places: [Rect], others: [Rect], distance: Length) -> List<
   }
 
   outer = outermost(places)
-  far = outermost(others).filter(other => outer.any(place => other.is_apart(place, distance)))
+  ends = outermost(others)
+  far = ends.filter(other => outer.any(place => other.is_apart(place, distance)))
+  prove every place in places {
+    every other in ends {
+      if are_apart(place, other, distance) { far.has(other) }
+    }
+  } by {
+    prove are_apart(other, place, distance)
+    prove is_apart_from_any(other, places, distance)
+    prove is_apart_from_any(other, outer, distance)
+  }
+
+  prove every place in places {
+    if is_apart_from_any(place, others, distance) { is_apart_from_any(place, far, distance) }
+  } by {
+    prove is_apart_from_any(place, ends, distance)
+  }
+
   places.filter(place => far.any(other => place.is_apart(other, distance)))
 }
 
@@ -36,16 +53,33 @@ fn ends_of_lines(places: [Rect]) -> List<Rect> {
   claim reach_as_far(result, places)
 
   var ends = List<Rect>()
-  for place in places {
+  for at, place in places {
+    invariant reach_as_far(ends, places[..at])
+
+    spec before = ends
     if ends is [.., first, middle] and is_between(first, middle, place) { _ = ends.pop() }
     ends.push(place)
+    prove every from: Rect, distance: Length {
+      if is_apart_from_any(from, before, distance) or are_apart(from, place, distance) {
+        is_apart_from_any(from, ends, distance)
+      }
+    }
   }
 
   ends
 }
 
-// If so, then `first` or `last` is at least as far as `middle` from anywhere.
 fn is_between(first: Rect, middle: Rect, last: Rect) -> Bool {
+  // If so, then `first` or `last` is at least as far as `middle` from anywhere.
+  claim every from: Rect, distance: Length {
+    if result and are_apart(from, middle, distance) {
+      are_apart(from, first, distance) or are_apart(from, last, distance)
+    }
+  } by {
+    wider_gaps_keep_apart(from, middle, first, distance)
+    wider_gaps_keep_apart(from, middle, last, distance)
+  }
+
   is_in_row = first.top == middle.top == last.top and first.bottom == middle.bottom == last.bottom
   is_in_column =
     first.left == middle.left == last.left and first.right == middle.right == last.right
