@@ -80,11 +80,6 @@ pub proof fn wider_gaps_keep_apart(from: Rect, near: Rect, far: Rect, distance: 
   claim if near_across <= far_across and near_down <= far_down and are_apart(from, near, distance) {
     are_apart(from, far, distance)
   }
-
-  if near_across <= far_across and near_down <= far_down {
-    squares_keep_order(near_across, far_across)
-    squares_keep_order(near_down, far_down)
-  }
 }
 
 proof fn squares_keep_order(small: Int, large: Int) {

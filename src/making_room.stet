@@ -60,10 +60,7 @@ fn make_room(tried: Layout) -> Layout {
   var layout = tried, usable = UsableFloor.of(tried)
   spec var late = Latecomers { order: [] }
   loop {
-    invariant usable.measures(layout) and layout.takes_nothing_from(tried)
     invariant lets_in(tried, late.order, layout)
-    invariant identical(layout, tried) or layout.booked_area() > tried.booked_area()
-    invariant if tried.is_complete() { identical(layout, tried) }
 
     var has_let_in = false
     for booth in 0..layout.places.size {

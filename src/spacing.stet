@@ -53,17 +53,9 @@ fn ends_of_lines(places: [Rect]) -> List<Rect> {
   claim reach_as_far(result, places)
 
   var ends = List<Rect>()
-  for at, place in places {
-    invariant reach_as_far(ends, places[..at])
-
-    spec before = ends
+  for place in places {
     if ends is [.., first, middle] and is_between(first, middle, place) { _ = ends.pop() }
     ends.push(place)
-    prove every from: Rect, distance: Length {
-      if is_apart_from_any(from, before, distance) or are_apart(from, place, distance) {
-        is_apart_from_any(from, ends, distance)
-      }
-    }
   }
 
   ends

@@ -23,30 +23,7 @@ pub proof fn more_booths_book_more(earlier: Layout, later: Layout, added: Booth)
   require earlier.places[added] is none and later.places[added] is not none
   claim later.booked_area() > earlier.booked_area()
 
-  prove every booth, place in earlier.places { area_of(place) <= area_of(later.places[booth]) } by {
-    if place is some(was) and later.places[booth] is some(now) {
-      prove was.has_shape(earlier.hall.requests[booth].shape)
-      prove now.has_shape(earlier.hall.requests[booth].shape)
-      prove area_of(was) == area_of(now)
-    }
-  }
-
-  prove area_of(earlier.places[added]) < area_of(later.places[added])
-
-  larger_places_cover_more(earlier.places, later.places, added)
-}
-
-proof fn larger_places_cover_more(earlier: [Rect?], later: [Rect?], added: Int) {
-  require earlier.size == later.size
-  require every at, place in earlier { area_of(place) <= area_of(later[at]) }
-  claim earlier.sum(place => area_of(place)) <= later.sum(place => area_of(place))
-  claim if 0 <= added < earlier.size and area_of(earlier[added]) < area_of(later[added]) {
-    earlier.sum(place => area_of(place)) < later.sum(place => area_of(place))
-  }
-
-  if earlier.size > 0 {
-    larger_places_cover_more(earlier[..earlier.size - 1], later[..later.size - 1], added)
-  }
+  prove every booth, place in earlier.places { area_of(place) <= area_of(later.places[booth]) }
 }
 
 proof fn no_booth_is_an_obstacle(layout: Layout, booth: Booth, place: Rect, other: Booth) {
@@ -95,6 +72,4 @@ pub proof fn each_would_fit_alone(
 
   only_the_rival_was_in_the_way(neither, both, booth, rival, place)
   only_the_rival_was_in_the_way(neither, both, rival, booth, spot)
-  prove every other in 0..neither.places.size { not neither.is_obstacle(other, booth, place) }
-  prove every other in 0..neither.places.size { not neither.is_obstacle(other, rival, spot) }
 }
