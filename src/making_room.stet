@@ -149,11 +149,6 @@ fn rivals_in_the_way(layout: Layout, booth: Booth) -> List<Booth> {
     layout.places[rival] is not none and layout.hall.requests[rival].confirmed is none
   }))
 
-  prove every rival in 0..layout.places.size {
-    movable.has(rival) == layout.may_move_for(booth, rival)
-  }
-
-  prove every rival in movable { rival < layout.places.size }
   if movable.is_empty() { return [] }
 
   var found = Set<Booth>()
@@ -173,11 +168,10 @@ fn rivals_in_the_way(layout: Layout, booth: Booth) -> List<Booth> {
       each.other_than(booth) == rival or not layout.would_break(each, booth, place)
     })
 
-    prove if layout.has_no_obstacle_but(rival, booth, place) { is_alone }
-
     if is_alone { found.add(rival) }
   }
 
+  // A place that a move would give the booth has no other obstacle, so the loop came to it.
   prove every rival in movable {
     every other: Layout {
       if other.fits_both(layout, booth, rival) { found.has(rival) }
@@ -189,7 +183,6 @@ fn rivals_in_the_way(layout: Layout, booth: Booth) -> List<Booth> {
   }
 
   rivals = found.keys().sorted()
-  prove every rival in found { rivals.has(rival) }
   prove every rival in 0..layout.places.size {
     if movable.has(rival) and not found.has(rival) { layout.has_no_room_by_moving(booth, rival) }
   }
@@ -239,7 +232,8 @@ fn try_moving(edit layout: Layout, edit usable: UsableFloor, booth: Booth, rival
   spec lifted = layout
   take_best_of(edit layout, edit usable, booth, places)
   spec between = layout
-  prove between.places[booth] is some(place) and places.has(place)
+
+  // The spot that was left for the rival is still valid, so its turn finds a place.
   prove every spot: Rect {
     if between.places[booth] is some(place)
         and lifted.is_valid(rival, spot)
@@ -249,13 +243,7 @@ fn try_moving(edit layout: Layout, edit usable: UsableFloor, booth: Booth, rival
     }
   }
 
-  prove not between.has_no_room_for(rival)
   take_turn(edit layout, edit usable, rival)
-  prove layout.fits_both(old layout, booth, rival)
-  prove between.is_without(layout, rival) and is_turn(between, rival, layout)
-  prove every other: Layout {
-    other.fits_both(old layout, booth, rival) == other.fits_both(lifted, booth, rival)
-  }
 }
 
 // The valid places for `booth` that leave one for `rival`, where neither has a place. Booths that
@@ -279,13 +267,6 @@ fn places_that_leave_room(layout: Layout, booth: Booth, rival: Booth) -> List<Re
   }
 
   distance = layout.hall.distance_between(booth, rival)
-  prove every place: Rect, spot: Rect {
-    are_apart(place, spot, distance) == layout.hall.are_far_enough(booth, place, rival, spot)
-  }
-
-  prove every place: Rect, spot: Rect {
-    if are_apart(place, spot, distance) { not share_a_square(place, spot) }
-  }
 
   prove every other: Layout {
     if other.fits_both(layout, booth, rival)

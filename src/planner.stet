@@ -61,7 +61,7 @@ fn best_try(confirmed: Layout) -> Layout {
   claim result.turns_nobody_away_needlessly()
   claim any order: List<Booth> { takes_turns(confirmed, order, result) }
 
-  // The plan is the one in which the hardest go first, unless starting again booked more floor.
+  // It's the try in which the hardest go first, unless starting again booked more floor.
   claim if place_in_order(confirmed, hardest_first(confirmed)) returns first_try {
     identical(result, first_try) or result.booked_area() > first_try.booked_area()
   }

@@ -14,6 +14,8 @@ pub fn apart_from_any(places: [Rect], others: [Rect], distance: Length) -> List<
   outer = outermost(places)
   ends = outermost(others)
   far = ends.filter(other => outer.any(place => other.is_apart(place, distance)))
+
+  // What's far enough from some place is far enough from an outer one, so `far` misses none.
   prove every place in places {
     every other in ends {
       if are_apart(place, other, distance) { far.has(other) }
