@@ -106,9 +106,10 @@ Only one booth moves for a request, and only its rival. A request that would nee
 another arrangement may fit more. `options` ranks a request's places among the confirmed booths
 alone.
 
-A hall of 300x300 squares with 3,000 requests takes a few seconds, and one of 1,000x1,000 with 5,000
-a minute or two. Many rivals or a large `smallest` slow it down: the first takes about 25 seconds if
-each request names 50 rivals.
+A hall of 300x300 squares with 3,000 to 4,500 requests takes a few seconds, even if hundreds are left
+out. One of 1,000x1,000 with 5,000 takes a minute or two, or about four if it has to start again.
+Many rivals or a large `smallest` slow it down: the first takes 10 to 30 seconds if each request
+names 50 rivals.
 
 ## What's proved and what's tested
 
@@ -119,12 +120,18 @@ Proved, for every hall as it has been read:
 - Every separation is kept, whichever of the two booths asked for it.
 - Confirmed booths are refused only if they break one of those rules, and a plan has each of them
   where it was confirmed.
-- A request is left out only if the finished plan has no valid place for it.
+- A request is left out only if the finished plan has no valid place for it, and would have none
+  if any one of its unconfirmed rivals moved to another valid place.
+- Making room costs no booth its place in the plan, and leaves a try that placed everybody as it is.
 - A square is counted as usable exactly if a booth of the `smallest` size or more could still cover
   it and have an open side. src/ground.stet has that definition.
 - A ranking has every valid place once, and no other. Each place's score is the usable floor that it
   would leave, and none is ranked above one that leaves more.
 - Each new booth took, on its turn, a place that left as much usable floor as any it could have had.
+  The exception is a request that a rival moved for. It took, with that rival off the floor, a place
+  that left as much as any that let both fit. The rival then had a turn like any other.
+- A booth is only moved to let in a rival who had no valid place. It's the one booth that moves for
+  that request, and the first in the file whose move would do.
 - In the first try, the requests with the fewest valid places go first, and of those with equally
   many, the earlier in the file. The plan is that first try, or else it books more floor.
 
@@ -135,13 +142,15 @@ Only tested, against a slow model on random halls. Small ones are up to 10x8, wi
 `smallest` of up to 3x3, and large ones up to 32x20, with 14 requests and up to 6x6. Both have
 confirmed booths, and requests with several rivals.
 - On small halls: which of two places that leave as much floor ranks first and is taken, who goes
-  first when the planner starts again, and when it stops.
+  first when the planner starts again, and when it stops, and the order in which those left out are
+  let in. Further small halls are drawn so that rivals are often in each other's way.
 - On both: reading the file, every word of why a request is left out, and all that the three
   commands print, including the drawing, the frontage, the totals and "New scrap".
 
 Random files also check that a floor is refused unless its rows line up, and that a comment never
 hides the line after it. The messages for bad input, and how the tables line up, are tested only on
-fixed cases. On halls of 300x300, scripts check the built program's drawing and totals, and that it
-explains a waiting list of 10,000 alike requests about as fast as it plans them.
+fixed cases. On halls of 300x300, scripts check the built program's drawing and totals, that it
+explains a waiting list of 10,000 alike requests about as fast as it plans them, and that making room
+stays quick when the hall is full or 600 requests ask for too great a distance.
 
 Overflow and indexes are checked at run time where they aren't proved safe.
