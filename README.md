@@ -106,8 +106,8 @@ Only one booth moves for a request, and only its rival. A request that would nee
 another arrangement may fit more. `options` ranks a request's places among the confirmed booths
 alone.
 
-A hall of 300x300 squares with 3,000 to 4,500 requests takes a few seconds, even if hundreds are left
-out. One of 1,000x1,000 with 5,000 takes a minute or two, or about four if it has to start again.
+A hall of 300x300 squares with 3,000 to 4,500 requests takes a few seconds, even if hundreds are
+left out. One of 1,000x1,000 with 5,000 takes a minute or two, or longer if it has to start again.
 Many rivals or a large `smallest` slow it down: the first takes 10 to 30 seconds if each request
 names 50 rivals.
 
@@ -150,7 +150,7 @@ confirmed booths, and requests with several rivals.
 Random files also check that a floor is refused unless its rows line up, and that a comment never
 hides the line after it. The messages for bad input, and how the tables line up, are tested only on
 fixed cases. On halls of 300x300, scripts check the built program's drawing and totals, that it
-explains a waiting list of 10,000 alike requests about as fast as it plans them, and that making room
-stays quick when the hall is full or 600 requests ask for too great a distance.
+explains a waiting list of 10,000 alike requests about as fast as it plans them, and that making
+room stays quick when the hall is full or 600 requests ask for too great a distance.
 
 Overflow and indexes are checked at run time where they aren't proved safe.
