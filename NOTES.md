@@ -14,8 +14,12 @@ None.
 7. I'm never turned away if moving just one of my unconfirmed rivals to another valid place would
    make room for me.
 8. Making room for someone never costs another booth its place in the plan, never moves a confirmed
-   booth, and never breaks anyone's size, open sides or separation.
+   booth, and never breaks anyone's size, open sides, zones or separation.
 9. If a try places everybody, no booth is moved.
+10. My booth lies wholly in every zone I asked for, and never on floor reserved for a zone I didn't.
+    A place is only valid, in all of these rules, if it keeps this one.
+11. Floor is only usable if the booth that could cover it lies wholly inside one reserved zone, or
+    wholly outside them all.
 
 ## Other rules
 - `open 2` is exactly two sides, and any two, so it may get opposite sides and not a corner.
@@ -28,13 +32,25 @@ None.
   nobody. A request that isn't placed leaves its number unused.
 - Of the places that leave as much usable floor, the one with the fewest open sides ranks first,
   then the one that borders the least free floor, then the northmost, then the westmost, and then
-  the one whose long side runs east to west.
+  the one whose long side runs east to west. Unbooked floor is free here, even if it's reserved.
 - Of requests with equally many valid places, the one that's earlier in the file goes first.
 - A request may be smaller than `smallest`, and may then use scrap.
 - The edge of the drawing is a wall, not an aisle. Every `=` counts as an aisle, whether or not it
   leads anywhere.
-- Names are unique, ignoring case, and can't have a `;` or a control character.
+- Names are unique, ignoring case, and can't have a `;` or a control character. That goes for zones
+  too, though a zone may have a booth's name.
 - A file is refused whole, with the line, if a confirmed booth breaks a rule or a rival isn't in it.
+  So is one with a zone that reaches outside the drawing, or an unknown zone after `in`. Of two
+  zones that have one name, or that reserve the same floor, the later line is given.
+- A confirmed booth that breaks several zone rules is told of one zone: the first of its own that
+  it isn't wholly in, or else one whose reserved floor it uses.
+- A request may name zones that have no floor in common, such as two reserved ones, and a zone may
+  have no floor at all. The file is read, and the request is turned away.
+- A request that's turned away gets the first reason that applies: the hall has no place even
+  without zones, none lies in all its zones, those that do are all reserved for others, they're
+  taken, or they're too near a rival. The last two count only the places that the zones allow.
+- Zones are always listed in the order of the `zone` lines, spelled as there, and each once.
+- A zone's totals count its floor whoever holds it, so a square in two zones is counted in both.
 - Lines end with LF or CR LF. A file is refused if a line, even a comment, has another kind of line
   break in the middle of it.
 - A rival with no place restricts nobody.
