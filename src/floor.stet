@@ -1,4 +1,6 @@
 // The part of the hall that never changes: its aisles, its columns and the floor between them.
+part zones
+
 import ./geometry { Rect }
 
 // `blocked` is a column, a wall or anything else that is neither for rent nor for walking on.
@@ -10,13 +12,40 @@ pub table Square | symbol: Char {
 
 pub type Side = north | east | south | west
 
-pub type Floor { pub readonly width: Size, pub readonly rows: List<List<Square>> }
+pub type Floor {
+  pub readonly width: Size,
+  pub readonly rows: List<List<Square>>,
+  pub readonly zones: List<Zone>,
+  zone_rows: List<List<List<Rect>>>,  // by zone and y, its rectangles that cross that row
+  reservations: List<List<ZoneId?>>,  // by y and x
+}
   claim every row in @rows { row.size == @width }
+
+  claim @zone_rows.size == @zones.size
+  claim every id, zone in @zones {
+    @zone_rows[id].size == @rows.size and every y, rects in @zone_rows[id] {
+      every x: Int { spans(rects, x) == zone.covers(x, y) }
+    }
+  }
+
+  // A square of floor is reserved by the zone that's noted for it and by no other, so no two
+  // reserved zones share any floor.
+  claim @reservations.size == @rows.size and every row in @reservations { row.size == @width }
+  claim every y in 0..@rows.size {
+    every x in 0..@width {
+      (if @reservations[y][x] is some(id) { id < @zones.size }) and every id, zone in @zones {
+        (@reservations[y][x] == id) == (@rows[y][x] == :floor and zone.reserves(x, y))
+      }
+    }
+  }
 
 // Returns none unless the rows are all of one length.
 pub fn Floor.of_rows(take rows: List<List<Square>>) -> Floor? {
   width = (try rows.first()).size
-  if rows.all(row => row.size == width) { Floor { width, rows } } else { none }
+  if not rows.all(row => row.size == width) { return none }
+
+  reservations: List<List<ZoneId?>> = List.filled(rows.size, List.filled(width, none))
+  Floor { width, rows, zones: [], zone_rows: [], reservations }
 }
 
 pub fn Floor.height(self) -> Size { @rows.size }

@@ -1,6 +1,6 @@
 // Reads and updates the text file that describes a hall. README.md gives the format.
 import unicode
-import ./floor { Floor, Square }
+import ./floor { Floor, Square, Zone, ZoneId }
 import ./geometry { Length, Rect, Shape }
 import ./hall { Booth, Hall, Opening, Request, Separation, SideCount }
 import ./layout { Layout }
@@ -20,6 +20,9 @@ data Wish { asker: Booth, rival: Text, distance: Length }
 // A floor whose `end` hasn't come yet. `indent` is the space before each of its rows.
 data Drawing { line: Int, indent: Text = "", rows: List<List<Square>> = [] }
 
+// A zone whose floor may be further down the file.
+data ZoneLine { zone: Zone, line: Int }
+
 // What the lines so far have said.
 data Draft {
   drawing: Drawing? = none,
@@ -28,6 +31,8 @@ data Draft {
   requests: List<Request> = [],
   booth_by_name: Map<Text, Booth> = Map(),
   wishes: List<Wish> = [],
+  zones: List<ZoneLine> = [],
+  zone_by_name: Map<Text, ZoneId> = Map(),
 }
 
 pub fn parse(text: Str) -> Hall {
@@ -38,7 +43,7 @@ pub fn parse(text: Str) -> Hall {
     fail Mistake { line: drawing.line, message: "this floor has no `end`" }
   }
 
-  floor = draft.floor else fail Mistake { line: none, message: "there's no `floor`" }
+  floor = draft.zoned_floor()
   separations = draft.wishes.map(wish => draft.find_rival(wish))
   smallest = draft.smallest else default_smallest
   Hall { floor, smallest, requests: draft.requests, separations }
@@ -89,7 +94,11 @@ fn Draft.read_line(edit self, untrimmed: Str, line: Int) {
       @smallest = read_shape(size, line)
     }
     ("booth", details) => @read_booth(details, line)
-    else => fail Mistake { line, message: "expected `floor`, `smallest SIZE` or `booth NAME; ...`" }
+    ("zone", details) => @read_zone(details, line)
+    else => fail Mistake {
+      line,
+      message: "expected `floor`, `smallest SIZE`, `zone NAME; ...` or `booth NAME; ...`",
+    }
   }
 }
 
@@ -153,12 +162,7 @@ fn Draft.read_booth(edit self, text: Str, line: Int) {
 }
 
 fn Draft.add_name(edit self, name: Str, booth: Booth, line: Int) {
-  if name.is_empty() { fail Mistake { line, message: "a booth needs a name" } }
-  if name.char_list().any(letter => letter.is_unsafe_to_print()) {
-    fail Mistake { line, message: "a name can't have a control character" }
-  }
-
-  key = unicode.name_key(name)
+  key = read_name(name, "booth", line)
   if @booth_by_name.get(key) is some(other) {
     fail Mistake { line, message: "line {@requests[other].line} already has a booth named {name}" }
   }
@@ -176,6 +180,56 @@ fn Draft.find_rival(self, wish: Wish) -> Separation {
   }
 
   Separation { asker: wish.asker, rival, distance: wish.distance }
+}
+
+fn Draft.read_zone(edit self, text: Str, line: Int) {
+  parts = text.split(';').map(part => unicode.trim(part))
+  is_reserved = parts.last() == "reserved"
+  end = if is_reserved { parts.size - 1 } else { parts.size }
+  if end < 2 {
+    fail Mistake { line, message: "expected a zone such as `zone Food; A4:H6`" }
+  }
+
+  name = parts[0]
+  key = read_name(name, "zone", line)
+  if @zone_by_name.get(key) is some(other) {
+    fail Mistake { line, message: "line {@zones[other].line} already has a zone named {name}" }
+  }
+
+  rects = parts[1..end].map(part => geometry.parse_rect(part) else fail Mistake {
+    line,
+    message: "expected a rectangle such as `A4:H6`, or `reserved` at the end, but found `{part}`",
+  })
+
+  @zone_by_name[key] = @zones.size
+  @zones.push(ZoneLine { zone: Zone { name, rects, is_reserved }, line })
+}
+
+fn Draft.zoned_floor(self) -> Floor {
+  var floor = @floor else fail Mistake { line: none, message: "there's no `floor`" }
+  for ZoneLine { zone, line } in @zones {
+    floor.add_zone(zone) catch fault {
+      message = match fault {
+        :outside(rect) => "{rect.text()} reaches outside the drawing"
+        :clashes(other, x, y) =>
+          "{geometry.square_name(x, y)} is already reserved for {floor.zones[other].name}"
+      }
+
+      fail Mistake { line, message }
+    }
+  }
+
+  floor
+}
+
+// Checks the name of a booth or a zone, and returns the key that it's looked up by.
+fn read_name(name: Str, kind: Str, line: Int) -> Text {
+  if name.is_empty() { fail Mistake { line, message: "a {kind} needs a name" } }
+  if name.char_list().any(letter => letter.is_unsafe_to_print()) {
+    fail Mistake { line, message: "a name can't have a control character" }
+  }
+
+  unicode.name_key(name)
 }
 
 fn read_shape(text: Str, line: Int) -> Shape {

@@ -1,3 +1,4 @@
+import random
 import ./model
 
 const sample = """
@@ -130,4 +131,60 @@ test "no line is lost after a comment, however that ends" (seed: u64, pick: u8) 
   } else {
     expect parse(text) fails Mistake { .. }
   }
+}
+
+test "a zone may come before or after the floor" {
+  zones = "zone  Wet Floor ; a1:B2;B2:D2 ; reserved\nzone reserved; C1:C1\n"
+  (first, second) =
+    (Rect { left: 0, top: 0, right: 2, bottom: 2 }, Rect { left: 1, top: 1, right: 4, bottom: 2 })
+  expect parse(each("{zones}{sample}", "{sample}\n{zones}")).floor.zones == [
+    Zone { name: "Wet Floor", rects: [first, second], is_reserved: true },
+    Zone {
+      name: "reserved",
+      rects: [Rect { left: 2, top: 0, right: 3, bottom: 1 }],
+      is_reserved: false,
+    },
+  ]
+}
+
+test "a mistake in a zone is named, with its line" {
+  (details, message) = each(
+    ("", "expected a zone such as"),
+    ("Toys", "expected a zone such as"),
+    ("Toys; reserved", "expected a zone such as"),
+    ("; A1:A1", "a zone needs a name"),
+    ("A\u{1B}[0m; A1:A1", "a name can't have a control character"),
+    ("FOOD; A1:A1", "line 1 already has a zone named FOOD"),
+    ("Toys; A1", "expected a rectangle"),
+    ("Toys; B2:A1", "expected a rectangle"),
+    ("Toys; A1:A1;", "expected a rectangle"),
+    ("Toys; reserved; A1:A1", "expected a rectangle"),
+    ("Toys; A1:A1; reserved; reserved", "expected a rectangle"),
+    ("Toys; A1:A1; A1:E2", "A1:E2 reaches outside the drawing"),
+    ("Toys; A1:D3", "A1:D3 reaches outside the drawing"),
+    ("Toys; A1:A999999999999999", "A1:A999999999999999 reaches outside the drawing"),
+    ("Toys; B1:D2; reserved", "B2 is already reserved for Food"),
+  )
+  expect mistake_in("zone Food; A1:B2; reserved\nzone {details}\n{sample}")
+    .starts_with("2: {message}")
+}
+
+test "reserved zones may share aisles and columns, and a zone may have a booth's name" {
+  expect mistake_in("zone Food; A1:B2; reserved\nzone Globex; A1:D1; A2:A2; reserved\n{sample}")
+    == "none"
+}
+
+test "zones are refused exactly if two reserve the same floor, at the later line" (seed: u64) {
+  hall = model.random_hall(seed, :small)
+  var rng = random.new(seed)
+  zones = List.filled_by(4, id => model.random_zone(edit rng, hall.floor, "Z{id}"))
+  text = zones.map(zone => model.zone_line(zone)).join("") + model.file_of(hall)
+  for later, zone in zones {
+    if zones[..later].any(earlier => model.clash(hall.floor, earlier, zone)) {
+      expect mistake_in(text).starts_with("{later + 1}: ")
+      return
+    }
+  }
+
+  expect parse(text).floor.zones == zones
 }

@@ -1,7 +1,7 @@
 // Random halls, and a slow model of the rules that goes square by square. The model shares only its
 // data types with the program.
 import random
-import ./floor { Floor, Square }
+import ./floor { Floor, Square, Zone }
 import ./geometry { Rect, Shape }
 import ./hall { Hall, Opening, Request, Separation, SideCount }
 
@@ -85,6 +85,34 @@ fn random_floor(edit rng: random.Rng, scale: Scale) -> Floor {
   Floor.of_rows(rows) else panic("the rows are of one length")
 }
 
+// Up to three rectangles, anywhere in the drawing. Large ones are likelier, so that booths fit.
+pub fn random_zone(edit rng: random.Rng, floor: Floor, name: Str) -> Zone {
+  rects = List.filled_by(1 + rng.below(3), _ => {
+    (left, right) = random_span(edit rng, floor.width)
+    (top, bottom) = random_span(edit rng, floor.rows.size)
+    Rect { left, top, right, bottom }
+  })
+
+  Zone { name, rects, is_reserved: rng.below(2) == 0 }
+}
+
+fn random_span(edit rng: random.Rng, length: Size) -> (Size, Size) {
+  size = 1 + max(rng.below(length), rng.below(length))
+  start = rng.below(length - size + 1)
+  (start, start + size)
+}
+
+pub fn is_in_zone(zone: Zone, x: Int, y: Int) -> Bool {
+  zone.rects.any(rect => is_inside(rect, x, y))
+}
+
+// Whether two zones reserve the same square of floor.
+pub fn clash(floor: Floor, a: Zone, b: Zone) -> Bool {
+  a.is_reserved and b.is_reserved and a.rects.any(rect => {
+    squares(rect).any(((x, y)) => floor.rows[y][x] == :floor and is_in_zone(b, x, y))
+  })
+}
+
 fn random_shape(edit rng: random.Rng, scale: Scale) -> Shape {
   Shape { width: 1 + rng.below(scale.side), height: 1 + rng.below(scale.side) }
 }
@@ -113,6 +141,11 @@ pub fn file_of(hall: Hall) -> Text {
   }
 
   text
+}
+
+pub fn zone_line(zone: Zone) -> Text {
+  rects = zone.rects.map(rect => place_name(rect)).join("; ")
+  "zone {zone.name}; {rects}{if zone.is_reserved { "; reserved" } else { "" }}\n"
 }
 
 pub table symbol(square: Square) -> Str {
