@@ -1,6 +1,6 @@
 // A hall, and all that its exhibitors have asked for.
 import unicode
-import ./floor { Floor }
+import ./floor { Floor, ZoneId }
 import ./geometry { Length, Rect, Shape, are_apart }
 
 pub type SideCount = Int where 1 <= it <= 4
@@ -21,6 +21,7 @@ pub data Request {
   name: Text,
   shape: Shape,
   opening: Opening,
+  zones: List<ZoneId>,  // those that it has to lie in, each once and in the file's order
   confirmed: Rect?,
   line: Int,  // where the hall's file has it
 }
@@ -48,7 +49,10 @@ pub data Hall {
 }
   where every each in separations {
     each.asker < requests.size and each.rival < requests.size and each.asker != each.rival
-  }
+  },
+    every request in requests {
+      every zone in request.zones { zone < floor.zones.size }
+    }
 
 pub spec fn Hall.are_rivals(self, a: Booth, b: Booth) -> Bool {
   any each in @separations { each.is_between(a, b) }

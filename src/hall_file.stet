@@ -31,6 +31,7 @@ data Draft {
   requests: List<Request> = [],
   booth_by_name: Map<Text, Booth> = Map(),
   wishes: List<Wish> = [],
+  zone_wishes: List<(Booth, Text)> = [],  // each `in`, whose zone may be further down the file
   zones: List<ZoneLine> = [],
   zone_by_name: Map<Text, ZoneId> = Map(),
 }
@@ -45,6 +46,7 @@ pub fn parse(text: Str) -> Hall {
 
   floor = draft.zoned_floor()
   separations = draft.wishes.map(wish => draft.find_rival(wish))
+  draft.find_zones()
   smallest = draft.smallest else default_smallest
   Hall { floor, smallest, requests: draft.requests, separations }
 }
@@ -150,6 +152,12 @@ fn Draft.read_booth(edit self, text: Str, line: Int) {
         line,
         message: "expected the north-west and south-east squares, as in `at B2:D3`",
       }
+    } else if first_word(extra) is ("in", zone) {
+      if zone.is_empty() {
+        fail Mistake { line, message: "expected a zone's name, as in `in Food`" }
+      }
+
+      @zone_wishes.push((booth, zone))
     } else {
       @wishes.push(parse_wish(extra, booth) else fail Mistake {
         line,
@@ -158,7 +166,7 @@ fn Draft.read_booth(edit self, text: Str, line: Int) {
     }
   }
 
-  @requests.push(Request { name, shape, opening, confirmed, line })
+  @requests.push(Request { name, shape, opening, zones: [], confirmed, line })
 }
 
 fn Draft.add_name(edit self, name: Str, booth: Booth, line: Int) {
@@ -220,6 +228,18 @@ fn Draft.zoned_floor(self) -> Floor {
   }
 
   floor
+}
+
+// Gives each request the zones that it names.
+fn Draft.find_zones(edit self) {
+  for (booth, name) in @zone_wishes {
+    edit request = @requests[booth]
+    zone = @zone_by_name.get(unicode.name_key(name))
+      else fail Mistake { line: request.line, message: "there's no zone named {name}" }
+    request.zones.push_unique(zone)
+  }
+
+  for edit request in @requests { request.zones.sort() }
 }
 
 // Checks the name of a booth or a zone, and returns the key that it's looked up by.

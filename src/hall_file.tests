@@ -28,6 +28,7 @@ test "reads every part of a file" {
       name: "Acme, Inc.",
       shape: Shape { width: 3, height: 1 },
       opening: Opening { sides: 1, or_more: false },
+      zones: [],
       confirmed: Rect { left: 1, top: 1, right: 4, bottom: 2 },
       line: 8,
     },
@@ -35,6 +36,7 @@ test "reads every part of a file" {
       name: "Globex",
       shape: Shape { width: 2, height: 5 },
       opening: Opening { sides: 2, or_more: true },
+      zones: [],
       confirmed: none,
       line: 9,
     },
@@ -74,6 +76,9 @@ test "a mistake in a booth is named, with its line" {
     ("A; 1x1; open 1; 2 from", "expected a part"),
     ("A; 1x1; open 1; 2 from Globx", "there's no booth named Globx"),
     ("A; 1x1; open 1; 2 from a", "a booth can't be its own rival"),
+    ("A; 1x1; in Food; open 1", "expected `open 1`"),
+    ("A; 1x1; open 1; in", "expected a zone's name"),
+    ("A; 1x1; open 1; in Globex", "there's no zone named Globex"),
     ("A; 1x1; open 1; at B2", "expected the north-west"),
     ("A; 1x1; open 1; at B2:B2; at B2:B2", "`at` is given twice"),
   )
@@ -187,4 +192,10 @@ test "zones are refused exactly if two reserve the same floor, at the later line
   }
 
   expect parse(text).floor.zones == zones
+}
+
+test "a request has each of its zones once, in the order of the zone lines" {
+  booth = "booth A; 1x1; open 1; in toys; at B2:B2; in  WET FLOOR; 2 from Globex; in Toys"
+  hall = parse("zone Wet Floor; A1:B2\nzone Food; A1:B2\n{sample}\n{booth}\nzone Toys; A1:B2")
+  expect hall.requests[2].zones == [0, 2]
 }

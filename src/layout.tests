@@ -53,8 +53,11 @@ test "finds each valid place once, as the model does" (seed: u64, scale: model.S
   }
 }
 
-test "taking a booth off the floor frees its squares and its rivals" (seed: u64) {
-  hall = model.hall_of_rivals(seed)
+test "taking a booth off the floor frees its squares and its rivals" (
+  seed: u64,
+  scale: model.SmallScale,
+) {
+  hall = model.hall_of_rivals(seed, scale)
   var layout = Layout.confirmed(hall)
   waiting = model.waiting(hall)
   for booth in waiting {

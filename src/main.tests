@@ -231,7 +231,7 @@ test "options prints what the model does" (seed: u64, scale: model.Scale, few: F
   hall = model.random_hall(seed, scale)
   layout = Layout.confirmed(hall)
   var usable = UsableFloor.of(layout)
-  (flag, top) = if scale == :small { ("", 10) } else { (" --top {few}", few) }
+  (flag, top) = if scale.is_small() { ("", 10) } else { (" --top {few}", few) }
   with_tool(() => {
     for booth in model.waiting(hall).first_items(3) {
       ranked = ranking.rank(layout, edit usable, booth).map(candidate => candidate.place)

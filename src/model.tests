@@ -7,10 +7,17 @@ import ./hall { Hall, Opening, Request, Separation, SideCount }
 
 // The most of each thing that a random hall has. A large one has room for two-letter columns,
 // two-digit booth numbers and a `smallest` that spans many lanes.
-pub table Scale | width: Int | height: Int | aisle_every: Int | side: Int | booths: Int {
-  small         | 10         | 8           | 4                | 3         | 6
-  large         | 32         | 20          | 7                | 6         | 14
+pub table Scale | width: Int | height: Int | aisle_every: Int | side: Int | booths: Int
+    | zones: Int {
+  small       | 10 | 8  | 4 | 3 | 6  | 0
+  large       | 32 | 20 | 7 | 6 | 14 | 0
+  small_zoned | 10 | 8  | 4 | 3 | 6  | 3
+  large_zoned | 32 | 20 | 7 | 6 | 14 | 5
 }
+
+pub type SmallScale = Scale where it.is_small()
+
+pub fn Scale.is_small(self) -> Bool { self is :small | :small_zoned }
 
 // A hall with some requests, which may have several rivals each and may be confirmed.
 pub fn random_hall(seed: u64, scale: Scale) -> Hall {
@@ -29,6 +36,7 @@ pub fn random_hall(seed: u64, scale: Scale) -> Hall {
   }
 
   var hall = Hall { floor, smallest: random_shape(edit rng, scale), requests, separations }
+  add_zones(edit rng, edit hall, scale)
   thirds_confirmed = rng.below(3)
   for booth in 0..count {
     if rng.below(3) < thirds_confirmed { confirm_anywhere(edit rng, edit hall, booth) }
@@ -38,7 +46,7 @@ pub fn random_hall(seed: u64, scale: Scale) -> Hall {
 }
 
 // A small hall in which most requests would fit but for their rivals, as few of `random_hall`'s do.
-pub fn hall_of_rivals(seed: u64) -> Hall {
+pub fn hall_of_rivals(seed: u64, scale: SmallScale) -> Hall {
   var rng = random.new(seed)
   var hall = random_hall(seed, :small)
   (width, height) = (6 + rng.below(5), 3 + rng.below(4))
@@ -57,11 +65,29 @@ pub fn hall_of_rivals(seed: u64) -> Hall {
     request.confirmed = none
   }
 
+  add_zones(edit rng, edit hall, scale)
   if rng.below(3) == 0 {
     confirm_anywhere(edit rng, edit hall, rng.below(hall.requests.size))
   }
 
   hall
+}
+
+// Each request names each zone one time in three.
+fn add_zones(edit rng: random.Rng, edit hall: Hall, scale: Scale) {
+  for _ in 0..scale.zones {
+    id = hall.floor.zones.size
+    zone = random_zone(edit rng, hall.floor, "Z{scale.zones - id}")
+    if hall.floor.zones.any(other => clash(hall.floor, other, zone)) { continue }
+
+    hall.floor.add_zone(zone) catch _ {
+      panic("the zone is inside the hall, and clashes with none")
+    }
+
+    for edit request in hall.requests {
+      if rng.below(3) == 0 { request.zones.push(id) }
+    }
+  }
 }
 
 fn confirm_anywhere(edit rng: random.Rng, edit hall: Hall, booth: Size) {
@@ -120,7 +146,7 @@ fn random_shape(edit rng: random.Rng, scale: Scale) -> Shape {
 fn random_request(edit rng: random.Rng, scale: Scale, name: Str, line: Int) -> Request {
   counts: List<SideCount> = [1, 1, 1, 1, 2, 2, 3, 4]
   opening = Opening { sides: counts[rng.below(8)], or_more: rng.below(2) == 0 }
-  Request { name, shape: random_shape(edit rng, scale), opening, confirmed: none, line }
+  Request { name, shape: random_shape(edit rng, scale), opening, zones: [], confirmed: none, line }
 }
 
 // Writes a hall in the format that README.md gives.
@@ -136,10 +162,12 @@ pub fn file_of(hall: Hall) -> Text {
       if asker == booth { text.add("; {distance} from {hall.requests[rival].name}") }
     }
 
+    for zone in reverse request.zones { text.add("; in {hall.floor.zones[zone].name}") }
     if confirmed is some(place) { text.add("; at {place_name(place)}") }
     text.add("\n")
   }
 
+  for zone in hall.floor.zones { text.add(zone_line(zone)) }
   text
 }
 

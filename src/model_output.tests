@@ -43,7 +43,7 @@ pub fn plan(hall: Hall, places: [Rect?], reason: fn(Size) -> Text) -> Text {
       placed.add("{booth + 1} {request.name} {size} {model.place_name(place)} {status} ")
       placed.add("{frontage(hall, place)}\n")
     } else {
-      refused.add("{booth + 1}. {describe(request)}\n{reason(booth)}\n")
+      refused.add("{booth + 1}. {describe(hall, request)}\n{reason(booth)}\n")
     }
   }
 
@@ -69,7 +69,7 @@ fn totals(hall: Hall, places: [Rect?]) -> Text {
 pub fn options(hall: Hall, booth: Size, ranked: [Rect], top: Int) -> Text {
   confirmed = model.confirmed_places(hall)
   old_scrap = scrap_squares(hall, confirmed)
-  var text = "{describe(hall.requests[booth])} has {counted(ranked.size, "valid place")}"
+  var text = "{describe(hall, hall.requests[booth])} has {counted(ranked.size, "valid place")}"
   if ranked.size > top { text.add(", of which the best {top}") }
   text.add(":\n\nRank Place Usable left New scrap Frontage\n")
   for index, place in ranked.first_items(top) {
@@ -106,10 +106,16 @@ fn frontage(hall: Hall, place: Rect) -> Text {
   "{total} ({sides.join(", ")})"
 }
 
-fn describe(request: Request) -> Text {
+fn describe(hall: Hall, request: Request) -> Text {
   Request { name, shape, opening, .. } = request
   at_least = if opening.or_more { "at least " } else { "" }
-  "{name} ({shape.width}x{shape.height}, {at_least}{counted(opening.sides, "open side")})"
+  var zones = ""
+  for at, zone in request.zones {
+    zones.add(if at == 0 { ", in " } else if at == request.zones.size - 1 { " and " } else { ", " })
+    zones.add(hall.floor.zones[zone].name)
+  }
+
+  "{name} ({shape.width}x{shape.height}, {at_least}{counted(opening.sides, "open side")}{zones})"
 }
 
 fn counted(count: Int, noun: Str) -> Text {

@@ -55,8 +55,11 @@ test "by the model, each booth's place is valid, and the others have none" (
   }
 }
 
-test "nobody is left out who'd fit if one unconfirmed rival stood elsewhere" (seed: u64) {
-  hall = model.hall_of_rivals(seed)
+test "nobody is left out who'd fit if one unconfirmed rival stood elsewhere" (
+  seed: u64,
+  scale: model.SmallScale,
+) {
+  hall = model.hall_of_rivals(seed, scale)
   places = plan(Layout.confirmed(hall)).places
   for booth in model.waiting(hall).filter(each => places[each] is none) {
     for rival in model.movable_rivals(hall, places, booth) {
@@ -67,8 +70,8 @@ test "nobody is left out who'd fit if one unconfirmed rival stood elsewhere" (se
   }
 }
 
-test "the plan is the model's" (seed: u64) {
-  hall = model.random_hall(seed, :small)
+test "the plan is the model's" (seed: u64, scale: model.SmallScale) {
+  hall = model.random_hall(seed, scale)
   expect plan(Layout.confirmed(hall)).places == model.plan(hall)
 }
 
@@ -135,7 +138,7 @@ test "a request stays out if more than one rival would have to move" {
 test "where room is made, the plan is the model's, and nobody loses by it" {
   var helped = 0
   for seed in 0..8000 {
-    hall = model.hall_of_rivals(u64(seed))
+    hall = model.hall_of_rivals(u64(seed), :small)
     confirmed = Layout.confirmed(hall)
     (before, after) = (best_try(confirmed).places, plan(confirmed).places)
     if after == before { continue }

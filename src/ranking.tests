@@ -27,7 +27,7 @@ test "places are scored as in the model, and the best is the first of them" (
     candidates = rank(layout, edit usable, booth)
 
     // The model is slow on a large hall, so there it scores a few places from across the ranking.
-    step = if scale == :small { 1 } else { 1 + candidates.size / 4 }
+    step = if scale.is_small() { 1 } else { 1 + candidates.size / 4 }
     for index in 0..candidates.size by step {
       after = layout.places + [some(candidates[index].place)]
       expect candidates[index].usable_left == model.usable_squares(hall, after).size
@@ -41,8 +41,8 @@ test "places are scored as in the model, and the best is the first of them" (
   }
 }
 
-test "the whole ranking is the model's, with its ties" (seed: u64) {
-  hall = model.random_hall(seed, :small)
+test "the whole ranking is the model's, with its ties" (seed: u64, scale: model.SmallScale) {
+  hall = model.random_hall(seed, scale)
   layout = Layout.confirmed(hall)
   var usable = UsableFloor.of(layout)
   for booth in model.waiting(hall) {

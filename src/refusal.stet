@@ -1,4 +1,5 @@
 // Explains why a booth can't be placed.
+import ./floor { ZoneId }
 import ./geometry { Rect, Shape }
 import ./hall { Booth, Hall, Opening, Request, SideCount }
 import ./layout { BadConfirmation, Layout }
@@ -41,7 +42,7 @@ fn floor_is_unsuitable(hall: Hall, booth: Booth) -> Text {
   request = hall.requests[booth]
   counts: List<SideCount> = [1, 2, 3, 4]
   possible = counts.filter(sides => {
-    other = Request { ..request, opening: Opening { sides, or_more: false } }
+    other = Request { ..request, opening: Opening { sides, or_more: false }, zones: [] }
     not sites.suitable(hall.floor, other).is_empty()
   })
 
@@ -98,6 +99,11 @@ fn rivals_are_near(layout: Layout, booth: Booth) -> Text {
 fn mention(hall: Hall, booth: Booth) -> Text {
   request = hall.requests[booth]
   if request.confirmed is none { request.name } else { "{request.name} (confirmed)" }
+}
+
+// Names one zone or more, as in "Food and Power".
+pub fn zone_names(hall: Hall, zones: [ZoneId], conjunction: Str) -> Text {
+  in_words(zones.map(zone => hall.floor.zones[zone].name), conjunction)
 }
 
 // Joins one item or more, as in "a, b and c".

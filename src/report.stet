@@ -3,7 +3,7 @@ import unicode
 import ./drawing
 import ./floor { Floor, Side }
 import ./geometry { Rect }
-import ./hall { Booth, Request }
+import ./hall { Booth, Hall }
 import ./layout { Layout }
 import ./ranking
 import ./refusal
@@ -45,7 +45,7 @@ fn not_placed(layout: Layout) -> Text {
 
   var text = ""
   for (booth, reason) in refusal.of_all_unplaced(layout) {
-    text.add("  {booth + 1}. {describe(layout.hall.requests[booth])}\n    {reason}\n")
+    text.add("  {booth + 1}. {describe(layout.hall, booth)}\n    {reason}\n")
   }
 
   if text.is_empty() { "" } else { "Not placed:\n{text}" }
@@ -80,12 +80,19 @@ pub fn options(layout: Layout, booth: Booth, top: Int) -> Text {
   }
 
   shown = if top < candidates.size { ", of which the best {top}" } else { "" }
-  "{describe(layout.hall.requests[booth])} has {candidates.size.with_noun("valid place")}{shown}:\n\n"
+  "{describe(layout.hall, booth)} has {candidates.size.with_noun("valid place")}{shown}:\n\n"
     + unicode.format_table(rows, [:right, :left, :right, :right])
 }
 
-fn describe(request: Request) -> Text {
-  "{request.name} ({request.shape.text()}, {request.opening.text()})"
+fn describe(hall: Hall, booth: Booth) -> Text {
+  request = hall.requests[booth]
+  zones = if request.zones.is_empty() {
+    ""
+  } else {
+    ", in {refusal.zone_names(hall, request.zones, "and")}"
+  }
+
+  "{request.name} ({request.shape.text()}, {request.opening.text()}{zones})"
 }
 
 // The total length of a booth's open sides, and then each of them, as in "5 (north 3, east 2)".
