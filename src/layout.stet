@@ -1,6 +1,7 @@
 // Where the booths stand. Only this module can change a Layout, and every Layout keeps the rules.
 part proofs/layout
 
+import ./floor { ZoneId }
 import ./geometry { Rect, are_apart }
 import ./ground { Ground }
 import ./hall { Booth, Hall, Separation }
@@ -24,7 +25,7 @@ pub type Layout {
     }
   }
 
-  // Each booth is on plain floor, with the size and the open sides that were asked for.
+  // Each booth is on plain floor, with the size, the open sides and the zones that were asked for.
   claim every booth, place in @places {
     if place is some(rect) { suits(@hall.floor, @hall.requests[booth], rect) }
   }
@@ -50,6 +51,8 @@ pub type Objection =
   | wrong_size
   | off_floor
   | wrong_opening(open_count: Int)
+  | outside_zone(ZoneId)
+  | reserved_for(ZoneId)
   | overlaps(Booth)
   | too_near(Separation)
 
@@ -202,6 +205,17 @@ pub proof fn booths_never_overlap(layout: Layout, first: Booth, second: Booth, x
   claim first == second
 }
 
+// No square of a booth is outside a zone that it named, or reserved for one that it didn't.
+pub proof fn booths_keep_to_their_zones(layout: Layout, booth: Booth, id: ZoneId, x: Int, y: Int) {
+  require booth < layout.places.size and id < layout.hall.floor.zones.size
+  require layout.places[booth] is some(rect) and rect.covers(x, y)
+
+  spec zone = layout.hall.floor.zones[id]
+  spec is_inside = any rect in zone.rects { rect.covers(x, y) }
+  claim if layout.hall.requests[booth].zones.has(id) { is_inside }
+  claim if zone.is_reserved and is_inside { layout.hall.requests[booth].zones.has(id) }
+}
+
 fn Layout.empty(take hall: Hall) -> Layout {
   claim result.hall == old hall
   claim every place in result.places { place is none }
@@ -349,6 +363,11 @@ fn Layout.objection(self, booth: Booth, place: Rect) -> Objection? {
   if not @hall.floor.can_hold(place) { return :off_floor }
   open_count = @hall.floor.open_count(place)
   if not request.opening.allows(open_count) { return :wrong_opening(open_count) }
+  if @hall.floor.missed_zone(request.zones, place) is some(zone) { return :outside_zone(zone) }
+  if @hall.floor.barring_zones(request.zones, place).min() is some(zone) {
+    return :reserved_for(zone)
+  }
+
   if @occupant(place) is some(other) { return :overlaps(other) }
   for separation in @hall.separations {
     if @would_break(separation, booth, place) { return :too_near(separation) }

@@ -75,3 +75,28 @@ test "taking a booth off the floor frees its squares and its rivals" (
 test "a booth of an absurd size has no place" {
   expect confirm(["A; 9223372036854775807x1; open 1+"]).valid_places(0) == []
 }
+
+test "a confirmed booth is refused exactly if it breaks a zone rule, and is told which" (
+  seed: u64,
+) {
+  var hall = model.random_hall(seed, :small_zoned)
+  booth = model.waiting(hall).first() else return
+  others = model.confirmed_places(hall)
+  valid = model.valid_places(hall, others, booth)
+  for place in model.places_without_zones(hall, others, booth) {
+    hall.requests[booth].confirmed = place
+    _ = Layout.confirmed(hall) catch BadConfirmation(bad) {
+      expect bad.booth == booth and not valid.has(place)
+      expect match bad.objection {
+        :outside_zone(id) =>
+          hall.requests[booth].zones.has(id) and not model.lies_in(hall.floor.zones[id], place)
+        :reserved_for(id) => model.is_barred_by(hall, id, booth, place)
+        else => false
+      }
+
+      continue
+    }
+
+    expect valid.has(place)
+  }
+}

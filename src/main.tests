@@ -289,6 +289,8 @@ test "a confirmed booth that breaks a rule is reported, and never moved" with sc
     ("open 1; at D2:F3", "that isn't 2x2"),
     ("open 1; at D1:E2", "that's on an aisle or a column, or outside the hall"),
     ("open 2+; at D2:E3", "that has 1 open side, but it asks for at least 2 open sides"),
+    ("open 1; at D2:E3; in food\nzone Food; A1:D3", "that isn't wholly in Food"),
+    ("open 1; at D2:E3\nzone Food; E3:H3; reserved", "that uses floor reserved for Food"),
     ("open 1; at C2:D3", "that overlaps Acme"),
     ("open 1; at E2:F3; 2 from Acme", "that's less than 2 from Acme"),
   )

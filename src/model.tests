@@ -302,8 +302,31 @@ fn rects_of_shape(hall: Hall, shape: Shape) -> List<Rect> {
   rects.keys()
 }
 
+pub fn lies_in(zone: Zone, rect: Rect) -> Bool {
+  squares(rect).all(((x, y)) => is_in_zone(zone, x, y))
+}
+
+fn uses_reserved(zone: Zone, rect: Rect) -> Bool {
+  zone.is_reserved and squares(rect).any(((x, y)) => is_in_zone(zone, x, y))
+}
+
+pub fn lies_in_its_zones(hall: Hall, booth: Size, rect: Rect) -> Bool {
+  hall.requests[booth].zones.all(id => lies_in(hall.floor.zones[id], rect))
+}
+
+pub fn is_barred_by(hall: Hall, id: Size, booth: Size, rect: Rect) -> Bool {
+  uses_reserved(hall.floor.zones[id], rect) and not hall.requests[booth].zones.has(id)
+}
+
 // Where a booth could stand, given the places of all the others.
 pub fn valid_places(hall: Hall, places: [Rect?], booth: Size) -> List<Rect> {
+  places_without_zones(hall, places, booth).filter(rect => {
+    lies_in_its_zones(hall, booth, rect)
+      and every id in 0..hall.floor.zones.size { not is_barred_by(hall, id, booth, rect) }
+  })
+}
+
+pub fn places_without_zones(hall: Hall, places: [Rect?], booth: Size) -> List<Rect> {
   request = hall.requests[booth]
   var others = copy places
   others[booth] = none

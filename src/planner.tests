@@ -77,9 +77,10 @@ test "the plan is the model's" (seed: u64, scale: model.SmallScale) {
 
 // Only about one hall in forty gains by starting again, so generated seeds would try few of them.
 test "where starting again helps, the plan is the model's" {
+  (scale, seeds) = each((model.Scale.small, 2000), (model.Scale.small_zoned, 8000))
   var helped = 0
-  for seed in 0..2000 {
-    hall = model.random_hall(u64(seed), :small)
+  for seed in 0..seeds {
+    hall = model.random_hall(u64(seed), scale)
     confirmed = Layout.confirmed(hall)
     first_try = place_in_order(confirmed, hardest_first(confirmed)).places
     places = best_try(confirmed).places
@@ -136,9 +137,10 @@ test "a request stays out if more than one rival would have to move" {
 
 // Only about one hall of rivals in forty gains by a move.
 test "where room is made, the plan is the model's, and nobody loses by it" {
+  (scale, seeds) = each((model.Scale.small, 8000), (model.Scale.small_zoned, 24000))
   var helped = 0
-  for seed in 0..8000 {
-    hall = model.hall_of_rivals(u64(seed), :small)
+  for seed in 0..seeds {
+    hall = model.hall_of_rivals(u64(seed), scale)
     confirmed = Layout.confirmed(hall)
     (before, after) = (best_try(confirmed).places, plan(confirmed).places)
     if after == before { continue }

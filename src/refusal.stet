@@ -5,12 +5,19 @@ import ./hall { Booth, Hall, Opening, Request, SideCount }
 import ./layout { BadConfirmation, Layout }
 import ./sites
 
-// Names the first of these that leaves a request with no place: the floor itself, the other booths,
-// or its rivals.
+// What the hall has for a booth of one size and opening, leaving zones aside.
+type Offer = places(List<Rect>) | nothing(reason: Text)
+
+// The floor is searched once for each size and opening, whichever zones a request names.
+type Offers = Map<(Shape, Opening), Offer>
+
+// Names the first of these that leaves a request with no place: the floor itself, its own zones,
+// those reserved for others, the other booths, or its rivals.
 pub fn of_request(layout: Layout, booth: Booth) -> Text {
   proved require layout.has_no_room_for(booth)
 
-  of_its_kind(layout, booth) else rivals_are_near(layout, booth)
+  var offers: Offers = Map()
+  of_its_kind(layout, booth, edit offers) else rivals_are_near(layout, booth)
 }
 
 // Explains each request that has no place, in the file's order. A waiting list has few kinds of
@@ -18,24 +25,49 @@ pub fn of_request(layout: Layout, booth: Booth) -> Text {
 pub fn of_all_unplaced(layout: Layout) -> List<(Booth, Text)> {
   proved require layout.turns_nobody_away_needlessly()
 
-  var reasons = List<(Booth, Text)>(), by_kind = Map<(Shape, Opening), Text?>()
+  var reasons = List<(Booth, Text)>(), offers: Offers = Map()
+  var by_kind = Map<(Shape, Opening, List<ZoneId>), Text?>()
   for booth, request in layout.hall.requests {
     if layout.places[booth] is not none { continue }
 
-    common =
-      by_kind.get_or_insert_by((request.shape, request.opening), () => of_its_kind(layout, booth))
+    kind = (request.shape, request.opening, copy request.zones)
+    common = by_kind.get_or_insert_by(kind, () => of_its_kind(layout, booth, edit offers))
     reasons.push((booth, common else rivals_are_near(layout, booth)))
   }
 
   reasons
 }
 
-// Why no booth of this size and opening has a place, or none if a free place suits one.
-fn of_its_kind(layout: Layout, booth: Booth) -> Text? {
+// Why no booth with this size, opening and zones has a place, or none if a free place suits one.
+fn of_its_kind(layout: Layout, booth: Booth, edit offers: Offers) -> Text? {
   suitable = layout.suitable[booth].value
-  if suitable.is_empty() { return floor_is_unsuitable(layout.hall, booth) }
+  if suitable.is_empty() { return hall_is_unsuitable(layout.hall, booth, edit offers) }
   if suitable.any(place => layout.occupant(place) is none) { return none }
   places_are_taken(layout, suitable)
+}
+
+fn hall_is_unsuitable(hall: Hall, booth: Booth, edit offers: Offers) -> Text {
+  request = hall.requests[booth]
+  offer = offers.get_or_insert_by((request.shape, request.opening), () => {
+    places = sites.without_zones(hall.floor, request)
+    if places.is_empty() { :nothing(floor_is_unsuitable(hall, booth)) } else { :places(places) }
+  })
+
+  match offer {
+    :nothing(reason) => reason
+    :places(places) => zones_rule_out(hall, request.zones, places)
+  }
+}
+
+// The zones allow none of `places` to a request that names `named`.
+fn zones_rule_out(hall: Hall, named: [ZoneId], places: [Rect]) -> Text {
+  inside = places.filter(place => hall.floor.missed_zone(named, place) is none)
+  if inside.is_empty() {
+    return "No place that suits it lies wholly in {zone_names(hall, named, "and")}."
+  }
+
+  barring = Set.of(inside.flat_map(place => hall.floor.barring_zones(named, place)))
+  "Every place that suits it uses floor reserved for {zone_names(hall, barring.keys().sorted(), "or")}."
 }
 
 fn floor_is_unsuitable(hall: Hall, booth: Booth) -> Text {
@@ -43,7 +75,7 @@ fn floor_is_unsuitable(hall: Hall, booth: Booth) -> Text {
   counts: List<SideCount> = [1, 2, 3, 4]
   possible = counts.filter(sides => {
     other = Request { ..request, opening: Opening { sides, or_more: false }, zones: [] }
-    not sites.suitable(hall.floor, other).is_empty()
+    not sites.without_zones(hall.floor, other).is_empty()
   })
 
   size = request.shape.text()
@@ -119,6 +151,8 @@ pub fn of_confirmation(hall: Hall, bad: BadConfirmation) -> Text {
     :off_floor => "that's on an aisle or a column, or outside the hall"
     :wrong_opening(count) =>
       "that has {count.with_noun("open side")}, but it asks for {request.opening.text()}"
+    :outside_zone(zone) => "that isn't wholly in {hall.floor.zones[zone].name}"
+    :reserved_for(zone) => "that uses floor reserved for {hall.floor.zones[zone].name}"
     :overlaps(other) => "that overlaps {hall.requests[other].name}"
     :too_near(separation) => {
       rival = separation.other_than(bad.booth) else panic("a booth only breaks its own separations")

@@ -41,7 +41,7 @@ test "only the rivals that are in the way are named" {
 }
 
 test "a reason is only shared by requests that it's true of" (seed: u64, scale: model.Scale) {
-  // With one size, the waiting requests differ just in their open sides and their rivals.
+  // With one size, the waiting requests differ just in their open sides, zones and rivals.
   var hall = model.random_hall(seed, scale)
   shape = hall.requests[0].shape
   for booth in model.waiting(hall) { hall.requests[booth].shape = shape }
@@ -69,7 +69,7 @@ fn named(request: Request) -> Text {
 fn model_floor_reason(hall: Hall, booth: Booth) -> Text {
   var any_opening = Hall { ..hall, separations: [] }
   any_opening.requests[booth].opening = Opening { sides: 1, or_more: true }
-  places = model.valid_places(any_opening, hall.requests.map(_ => none), booth)
+  places = model.places_without_zones(any_opening, hall.requests.map(_ => none), booth)
   size = "{hall.requests[booth].shape.width}x{hall.requests[booth].shape.height}"
   if places.is_empty() {
     return "The hall has no clear {size} area with a whole side on an aisle."
@@ -78,6 +78,21 @@ fn model_floor_reason(hall: Hall, booth: Booth) -> Text {
   counts = Set.of(places.map(place => "{model.open_sides(hall, place)}")).keys().sorted()
   noun = if counts == ["1"] { "side" } else { "sides" }
   "In this hall, a {size} booth can only have {listed(counts, "or")} open {noun}."
+}
+
+fn model_zone_reason(hall: Hall, booth: Booth, unzoned: [Rect]) -> Text {
+  inside = unzoned.filter(place => model.lies_in_its_zones(hall, booth, place))
+  var own = List<Text>(), barring = List<Text>()
+  for id, zone in hall.floor.zones {
+    if hall.requests[booth].zones.has(id) { own.push(zone.name) }
+    if inside.any(place => model.is_barred_by(hall, id, booth, place)) { barring.push(zone.name) }
+  }
+
+  if inside.is_empty() {
+    return "No place that suits it lies wholly in {listed(own, "and")}."
+  }
+
+  "Every place that suits it uses floor reserved for {listed(barring, "or")}."
 }
 
 // One reason for each of the least crowded places, since any of them would do.
@@ -125,8 +140,11 @@ fn model_rival_reason(hall: Hall, places: [Rect?], booth: Booth, free: [Rect]) -
 
 fn model_reasons(hall: Hall, places: [Rect?], booth: Booth) -> List<Text> {
   without_rivals = Hall { ..hall, separations: [] }
+  unzoned = model.places_without_zones(without_rivals, places.map(_ => none), booth)
+  if unzoned.is_empty() { return [model_floor_reason(hall, booth)] }
+
   suitable = model.valid_places(without_rivals, places.map(_ => none), booth)
-  if suitable.is_empty() { return [model_floor_reason(hall, booth)] }
+  if suitable.is_empty() { return [model_zone_reason(hall, booth, unzoned)] }
 
   free = model.valid_places(without_rivals, places, booth)
   if free.is_empty() { return model_taken_reasons(hall, places, suitable) }
@@ -166,6 +184,8 @@ test "the random halls give every form of reason" {
     ("no clear", "area"),
     ("can only have", " 1 open side."),
     ("can only have", "1, 2 or 3"),
+    ("lies wholly in", ", Z"),
+    ("reserved for", " or Z"),
     ("The only place", " and N"),
     ("The least crowded", "(confirmed) and N"),
     ("The only free place", " and "),

@@ -5,6 +5,10 @@ import ./hall { Opening, Request }
 
 // Whether a place would do for a request if the hall had no other booths.
 pub spec fn suits(floor: Floor, request: Request, place: Rect) -> Bool {
+  suits_without_zones(floor, request, place) and floor.zones_allow(request.zones, place)
+}
+
+pub spec fn suits_without_zones(floor: Floor, request: Request, place: Rect) -> Bool {
   open = floor.sides_on_aisles(place)
   place.has_shape(request.shape)
     and floor.is_all_floor(place)
@@ -28,21 +32,55 @@ pub fn for_each_request(floor: Floor, requests: [Request]) -> List<Frozen<List<R
     }
   }
 
+  unzoned = for_each_without_zones(floor, requests)
   var found = List<Frozen<List<Rect>>>()
   for booth, request in requests {
-    twin = requests[..booth].find_where(
-      other => other.shape == request.shape and other.opening == request.opening
-    )
+    twin = requests[..booth].find_where(other => {
+      other.shape == request.shape
+        and other.opening == request.opening
+        and other.zones == request.zones
+    })
+
     found.push(
-      if twin is some(earlier) { found[earlier] } else { Frozen.of(suitable(floor, request)) }
+      if twin is some(earlier) {
+        found[earlier]
+      } else {
+        Frozen.of(unzoned[booth].value.filter(place => floor.allows(request.zones, place)))
+      }
     )
   }
 
   found
 }
 
-pub fn suitable(floor: Floor, request: Request) -> List<Rect> {
-  claim every place: Rect { result.has(place) == suits(floor, request, place) }
+// Requests that differ only in their zones share the search of the floor.
+fn for_each_without_zones(floor: Floor, requests: [Request]) -> List<Frozen<List<Rect>>> {
+  claim result.size == requests.size
+  claim every places in result { has_no_repeats(places.value) }
+  claim every booth, places in result {
+    every place: Rect {
+      places.value.has(place) == suits_without_zones(floor, requests[booth], place)
+    }
+  }
+
+  var found = List<Frozen<List<Rect>>>()
+  for booth, request in requests {
+    twin = requests[..booth].find_where(
+      other => other.shape == request.shape and other.opening == request.opening
+    )
+    found.push(
+      if twin is some(earlier) { found[earlier] } else { Frozen.of(without_zones(floor, request)) }
+    )
+  }
+
+  found
+}
+
+pub fn without_zones(floor: Floor, request: Request) -> List<Rect> {
+  claim every place: Rect {
+    result.has(place) == suits_without_zones(floor, request, place)
+  }
+
   claim has_no_repeats(result)
 
   (width, height) = (request.shape.width, request.shape.height)

@@ -13,6 +13,28 @@ pub spec fn Zone.covers(self, x: Int, y: Int) -> Bool {
 
 pub spec fn Zone.reserves(self, x: Int, y: Int) -> Bool { @is_reserved and @covers(x, y) }
 
+// Whether all of `place` is in the zone, in however many of its rectangles.
+pub spec fn Zone.contains(self, place: Rect) -> Bool {
+  every y in place.top..place.bottom {
+    every x in place.left..place.right { @covers(x, y) }
+  }
+}
+
+// Whether any of `place` is reserved for the zone.
+pub spec fn Zone.reserves_any_of(self, place: Rect) -> Bool {
+  any y in place.top..place.bottom {
+    any x in place.left..place.right { @reserves(x, y) }
+  }
+}
+
+// The whole rule for a booth that names some zones. It lies wholly in each of those, and has no
+// square in any other that's reserved.
+pub spec fn Floor.zones_allow(self, named: [ZoneId], place: Rect) -> Bool {
+  every id, zone in @zones {
+    if named.has(id) { zone.contains(place) } else { not zone.reserves_any_of(place) }
+  }
+}
+
 // Why a floor can't have a zone.
 pub type ZoneFault = outside(Rect) | clashes(other: ZoneId, x: Size, y: Size)
 
@@ -64,4 +86,49 @@ pub fn Floor.is_in_zone(self, zone: ZoneId, x: Size, y: Size) -> Bool {
 // The zone that a square is reserved for. It's none for any square but floor.
 pub fn Floor.reserved_for(self, x: Int, y: Int) -> ZoneId? {
   if 0 <= y < @rows.size and 0 <= x < @width { @reservations[y][x] } else { none }
+}
+
+// Returns the first of the `named` zones that `place` isn't wholly in.
+pub fn Floor.missed_zone(self, named: [ZoneId], place: Rect) -> ZoneId? {
+  claim if result is some(id) {
+    named.has(id) and id < @zones.size and not @zones[id].contains(place)
+  } else {
+    every id in named { id < @zones.size and @zones[id].contains(place) }
+  }
+
+  named.first_where(id => not @zone_contains(id, place))
+}
+
+fn Floor.zone_contains(self, zone: ZoneId, place: Rect) -> Bool {
+  claim zone < @zones.size and result == @zones[zone].contains(place)
+
+  every y in place.top..place.bottom {
+    every x in place.left..place.right { @is_in_zone(zone, x, y) }
+  }
+}
+
+// Returns the zones, other than the `named` ones, for which some of `place` is reserved.
+pub fn Floor.barring_zones(self, named: [ZoneId], place: Rect) -> List<ZoneId> {
+  claim if @is_all_floor(place) {
+    every id: ZoneId {
+      result.has(id)
+        == (id < @zones.size and not named.has(id) and @zones[id].reserves_any_of(place))
+    }
+  }
+
+  var barring = List<ZoneId>()
+  for y in place.top..place.bottom {
+    for x in place.left..place.right {
+      if @reservations[y][x] is some(id) and not named.has(id) { barring.push_unique(id) }
+    }
+  }
+
+  barring
+}
+
+pub fn Floor.allows(self, named: [ZoneId], place: Rect) -> Bool {
+  proved require @is_all_floor(place)
+  claim result == @zones_allow(named, place)
+
+  @missed_zone(named, place) is none and @barring_zones(named, place).is_empty()
 }
