@@ -1,7 +1,7 @@
 // All the lanes of booths that would open on one side.
 part proofs/approach
 
-import ./floor { Floor, Side }
+import ./floor { Floor, Side, ZoneId }
 import ./geometry { Rect, Shape }
 import ./ground { Ground, is_taken }
 import ./lanes { Bundle, Smallest }
@@ -14,10 +14,12 @@ pub type Approach {
   view: View,
   smallest: Smallest,
   mouths: List<List<Size?>>,  // the mouth's row, for the lane that crossed here in the empty hall
+  reserved: List<List<ZoneId?>>,  // the zone that each square is reserved for
   depths: List<List<Size>>,
   reaches: List<List<Size>>,
 }
   claim @mouths.size == @view.rows() and every row in @mouths { row.size == @view.columns() }
+  claim @reserved.size == @view.rows() and every row in @reserved { row.size == @view.columns() }
   claim @depths.size == @view.rows() and every row in @depths { row.size == @view.columns() }
   claim @reaches.size == @view.rows() and every row in @reaches { row.size == @view.columns() }
   claim every row in 0..@view.rows() {
@@ -60,19 +62,23 @@ pub spec fn Approach.is_tallied(
 }
 
 spec fn Approach.has_hall_of(self, other: Approach) -> Bool {
-  @view == other.view and @smallest == other.smallest and identical(@mouths, other.mouths)
+  @view == other.view
+    and @smallest == other.smallest
+    and identical(@mouths, other.mouths)
+    and identical(@reserved, other.reserved)
 }
 
 // Whether each lane's reach is the right one for the depths.
 pub spec fn Approach.is_measured(self) -> Bool {
   every mouth in 0..@view.rows() {
     every column in 0..@view.columns() {
-      lanes.is_reach(@depths[mouth], @smallest, column, @reaches[mouth][column])
+      lanes.is_reach(@depths[mouth], @reserved[mouth], @smallest, column, @reaches[mouth][column])
     }
   }
 }
 
-// Whether a lane starts at an aisle and ends at the first square that isn't free.
+// Whether a lane starts at an aisle and ends at the first square that isn't free, or that's
+// across a reserved zone's edge.
 spec fn is_depth(
   floor: Floor,
   places: [Rect?],
@@ -82,8 +88,8 @@ spec fn is_depth(
   depth: Int,
 ) -> Bool {
   if not view.shows(floor, column, mouth - 1, :aisle) { return depth == 0 }
-  (every row in mouth..mouth + depth { view.is_free(floor, places, column, row) })
-    and not view.is_free(floor, places, column, mouth + depth)
+  (every row in mouth..mouth + depth { view.continues(floor, places, column, mouth, row) })
+    and not view.continues(floor, places, column, mouth, mouth + depth)
 }
 
 // Whether these are the lanes that `ground` has on one side.
@@ -94,6 +100,7 @@ pub spec fn Approach.describes(self, ground: Ground, side: Side) -> Bool {
     and every mouth in 0..@view.rows() {
       every column in 0..@view.columns() {
         is_depth(ground.floor, ground.places, @view, mouth, column, @depths[mouth][column])
+          and @reserved[mouth][column] == @view.reservation(ground.floor, column, mouth)
       }
     }
 }
@@ -154,6 +161,7 @@ pub fn Approach.of(floor: Floor, side: Side, smallest: Shape, edit tally: Tally)
           if row < mouth or (row == mouth and each < column) {
             lanes.is_reach(
               approach.depths[row],
+              approach.reserved[row],
               approach.smallest,
               each,
               approach.reaches[row][each],
@@ -162,7 +170,8 @@ pub fn Approach.of(floor: Floor, side: Side, smallest: Shape, edit tally: Tally)
         }
       }
 
-      reach = lanes.measure(approach.depths[mouth], approach.smallest, column)
+      reach =
+        lanes.measure(approach.depths[mouth], approach.reserved[mouth], approach.smallest, column)
       approach.set_reach(mouth, column, reach, edit tally)
     }
   }
@@ -179,6 +188,10 @@ fn Approach.unmeasured(floor: Floor, side: Side, smallest: Shape) -> Approach {
   (rows, columns) = (view.rows(), view.columns())
   depths = List.filled_by(rows, row => {
     List.filled_by(columns, column => empty_depth(floor, view, row, column))
+  })
+
+  reserved = List.filled_by(rows, row => {
+    List.filled_by(columns, column => view.reserved_for(floor, column, row))
   })
 
   var mouths: List<List<Size?>> = List.filled(rows, List.filled(columns, none))
@@ -208,6 +221,7 @@ fn Approach.unmeasured(floor: Floor, side: Side, smallest: Shape) -> Approach {
     view,
     smallest: Smallest.of(smallest),
     mouths,
+    reserved,
     depths,
     reaches: List.filled(rows, List.filled(columns, 0)),
   }
@@ -218,9 +232,11 @@ fn empty_depth(floor: Floor, view: View, mouth: Size, column: Size) -> Size {
   claim is_depth(floor, [], view, mouth, column, result)
 
   if view.at(floor, column, mouth - 1) != :aisle { return 0 }
+  zone = view.reserved_for(floor, column, mouth)
   var depth: Size = 0
-  while view.at(floor, column, mouth + depth) == :floor {
-    invariant every row in mouth..mouth + depth { view.shows(floor, column, row, :floor) }
+  while view.at(floor, column, mouth + depth) == :floor
+      and view.reserved_for(floor, column, mouth + depth) == zone {
+    invariant every row in mouth..mouth + depth { view.continues(floor, [], column, mouth, row) }
 
     depth += 1
   }
@@ -317,12 +333,13 @@ fn Approach.shorten(
   (first, end) = lanes.around(@depths[mouth], @smallest, shortened)
   prove every lane in 0..@view.columns() {
     if lane < first or lane >= end {
-      lanes.is_reach(@depths[mouth], @smallest, lane, @reaches[mouth][lane])
+      lanes.is_reach(@depths[mouth], @reserved[mouth], @smallest, lane, @reaches[mouth][lane])
     }
   } by {
     lanes.far_lane_keeps_its_reach(
       (old @depths)[mouth],
       @depths[mouth],
+      @reserved[mouth],
       @smallest,
       shortened,
       first,
@@ -338,7 +355,7 @@ fn Approach.shorten(
     invariant every row in 0..@view.rows() {
       every lane in 0..@view.columns() {
         if row != mouth or lane < column or lane >= end {
-          lanes.is_reach(@depths[row], @smallest, lane, @reaches[row][lane])
+          lanes.is_reach(@depths[row], @reserved[row], @smallest, lane, @reaches[row][lane])
         }
       }
     }
@@ -349,7 +366,8 @@ fn Approach.shorten(
       }
     }
 
-    (was, reach) = (@reaches[mouth][column], lanes.measure(@depths[mouth], @smallest, column))
+    was = @reaches[mouth][column]
+    reach = lanes.measure(@depths[mouth], @reserved[mouth], @smallest, column)
     if reach != was {
       changes.push(Change { mouth, column, was })
       @set_reach(mouth, column, reach, edit tally)

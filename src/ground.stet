@@ -30,9 +30,12 @@ pub spec fn Ground.is_large_enough(self, booth: Rect) -> Bool {
 
 // Whether a booth that's worth renting out could still stand at `booth`.
 pub spec fn Ground.has_room_for(self, booth: Rect) -> Bool {
-  @is_large_enough(booth) and @floor.is_all_floor(booth) and every x: Int, y: Int {
-    if booth.covers(x, y) { not is_taken(@places, x, y) }
-  }
+  @is_large_enough(booth)
+    and @floor.is_all_floor(booth)
+    and @floor.is_undivided(booth)
+    and every x: Int, y: Int {
+      if booth.covers(x, y) { not is_taken(@places, x, y) }
+    }
 }
 
 pub spec fn Ground.is_usable(self, x: Int, y: Int) -> Bool {

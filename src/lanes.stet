@@ -1,8 +1,12 @@
-// Works on one row of neighboring lanes, given as their depths.
+// Works on one row of neighboring lanes, given as their depths and reservations.
 //
 // A *lane* is a line of free squares that runs straight in from an aisle, and its first square is
 // its *mouth*. Its *depth* is how many squares it has, and its *reach* is how many of those a booth
 // that opens at its mouth could cover. Such a booth is a *bundle* of neighboring lanes.
+//
+// No booth straddles a reserved zone's edge, so a lane ends there, and a bundle's lanes are all
+// reserved for the same zone or for none. `reserved` says which, for each lane.
+import ./floor { ZoneId }
 import ./geometry { Length, Shape }
 
 // The sides of the smallest booth that's worth renting out.
@@ -19,50 +23,65 @@ pub spec fn Smallest.fits_in(self, width: Int, depth: Int) -> Bool {
 // The first `depth` squares of each of the lanes first..end.
 pub spec data Bundle { first: Int, end: Int, depth: Int }
 
-// Whether `bundle` is free, is large enough for a booth, and has `lane` in it.
-pub spec fn Bundle.serves(self, depths: [Size], smallest: Smallest, lane: Int) -> Bool {
+// Whether `bundle` is free and undivided, is large enough for a booth, and has `lane` in it.
+pub spec fn Bundle.serves(
+  self,
+  depths: [Size],
+  reserved: [ZoneId?],
+  smallest: Smallest,
+  lane: Int,
+) -> Bool {
   0 <= @first <= lane < @end <= depths.size
     and smallest.fits_in(@end - @first, @depth)
-    and every each in @first..@end { depths[each] >= @depth }
+    and reserved.size == depths.size
+    and every each in @first..@end { depths[each] >= @depth and reserved[each] == reserved[lane] }
 }
 
 // Whether the deepest bundle that serves `lane` is `reach` deep, counting 0 if there's none. A
 // bundle never has to be wider than the smallest booth's long side, which is what keeps a change
 // local.
-pub spec fn is_reach(depths: [Size], smallest: Smallest, lane: Int, reach: Int) -> Bool {
+pub spec fn is_reach(
+  depths: [Size],
+  reserved: [ZoneId?],
+  smallest: Smallest,
+  lane: Int,
+  reach: Int,
+) -> Bool {
   (reach == 0 or any bundle: Bundle {
-    bundle.serves(depths, smallest, lane)
+    bundle.serves(depths, reserved, smallest, lane)
       and bundle.depth == reach
       and bundle.end - bundle.first <= smallest.long
   })
     and every bundle: Bundle {
-      if bundle.serves(depths, smallest, lane) { bundle.depth <= reach }
+      if bundle.serves(depths, reserved, smallest, lane) { bundle.depth <= reach }
     }
 }
 
 // Works out a lane's reach. A bundle is as deep as its shallowest lane, so the deepest bundle of
 // each width comes from always adding the deeper of its two neighbors.
-pub fn measure(depths: [Size], smallest: Smallest, lane: Size) -> Size {
-  claim is_reach(depths, smallest, lane, result)
+pub fn measure(depths: [Size], reserved: [ZoneId?], smallest: Smallest, lane: Size) -> Size {
+  proved require reserved.size == depths.size
+  claim is_reach(depths, reserved, smallest, lane, result)
   claim result <= depths[lane]
 
   var first = lane, end = lane + 1, reach = depths[lane]
   while reach >= smallest.short {
     // No narrower bundle is large enough, and none that's as wide is deeper.
     invariant every bundle: Bundle {
-      if bundle.serves(depths, smallest, lane) {
+      if bundle.serves(depths, reserved, smallest, lane) {
         bundle.end - bundle.first >= end - first and bundle.depth <= reach
       }
     }
 
     width = end - first
     if width >= smallest.long or (width >= smallest.short and reach >= smallest.long) {
-      prove Bundle { first, end, depth: reach }.serves(depths, smallest, lane)
+      prove Bundle { first, end, depth: reach }.serves(depths, reserved, smallest, lane)
       return reach
     }
 
-    // There's no lane past the hall's edge.
-    (before, after) = (depths.get(first - 1) else 0, depths.get(end) else 0)
+    // There's no lane to add past the hall's edge, or past a reserved zone's.
+    before = if first > 0 and reserved[first - 1] == reserved[lane] { depths[first - 1] } else { 0 }
+    after = if end < depths.size and reserved[end] == reserved[lane] { depths[end] } else { 0 }
     if before > after { first -= 1 } else { end += 1 }
     reach = min(reach, max(before, after))
   }
@@ -92,6 +111,7 @@ pub fn around(depths: [Size], smallest: Smallest, lane: Size) -> (Size, Size) {
 pub proof fn far_lane_keeps_its_reach(
   before: [Size],
   after: [Size],
+  reserved: [ZoneId?],
   smallest: Smallest,
   shortened: Int,
   first: Int,
@@ -102,13 +122,14 @@ pub proof fn far_lane_keeps_its_reach(
   require is_around(after, smallest, shortened, first, end)
   require after.size == before.size and after[shortened] <= before[shortened]
   require every each in 0..after.size { each == shortened or after[each] == before[each] }
-  require (lane < first or lane >= end) and is_reach(before, smallest, lane, reach)
-  claim is_reach(after, smallest, lane, reach)
+  require (lane < first or lane >= end) and is_reach(before, reserved, smallest, lane, reach)
+  claim is_reach(after, reserved, smallest, lane, reach)
 
   // A narrow bundle that has this lane can't also have the shortened one.
   prove every bundle: Bundle {
-    if bundle.serves(before, smallest, lane) and bundle.end - bundle.first <= smallest.long {
-      bundle.serves(after, smallest, lane)
+    if bundle.serves(before, reserved, smallest, lane)
+        and bundle.end - bundle.first <= smallest.long {
+      bundle.serves(after, reserved, smallest, lane)
     }
   }
 }

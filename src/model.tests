@@ -271,10 +271,16 @@ pub fn usable_squares(hall: Hall, places: [Rect?]) -> Set<(Int, Int)> {
   for rect in free_rects(hall, places) {
     (width, height) = (rect.right - rect.left, rect.bottom - rect.top)
     is_large_enough = (width >= a and height >= b) or (width >= b and height >= a)
-    if is_large_enough and open_sides(hall, rect) > 0 { usable.extend(squares(rect)) }
+    if is_large_enough and open_sides(hall, rect) > 0 and not straddles(hall, rect) {
+      usable.extend(squares(rect))
+    }
   }
 
   usable
+}
+
+fn straddles(hall: Hall, rect: Rect) -> Bool {
+  hall.floor.zones.any(zone => uses_reserved(zone, rect) and not lies_in(zone, rect))
 }
 
 // The square of the shortest distance between two corners of the booths' squares.

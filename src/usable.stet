@@ -1,9 +1,10 @@
 // Measures the floor that could still be rented out.
 //
 // A free square is usable if some booth could cover it that is no smaller than the hall's smallest
-// size, stands on free floor and has an open side. Those are the squares that a lane reaches, from
-// any of the four sides (see lanes.stet). A new booth only shortens the lanes that it crosses, so
-// what it costs can be worked out without looking at the rest of the hall.
+// size, stands on free floor, has an open side and doesn't straddle a reserved zone's edge. Those
+// are the squares that a lane reaches, from any of the four sides (see lanes.stet). A new booth
+// only shortens the lanes that it crosses, so what it costs can be worked out without looking at
+// the rest of the hall.
 import ./approach { Approach, Undo, reached_means_rentable }
 import ./floor { Floor, Side }
 import ./geometry { Rect, Shape }

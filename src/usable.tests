@@ -2,8 +2,8 @@ import ./geometry
 import ./hall_file
 import ./model
 
-fn usable_in(rows: Str, smallest: Str) -> UsableFloor {
-  hall = hall_file.parse("smallest {smallest}\nfloor\n{rows.replace(" ", "\n")}\nend")
+fn usable_in(rows: Str, smallest: Str, zones: Str = "") -> UsableFloor {
+  hall = hall_file.parse("smallest {smallest}\nfloor\n{rows.replace(" ", "\n")}\nend\n{zones}")
   UsableFloor.of(Layout.confirmed(hall))
 }
 
@@ -17,6 +17,19 @@ test "floor that's too narrow, too shallow or cut off from the aisles is scrap" 
   expect usable_in("==== ....", "1x4").squares() == 4
   expect usable_in("==== #### .... ....", "1x1").squares() == 0
   expect usable_in("==== .... ....", "9223372036854775807x1").squares() == 0
+}
+
+test "floor is scrap if only a booth across a reserved zone's edge could cover it" {
+  (zones, squares) = each(
+    ("zone A; A2:A4", 15),
+    ("zone A; A2:A4; reserved", 12),  // The zone is too narrow.
+    ("zone A; A2:D4; reserved", 12),  // So is what it leaves.
+    ("zone A; A4:E4; reserved", 10),  // It has no aisle, and its edge isn't one.
+    ("zone A; A1:E2; reserved", 0),   // It's too shallow, and cuts off the rest.
+    ("zone A; A2:A4; B2:B4; reserved", 15),
+    ("zone A; A2:A4; reserved\nzone B; B2:B4; reserved", 9),
+  )
+  expect usable_in("===== ..... ..... .....", "2x2", zones).squares() == squares
 }
 
 test "a booth wastes the sliver beside it and the floor behind it" {

@@ -1,6 +1,6 @@
 // The hall as it looks from one side, so that a booth which opens on that side opens at the top.
 // A view has columns and rows, where the hall itself has x and y.
-import ./floor { Floor, Side, Square }
+import ./floor { Floor, Side, Square, ZoneId, undivided_means_reserved_alike }
 import ./geometry { Rect }
 import ./ground { Ground, is_taken }
 
@@ -80,6 +80,30 @@ pub fn View.at(self, floor: Floor, column: Int, row: Int) -> Square {
   floor.at(x, y)
 }
 
+pub spec fn View.reservation(self, floor: Floor, column: Int, row: Int) -> ZoneId? {
+  floor.reservation(@x_of(column, row), @y_of(column, row))
+}
+
+pub fn View.reserved_for(self, floor: Floor, column: Int, row: Int) -> ZoneId? {
+  claim result == @reservation(floor, column, row)
+
+  (x, y) = @square(column, row)
+  floor.reserved_for(x, y)
+}
+
+// Whether a lane that starts at `mouth` could have a square, since it's free and reserved alike.
+pub spec fn View.continues(
+  self,
+  floor: Floor,
+  places: [Rect?],
+  column: Int,
+  mouth: Int,
+  row: Int,
+) -> Bool {
+  @is_free(floor, places, column, row)
+    and @reservation(floor, column, row) == @reservation(floor, column, mouth)
+}
+
 // Returns the columns and rows that a place in the hall has in this view.
 pub fn View.turn(self, place: Rect) -> Rect {
   require place.right <= @width and place.bottom <= @height
@@ -116,6 +140,8 @@ pub spec fn View.has_room_for(self, ground: Ground, turned: Rect) -> Bool {
     @shows(ground.floor, column, turned.top - 1, :aisle)
       and every row in turned.top..turned.bottom {
         @is_free(ground.floor, ground.places, column, row)
+          and @reservation(ground.floor, column, row)
+            == @reservation(ground.floor, turned.left, turned.top)
       }
   }
 }
@@ -139,5 +165,10 @@ pub proof fn a_booth_is_the_same_in_any_view(
         view.is_free(ground.floor, ground.places, view.column_of(x, y), view.row_of(x, y))
       }
     }
+  }
+
+  if ground.floor.is_all_floor(booth) {
+    (x, y) = (view.x_of(turned.left, turned.top), view.y_of(turned.left, turned.top))
+    undivided_means_reserved_alike(ground.floor, booth, x, y)
   }
 }

@@ -35,6 +35,12 @@ pub spec fn Floor.zones_allow(self, named: [ZoneId], place: Rect) -> Bool {
   }
 }
 
+// Whether `place` lies wholly inside one reserved zone, or wholly outside them all.
+pub spec fn Floor.is_undivided(self, place: Rect) -> Bool {
+  (any zone in @zones { zone.is_reserved and zone.contains(place) })
+    or every zone in @zones { not zone.reserves_any_of(place) }
+}
+
 // Why a floor can't have a zone.
 pub type ZoneFault = outside(Rect) | clashes(other: ZoneId, x: Size, y: Size)
 
@@ -84,7 +90,13 @@ pub fn Floor.is_in_zone(self, zone: ZoneId, x: Size, y: Size) -> Bool {
 }
 
 // The zone that a square is reserved for. It's none for any square but floor.
+pub spec fn Floor.reservation(self, x: Int, y: Int) -> ZoneId? {
+  if 0 <= y < @rows.size and 0 <= x < @width { @reservations[y][x] } else { none }
+}
+
 pub fn Floor.reserved_for(self, x: Int, y: Int) -> ZoneId? {
+  claim result == @reservation(x, y)
+
   if 0 <= y < @rows.size and 0 <= x < @width { @reservations[y][x] } else { none }
 }
 
@@ -131,4 +143,12 @@ pub fn Floor.allows(self, named: [ZoneId], place: Rect) -> Bool {
   claim result == @zones_allow(named, place)
 
   @missed_zone(named, place) is none and @barring_zones(named, place).is_empty()
+}
+
+// Floor is undivided just where its squares are all reserved for one zone, or all for none.
+pub proof fn undivided_means_reserved_alike(floor: Floor, place: Rect, some_x: Int, some_y: Int) {
+  require floor.is_all_floor(place) and place.covers(some_x, some_y)
+  claim floor.is_undivided(place) == every x: Int, y: Int {
+    if place.covers(x, y) { floor.reservation(x, y) == floor.reservation(some_x, some_y) }
+  }
 }

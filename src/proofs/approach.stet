@@ -50,7 +50,7 @@ pub proof fn reached_means_rentable(
   (column, row) = (approach.view.column_of(x, y), approach.view.row_of(x, y))
   if approach.share(x, y) > 0 and approach.mouths[row][column] is some(mouth) {
     prove every bundle: Bundle {
-      if bundle.serves(approach.depths[mouth], approach.smallest, column)
+      if bundle.serves(approach.depths[mouth], approach.reserved[mouth], approach.smallest, column)
           and row < mouth + bundle.depth {
         ground.is_usable_from(side, x, y)
       }
@@ -73,7 +73,12 @@ proof fn a_booth_is_a_bundle(approach: Approach, ground: Ground, booth: Rect, x:
 
   // The lanes under the booth are a bundle, so the square's lane reaches the booth's far end.
   bundle = Bundle { first: turned.left, end: turned.right, depth: turned.bottom - turned.top }
-  prove bundle.serves(approach.depths[turned.top], approach.smallest, view.column_of(x, y))
+  prove bundle.serves(
+    approach.depths[turned.top],
+    approach.reserved[turned.top],
+    approach.smallest,
+    view.column_of(x, y),
+  )
 }
 
 proof fn a_bundle_is_a_booth(
@@ -85,7 +90,12 @@ proof fn a_bundle_is_a_booth(
   y: Int,
 ) {
   require approach.describes(ground, approach.view.side) and mouth < approach.view.rows()
-  require bundle.serves(approach.depths[mouth], approach.smallest, approach.view.column_of(x, y))
+  require bundle.serves(
+    approach.depths[mouth],
+    approach.reserved[mouth],
+    approach.smallest,
+    approach.view.column_of(x, y),
+  )
   require mouth <= approach.view.row_of(x, y) < mouth + bundle.depth
   claim ground.is_usable_from(approach.view.side, x, y)
 
