@@ -164,6 +164,19 @@ test "a reason describes the plan as it is after a move" with scenarios {
   })
 }
 
+test "a zone's totals have plurals and commas" with scenarios {
+  rows = "{".".repeat(1200)}\n".repeat(3)
+  zones = "zone All; A1:ATD4\nzone One; A1:A2; reserved\nzone Aisle; A1:B1"
+  with_tool(() => {
+    hall = "floor\n{"=".repeat(1200)}\n{rows}end\n{zones}\nbooth A; 600x2; open 1; at WC2:ATD3"
+    expect run_command("plan -", input: hall).stdout.lines().last_items(3) == [
+      "Zone All: 3,600 squares of floor, 1,200 booked, 1,797 usable, 603 scrap.",
+      "Zone One (reserved): 1 square of floor, 0 booked, 0 usable, 1 scrap.",
+      "Zone Aisle: 0 squares of floor, 0 booked, 0 usable, 0 scrap.",
+    ]
+  })
+}
+
 test "an island's frontage has all four sides" with scenarios {
   hall = "floor\n=====\n=...=\n=...=\n=====\nend\nbooth A; 2x3; open 4"
   with_tool(() => {

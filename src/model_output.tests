@@ -53,7 +53,25 @@ pub fn plan(hall: Hall, places: [Rect?], reason: fn(Size) -> Text) -> Text {
   }
 
   if refused != "" { text.add("\nNot placed:\n{refused}") }
-  "{text}\n{totals(hall, places)}"
+  "{text}\n{totals(hall, places)}{zone_totals(hall, places)}"
+}
+
+fn zone_totals(hall: Hall, places: [Rect?]) -> Text {
+  (all_usable, all_scrap) = (model.usable_squares(hall, places), scrap_squares(hall, places))
+  var text = ""
+  for zone in hall.floor.zones {
+    squares = Set.of(zone.rects.flat_map(rect => model.squares(rect))).keys()
+    floor = squares.count(((x, y)) => hall.floor.rows[y][x] == :floor)
+    booked = squares.count(((x, y)) => model.owner(places, x, y) is not none)
+    (usable, scrap) =
+      (squares.count(each => all_usable.has(each)), squares.count(each => all_scrap.has(each)))
+    text.add("Zone {zone.name}{if zone.is_reserved { " (reserved)" } else { "" }}: ")
+    text.add(
+      "{counted(floor, "square")} of floor, {booked} booked, {usable} usable, {scrap} scrap.\n"
+    )
+  }
+
+  text
 }
 
 fn totals(hall: Hall, places: [Rect?]) -> Text {

@@ -1,7 +1,7 @@
 // What the commands print.
 import unicode
 import ./drawing
-import ./floor { Floor, Side }
+import ./floor { Floor, Side, ZoneId }
 import ./geometry { Rect }
 import ./hall { Booth, Hall }
 import ./layout { Layout }
@@ -14,11 +14,12 @@ pub fn plan(layout: Layout) -> Text {
   proved require layout.turns_nobody_away_for_a_rival()
 
   usable = UsableFloor.of(layout)
+  zones = List.filled_by(layout.hall.floor.zones.size, id => zone_totals(layout, usable, id))
   sections = [
     drawing.draw(layout, usable),
     placed(layout),
     not_placed(layout),
-    totals(layout, usable),
+    totals(layout, usable) + zones.join(""),
   ]
   sections.filter(section => not section.is_empty()).join("\n")
 }
@@ -60,6 +61,29 @@ fn totals(layout: Layout, usable: UsableFloor) -> Text {
     + "Of {floor.with_noun("square")} of floor: {booked.with_commas()} booked, "
     + "{usable.squares().with_commas()} usable, {scrap.with_commas()} scrap "
     + "(no use to a booth of {layout.hall.smallest.text()} or more).\n"
+}
+
+// Counts a zone's floor, whoever holds it.
+fn zone_totals(layout: Layout, usable: UsableFloor, id: ZoneId) -> Text {
+  floor = layout.hall.floor
+  var booked = 0, rentable = 0, scrap = 0
+  for y, row in floor.rows {
+    for x, square in row {
+      if square != :floor or not floor.is_in_zone(id, x, y) { continue }
+      if not layout.is_free(x, y) {
+        booked += 1
+      } else if usable.has(x, y) {
+        rentable += 1
+      } else {
+        scrap += 1
+      }
+    }
+  }
+
+  zone = floor.zones[id]
+  title = if zone.is_reserved { "{zone.name} (reserved)" } else { zone.name }
+  "Zone {title}: {(booked + rentable + scrap).with_noun("square")} of floor, "
+    + "{booked.with_commas()} booked, {rentable.with_commas()} usable, {scrap.with_commas()} scrap.\n"
 }
 
 // Lists the best `top` places for a booth.
