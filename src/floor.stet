@@ -16,15 +16,15 @@ pub type Floor {
   pub readonly width: Size,
   pub readonly rows: List<List<Square>>,
   pub readonly zones: List<Zone>,
-  zone_rows: List<List<List<Rect>>>,  // by zone and y, its rectangles that cross that row
+  zone_rows: List<List<List<Bool>>>,  // by zone, y and x, whether the zone has that square
   reservations: List<List<ZoneId?>>,  // by y and x
 }
   claim every row in @rows { row.size == @width }
 
   claim @zone_rows.size == @zones.size
   claim every id, zone in @zones {
-    @zone_rows[id].size == @rows.size and every y, rects in @zone_rows[id] {
-      every x: Int { spans(rects, x) == zone.covers(x, y) }
+    @zone_rows[id].size == @rows.size and every y, row in @zone_rows[id] {
+      every x: Int { is_marked(row, x) == zone.covers(x, y) }
     }
   }
 

@@ -61,18 +61,30 @@ pub fn Floor.add_zone(edit self, zone: Zone) fails ZoneFault {
     if rect.right > @width or rect.bottom > @height() { fail ZoneFault.outside(rect) }
   }
 
-  by_row = List.filled_by(@height(), y => zone.rects.filter(rect => rect.top <= y < rect.bottom))
-  if zone.is_reserved { @reservations = @reserving(by_row) }
+  marks = List.filled_by(@height(), y => zone.marks_in_row(y))
+  if zone.is_reserved { @reservations = @reserving(marks) }
   @zones.push(zone)
-  @zone_rows.push(by_row)
+  @zone_rows.push(marks)
 }
 
-// Returns the reservations with those of one more zone, given its rectangles by row.
-fn Floor.reserving(self, by_row: [List<Rect>]) -> List<List<ZoneId?>> fails ZoneFault {
+// Marks the zone's squares in a row. It stops at the last, so that a small zone takes little
+// memory.
+fn Zone.marks_in_row(self, y: Size) -> List<Bool> {
+  claim every x: Int { is_marked(result, x) == @covers(x, y) }
+
+  rects = @rects.filter(rect => rect.top <= y < rect.bottom)
+  end = rects.max_by(rect => rect.right)?.right else 0
+  List.filled_by(end, x => rects.any(rect => rect.left <= x < rect.right))
+}
+
+fn is_marked(row: [Bool], x: Int) -> Bool { 0 <= x < row.size and row[x] }
+
+// Returns the reservations with those of one more zone, given its squares by y and x.
+fn Floor.reserving(self, marks: [List<Bool>]) -> List<List<ZoneId?>> fails ZoneFault {
   var reservations = @reservations
   for y, row in @rows {
     for x, square in row {
-      if square != :floor or not spans(by_row[y], x) { continue }
+      if square != :floor or not is_marked(marks[y], x) { continue }
       if @reservations[y][x] is some(other) { fail ZoneFault.clashes(other, x, y) }
       reservations[y][x] = @zones.size
     }
@@ -81,12 +93,10 @@ fn Floor.reserving(self, by_row: [List<Rect>]) -> List<List<ZoneId?>> fails Zone
   reservations
 }
 
-fn spans(rects: [Rect], x: Int) -> Bool { rects.any(rect => rect.left <= x < rect.right) }
-
 pub fn Floor.is_in_zone(self, zone: ZoneId, x: Size, y: Size) -> Bool {
   claim result == @zones[zone].covers(x, y)
 
-  spans(@zone_rows[zone][y], x)
+  is_marked(@zone_rows[zone][y], x)
 }
 
 // The zone that a square is reserved for. It's none for any square but floor.
