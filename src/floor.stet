@@ -1,5 +1,5 @@
 // The part of the hall that never changes: its aisles, its columns and the floor between them.
-part zones
+part zones, proofs/floor
 
 import ./geometry { Rect }
 

@@ -45,12 +45,24 @@ pub fn for_each_request(floor: Floor, requests: [Request]) -> List<Frozen<List<R
       if twin is some(earlier) {
         found[earlier]
       } else {
-        Frozen.of(unzoned[booth].value.filter(place => floor.allows(request.zones, place)))
+        Frozen.of(within_zones(floor, request, unzoned[booth].value))
       }
     )
   }
 
   found
+}
+
+fn within_zones(floor: Floor, request: Request, unzoned: [Rect]) -> List<Rect> {
+  proved require has_no_repeats(unzoned)
+  proved require every place: Rect {
+    unzoned.has(place) == suits_without_zones(floor, request, place)
+  }
+
+  claim every place: Rect { result.has(place) == suits(floor, request, place) }
+  claim has_no_repeats(result)
+
+  unzoned.filter(place => floor.allows(request.zones, place))
 }
 
 // Requests that differ only in their zones share the search of the floor.

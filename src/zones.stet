@@ -62,13 +62,26 @@ pub fn Floor.add_zone(edit self, zone: Zone) fails ZoneFault {
   }
 
   marks = List.filled_by(@height(), y => zone.marks_in_row(y))
-  if zone.is_reserved { @reservations = @reserving(marks) }
+  if zone.is_reserved {
+    if @first_reserved(marks) is some((other, x, y)) {
+      prove zone.reserves(x, y)
+      fail ZoneFault.clashes(other, x, y)
+    }
+
+    @reservations = List.filled_by(@height(), y => List.filled_by(@width, x => {
+      if @rows[y][x] == :floor and is_marked(marks[y], x) {
+        @zones.size
+      } else {
+        @reservations[y][x]
+      }
+    }))
+  }
+
   @zones.push(zone)
   @zone_rows.push(marks)
 }
 
-// Marks the zone's squares in a row. It stops at the last, so that a small zone takes little
-// memory.
+// Marks the zone's squares in a row, and stops at the last so that a small zone stays small.
 fn Zone.marks_in_row(self, y: Size) -> List<Bool> {
   claim every x: Int { is_marked(result, x) == @covers(x, y) }
 
@@ -79,18 +92,31 @@ fn Zone.marks_in_row(self, y: Size) -> List<Bool> {
 
 fn is_marked(row: [Bool], x: Int) -> Bool { 0 <= x < row.size and row[x] }
 
-// Returns the reservations with those of one more zone, given its squares by y and x.
-fn Floor.reserving(self, marks: [List<Bool>]) -> List<List<ZoneId?>> fails ZoneFault {
-  var reservations = @reservations
-  for y, row in @rows {
-    for x, square in row {
-      if square != :floor or not is_marked(marks[y], x) { continue }
-      if @reservations[y][x] is some(other) { fail ZoneFault.clashes(other, x, y) }
-      reservations[y][x] = @zones.size
+// Returns the first marked square that's already reserved, as its zone, x and y.
+fn Floor.first_reserved(self, marks: [List<Bool>]) -> (ZoneId, Size, Size)? {
+  proved require marks.size == @rows.size
+  claim if result is some((id, x, y)) {
+    @at(x, y) == :floor
+      and id < @zones.size
+      and @zones[id].reserves(x, y)
+      and is_marked(marks[y], x)
+  } else {
+    every y in 0..@rows.size {
+      every x in 0..@width { not is_marked(marks[y], x) or @reservations[y][x] is none }
     }
   }
 
-  reservations
+  for y, row in @reservations {
+    for x, reserved in row {
+      if reserved is some(id) and is_marked(marks[y], x) {
+        prove id < @zones.size and @zones[id].reserves(x, y)
+        prove @rows[y][x] == :floor
+        return (id, x, y)
+      }
+    }
+  }
+
+  none
 }
 
 pub fn Floor.is_in_zone(self, zone: ZoneId, x: Size, y: Size) -> Bool {
@@ -122,11 +148,16 @@ pub fn Floor.missed_zone(self, named: [ZoneId], place: Rect) -> ZoneId? {
 }
 
 fn Floor.zone_contains(self, zone: ZoneId, place: Rect) -> Bool {
-  claim zone < @zones.size and result == @zones[zone].contains(place)
+  require zone < @zones.size
+  claim result == @zones[zone].contains(place)
 
-  every y in place.top..place.bottom {
-    every x in place.left..place.right { @is_in_zone(zone, x, y) }
+  for y in place.top..place.bottom {
+    for x in place.left..place.right {
+      if not @is_in_zone(zone, x, y) { return false }
+    }
   }
+
+  true
 }
 
 // Returns the zones, other than the `named` ones, for which some of `place` is reserved.
@@ -141,7 +172,16 @@ pub fn Floor.barring_zones(self, named: [ZoneId], place: Rect) -> List<ZoneId> {
   var barring = List<ZoneId>()
   for y in place.top..place.bottom {
     for x in place.left..place.right {
-      if @reservations[y][x] is some(id) and not named.has(id) { barring.push_unique(id) }
+      invariant every id: ZoneId {
+        barring.has(id)
+          == (not named.has(id) and any down in place.top..place.bottom {
+            any across in place.left..place.right {
+              (down < y or (down == y and across < x)) and @reservation(across, down) == id
+            }
+          })
+      }
+
+      if @reserved_for(x, y) is some(id) and not named.has(id) { barring.push_unique(id) }
     }
   }
 
@@ -153,12 +193,4 @@ pub fn Floor.allows(self, named: [ZoneId], place: Rect) -> Bool {
   claim result == @zones_allow(named, place)
 
   @missed_zone(named, place) is none and @barring_zones(named, place).is_empty()
-}
-
-// Floor is undivided just where its squares are all reserved for one zone, or all for none.
-pub proof fn undivided_means_reserved_alike(floor: Floor, place: Rect, some_x: Int, some_y: Int) {
-  require floor.is_all_floor(place) and place.covers(some_x, some_y)
-  claim floor.is_undivided(place) == every x: Int, y: Int {
-    if place.covers(x, y) { floor.reservation(x, y) == floor.reservation(some_x, some_y) }
-  }
 }
