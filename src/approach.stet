@@ -329,8 +329,9 @@ fn Approach.shorten(
   }
 
   @depths[mouth][shortened] = depth
-  spec cut = self
   (first, end) = lanes.around(@depths[mouth], @smallest, shortened)
+
+  // The other lanes needn't be measured again.
   prove every lane in 0..@view.columns() {
     if lane < first or lane >= end {
       lanes.is_reach(@depths[mouth], @reserved[mouth], @smallest, lane, @reaches[mouth][lane])
@@ -350,19 +351,11 @@ fn Approach.shorten(
   }
 
   for column in first..end {
-    invariant @has_hall_of(cut) and identical(@depths, cut.depths)
-    invariant @is_tallied(tally, old self, old tally)
     invariant every row in 0..@view.rows() {
       every lane in 0..@view.columns() {
         if row != mouth or lane < column or lane >= end {
           lanes.is_reach(@depths[row], @reserved[row], @smallest, lane, @reaches[row][lane])
         }
-      }
-    }
-
-    invariant every earlier: Approach {
-      if (old self).leads_back(old changes, old @reaches, earlier.reaches) {
-        @leads_back(changes, @reaches, earlier.reaches)
       }
     }
 

@@ -67,7 +67,6 @@ fn make_room(tried: Layout) -> Layout {
       invariant usable.measures(layout) and layout.takes_nothing_from(tried)
       invariant lets_in(tried, late.order, layout)
       invariant identical(layout, tried) or layout.booked_area() > tried.booked_area()
-      invariant if tried.is_complete() { identical(layout, tried) }
       invariant has_let_in or every done in 0..booth {
         if layout.places[done] is none {
           layout.has_no_room_for(done) and layout.has_no_rival_to_move(done)

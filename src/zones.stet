@@ -63,10 +63,7 @@ pub fn Floor.add_zone(edit self, zone: Zone) fails ZoneFault {
 
   marks = List.filled_by(@height(), y => zone.marks_in_row(y))
   if zone.is_reserved {
-    if @first_reserved(marks) is some((other, x, y)) {
-      prove zone.reserves(x, y)
-      fail ZoneFault.clashes(other, x, y)
-    }
+    if @first_reserved(marks) is some((other, x, y)) { fail ZoneFault.clashes(other, x, y) }
 
     @reservations = List.filled_by(@height(), y => List.filled_by(@width, x => {
       if @rows[y][x] == :floor and is_marked(marks[y], x) {
@@ -110,7 +107,6 @@ fn Floor.first_reserved(self, marks: [List<Bool>]) -> (ZoneId, Size, Size)? {
     for x, reserved in row {
       if reserved is some(id) and is_marked(marks[y], x) {
         prove id < @zones.size and @zones[id].reserves(x, y)
-        prove @rows[y][x] == :floor
         return (id, x, y)
       }
     }

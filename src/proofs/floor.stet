@@ -8,6 +8,7 @@ pub proof fn undivided_means_reserved_alike(floor: Floor, place: Rect, some_x: I
     if place.covers(x, y) { floor.reservation(x, y) == floor.reservation(some_x, some_y) }
   }
 
+  // A square is reserved for the zone that's noted for it, and for no other.
   prove every x: Int, y: Int {
     if place.covers(x, y) {
       (if floor.reservation(x, y) is some(id) {
@@ -19,10 +20,8 @@ pub proof fn undivided_means_reserved_alike(floor: Floor, place: Rect, some_x: I
     }
   }
 
+  // So a place that has a reserved square can only lie wholly in that square's zone.
   if floor.reservation(some_x, some_y) is some(id) {
-    prove floor.zones[id].reserves_any_of(place)
     prove floor.is_undivided(place) == floor.zones[id].contains(place)
-  } else {
-    prove floor.is_undivided(place) == every zone in floor.zones { not zone.reserves_any_of(place) }
   }
 }
