@@ -1,7 +1,8 @@
 # booths
 
-Finds places for exhibition booths by size and number of open sides, keeps rivals apart, and avoids
-leaving scraps of floor that nobody could use. `stet build` builds it as tmp/main.
+Finds places for exhibition booths by size and number of open sides, keeps each to its zones and
+rivals apart, and avoids leaving scraps of floor that nobody could use. `stet build` builds it as
+tmp/main.
 
     tmp/main plan examples/fair.hall                       # place every request, and draw the plan
     tmp/main options examples/fair.hall Umbrella --top 5   # rank the places for one request
@@ -52,6 +53,30 @@ booth Wonka;     4x3; open 4
 - `4 from Acme` keeps the two booths at least 4 squares apart, in a straight line between their
   nearest points. A booth may have several rivals.
 - `at J4:M6` confirms a booth, by its north-west and south-east squares.
+
+### Zones
+
+```
+zone Food; A4:H6; K2:L3; reserved
+zone Power; F1:L6
+booth Bakery; 2x2; open 1; in Food; in Power
+```
+
+- A `zone` has a name and one or more rectangles, and is all of their squares. It may come before or
+  after the floor and the booths. It may cover aisles and columns, and its edge is never an aisle.
+- `in Food` goes anywhere after `open`. The booth lies wholly in every zone that it names.
+- A `reserved` zone is only for the booths that name it. **Others may fill a zone that isn't
+  reserved,** even if that leaves no room for a request that names it.
+- Zones may overlap, but two reserved ones can't share a square of floor.
+- Nobody can rent a booth that straddles a reserved zone's edge, so floor that only such a booth
+  could cover is scrap, even if nobody names the zone. Other zones don't affect scrap.
+- Separations hold across zones.
+
+`plan` ends with a line for each zone, which counts its floor whoever holds it:
+
+```
+Zone Food (reserved): 14 squares of floor, 10 booked, 4 usable, 0 scrap.
+```
 
 ## The plan
 
@@ -109,7 +134,8 @@ alone.
 A hall of 300x300 squares with 3,000 to 4,500 requests takes a few seconds, even if hundreds are
 left out. One of 1,000x1,000 with 5,000 takes a minute or two, or longer if it has to start again.
 Many rivals or a large `smallest` slow it down: the first takes 10 to 30 seconds if each request
-names 50 rivals.
+names 50 rivals. With 30 zones, 3,000 requests still take a few seconds, or up to 10 seconds and
+600 MB if nearly every one names a different set of large zones.
 
 ## What's proved and what's tested
 
@@ -117,6 +143,8 @@ Proved, for every hall as it has been read:
 - No two booths overlap, and none stands on an aisle, on a column or outside the hall.
 - Each booth has the size and the open sides that were asked for, counting only sides whose whole
   length meets an aisle.
+- Each booth lies wholly in every zone that it names, and has no square in a reserved zone that it
+  doesn't name. No two reserved zones share a square of floor.
 - Every separation is kept, whichever of the two booths asked for it.
 - Confirmed booths are refused only if they break one of those rules, and a plan has each of them
   where it was confirmed.
@@ -124,7 +152,8 @@ Proved, for every hall as it has been read:
   if any one of its unconfirmed rivals moved to another valid place.
 - Making room costs no booth its place in the plan, and leaves a try that placed everybody as it is.
 - A square is counted as usable exactly if a booth of the `smallest` size or more could still cover
-  it and have an open side. src/ground.stet has that definition.
+  it, have an open side, and lie wholly inside one reserved zone or outside them all.
+  src/ground.stet has that definition.
 - A ranking has every valid place once, and no other. Each place's score is the usable floor that it
   would leave, and none is ranked above one that leaves more.
 - Each new booth took, on its turn, a place that left as much usable floor as any it could have had.
@@ -136,21 +165,25 @@ Proved, for every hall as it has been read:
   many, the earlier in the file. The plan is that first try, or else it books more floor.
 
 The proofs start from the hall that was read, and stop at the plan or the ranking that's handed over
-to be printed. They're about runs that finish, and don't say that a plan is the best possible.
+to be printed. So matching the name after `in` to its zone is only tested. They're about runs that
+finish, and don't say that a plan is the best possible.
 
 Only tested, against a slow model on random halls. Small ones are up to 10x8, with 6 requests and a
 `smallest` of up to 3x3, and large ones up to 32x20, with 14 requests and up to 6x6. Both have
-confirmed booths, and requests with several rivals.
+confirmed booths, and requests with several rivals. Each is drawn with no zones, and with up to 3 or
+5 that may overlap or be reserved.
 - On small halls: which of two places that leave as much floor ranks first and is taken, who goes
   first when the planner starts again, and when it stops, and the order in which those left out are
   let in. Further small halls are drawn so that rivals are often in each other's way.
 - On both: reading the file, every word of why a request is left out, and all that the three
-  commands print, including the drawing, the frontage, the totals and "New scrap".
+  commands print, including the drawing, the frontage, the totals, each zone's line and "New scrap".
 
-Random files also check that a floor is refused unless its rows line up, and that a comment never
-hides the line after it. The messages for bad input, and how the tables line up, are tested only on
-fixed cases. On halls of 300x300, scripts check the built program's drawing and totals, that it
-explains a waiting list of 10,000 alike requests about as fast as it plans them, and that making
-room stays quick when the hall is full or 600 requests ask for too great a distance.
+Random files also check that a floor is refused unless its rows line up, that a comment never hides
+the line after it, and that a refusal over zones gives the right line or zone. The messages for bad
+input, and how the tables line up, are tested only on fixed cases. On halls of 300x300, scripts
+check the built program's drawing and totals, that it explains a waiting list of 10,000 alike
+requests about as fast as it plans them, and that making room stays quick when the hall is full or
+600 requests ask for too great a distance. With 30 zones, they check its time, that each booth keeps
+to the zones, and each zone's totals.
 
 Overflow and indexes are checked at run time where they aren't proved safe.
