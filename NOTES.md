@@ -1,7 +1,12 @@
 # Notes
 
 ## Open questions about the spec
-None.
+**Should a sponsor ever be moved to let a rival in?** Sponsors are meant to get the place that
+`options` ranks first, with the others planned around them. But a sponsor isn't confirmed, and rule 7
+says that nobody is turned away if moving one unconfirmed rival would make room. The sponsors' ticket
+doesn't name rule 7, so it's kept. A sponsor moves only if the plan that was made around the sponsors
+would break it. The move is like any other, so the rival picks first and may take the sponsor's old
+floor. To pin a sponsor, confirm it. If sponsors should never move, rule 7 needs an exception.
 
 ## Rules that must always hold
 1. No two booths share a square, and no booth stands on an aisle, a column or outside the hall.
@@ -20,20 +25,26 @@ None.
     A place is only valid, in all of these rules, if it keeps this one.
 11. Floor is only usable if the booth that could cover it lies wholly inside one reserved zone, or
     wholly outside them all.
+12. If I'm a sponsor, I choose before everybody who isn't, and before the sponsors below me in the
+    file. I keep the place that I chose, unless rule 7 needs me to move.
+13. A hall without sponsors gets the answers that it got before there were any, as quickly.
 
 ## Other rules
 - `open 2` is exactly two sides, and any two, so it may get opposite sides and not a corner.
 - Either side of a booth may face the aisle, so `6x2; open 1` can get a frontage of 2.
 - Usable floor has no limit on depth, so a strip 2 wide and 30 deep counts.
 - Distance is a straight line between the nearest points of two booths, and not the walk.
-- A full hall isn't first come, first served. Floor booked decides between tries, since floor is
-  what's rented, so one large booth can displace two small ones.
+- A full hall isn't first come, first served, except among sponsors. Floor booked decides between
+  tries, since floor is what's rented, so one large booth can displace two small ones.
 - A booth's number is its position among the file's booths, so adding requests at the end renumbers
   nobody. A request that isn't placed leaves its number unused.
 - Of the places that leave as much usable floor, the one with the fewest open sides ranks first,
   then the one that borders the least free floor, then the northmost, then the westmost, and then
   the one whose long side runs east to west. Unbooked floor is free here, even if it's reserved.
-- Of requests with equally many valid places, the one that's earlier in the file goes first.
+- After the sponsors, of requests with equally many valid places, the one that's earlier in the file
+  goes first.
+- A sponsor that was moved, or let in late, still has the status `sponsor`. The word is written in
+  lower case, and makes no difference to a confirmed booth.
 - A request may be smaller than `smallest`, and may then use scrap.
 - The edge of the drawing is a wall, not an aisle. Every `=` counts as an aisle, whether or not it
   leads anywhere.
