@@ -22,6 +22,7 @@ pub data Request {
   shape: Shape,
   opening: Opening,
   zones: List<ZoneId>,  // those that it has to lie in, each once and in the file's order
+  is_sponsor: Bool,
   confirmed: Rect?,
   line: Int,  // where the hall's file has it
 }

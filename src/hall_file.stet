@@ -144,7 +144,7 @@ fn Draft.read_booth(edit self, text: Str, line: Int) {
     message: "expected `open 1` to `open 4`, or one such as `open 2+`, but found `{open}`",
   }
 
-  var confirmed: Rect? = none
+  var confirmed: Rect? = none, is_sponsor = false
   for extra in parts[3..] {
     if first_word(extra) is ("at", place) {
       if confirmed is not none { fail Mistake { line, message: "`at` is given twice" } }
@@ -158,6 +158,9 @@ fn Draft.read_booth(edit self, text: Str, line: Int) {
       }
 
       @zone_wishes.push((booth, zone))
+    } else if extra == "sponsor" {
+      if is_sponsor { fail Mistake { line, message: "`sponsor` is given twice" } }
+      is_sponsor = true
     } else {
       @wishes.push(parse_wish(extra, booth) else fail Mistake {
         line,
@@ -166,7 +169,7 @@ fn Draft.read_booth(edit self, text: Str, line: Int) {
     }
   }
 
-  @requests.push(Request { name, shape, opening, zones: [], confirmed, line })
+  @requests.push(Request { name, shape, opening, zones: [], is_sponsor, confirmed, line })
 }
 
 fn Draft.add_name(edit self, name: Str, booth: Booth, line: Int) {

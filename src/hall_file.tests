@@ -29,6 +29,7 @@ test "reads every part of a file" {
       shape: Shape { width: 3, height: 1 },
       opening: Opening { sides: 1, or_more: false },
       zones: [],
+      is_sponsor: false,
       confirmed: Rect { left: 1, top: 1, right: 4, bottom: 2 },
       line: 8,
     },
@@ -37,6 +38,7 @@ test "reads every part of a file" {
       shape: Shape { width: 2, height: 5 },
       opening: Opening { sides: 2, or_more: true },
       zones: [],
+      is_sponsor: false,
       confirmed: none,
       line: 9,
     },
@@ -81,6 +83,9 @@ test "a mistake in a booth is named, with its line" {
     ("A; 1x1; open 1; in Globex", "there's no zone named Globex"),
     ("A; 1x1; open 1; at B2", "expected the north-west"),
     ("A; 1x1; open 1; at B2:B2; at B2:B2", "`at` is given twice"),
+    ("A; 1x1; sponsor; open 1", "expected `open 1`"),
+    ("A; 1x1; open 1; sponsor Globex", "expected a part"),
+    ("A; 1x1; open 1; sponsor; at B2:B2; sponsor", "`sponsor` is given twice"),
   )
   expect mistake_in("{sample}\nbooth {details}").starts_with("10: {message}")
 }
@@ -198,4 +203,15 @@ test "a request has each of its zones once, in the order of the zone lines" {
   booth = "booth A; 1x1; open 1; in toys; at B2:B2; in  WET FLOOR; 2 from Globex; in Toys"
   hall = parse("zone Wet Floor; A1:B2\nzone Food; A1:B2\n{sample}\n{booth}\nzone Toys; A1:B2")
   expect hall.requests[2].zones == [0, 2]
+}
+
+test "`sponsor` goes anywhere after `open`, and may also be a name" {
+  parts = each(
+    "sponsor; in sponsor; 2 from sponsor; at B2:B2",
+    "in sponsor;  sponsor ; 2 from sponsor; at B2:B2",
+    "in sponsor; 2 from sponsor; at B2:B2;sponsor",
+  )
+  others = "zone sponsor; A1:B2\nbooth sponsor; 1x1; open 1; in sponsor"
+  hall = parse("{sample}\nbooth A; 1x1; open 1; {parts}\n{others}")
+  expect hall.requests.map(request => request.is_sponsor) == [false, false, true, false]
 }

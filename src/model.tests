@@ -7,17 +7,20 @@ import ./hall { Hall, Opening, Request, Separation, SideCount }
 
 // The most of each thing that a random hall has. A large one has room for two-letter columns,
 // two-digit booth numbers and a `smallest` that spans many lanes.
-pub table Scale | width: Int | height: Int | aisle_every: Int | side: Int | booths: Int
-    | zones: Int {
-  small       | 10 | 8  | 4 | 3 | 6  | 0
-  large       | 32 | 20 | 7 | 6 | 14 | 0
-  small_zoned | 10 | 8  | 4 | 3 | 6  | 3
-  large_zoned | 32 | 20 | 7 | 6 | 14 | 5
+pub table Scale | width: Int | height: Int | aisle_every: Int | side: Int | booths: Int | zones: Int
+    | has_sponsors: Bool {
+  small           | 10 | 8  | 4 | 3 | 6  | 0 | false
+  large           | 32 | 20 | 7 | 6 | 14 | 0 | false
+  small_zoned     | 10 | 8  | 4 | 3 | 6  | 3 | false
+  large_zoned     | 32 | 20 | 7 | 6 | 14 | 5 | false
+  small_sponsored | 10 | 8  | 4 | 3 | 6  | 0 | true
+  small_with_both | 10 | 8  | 4 | 3 | 6  | 3 | true
+  large_with_both | 32 | 20 | 7 | 6 | 14 | 5 | true
 }
 
 pub type SmallScale = Scale where it.is_small()
 
-pub fn Scale.is_small(self) -> Bool { self is :small | :small_zoned }
+pub fn Scale.is_small(self) -> Bool { @width == Scale.small.width }
 
 // A hall with some requests, which may have several rivals each and may be confirmed.
 pub fn random_hall(seed: u64, scale: Scale) -> Hall {
@@ -42,6 +45,7 @@ pub fn random_hall(seed: u64, scale: Scale) -> Hall {
     if rng.below(3) < thirds_confirmed { confirm_anywhere(edit rng, edit hall, booth) }
   }
 
+  add_sponsors(edit rng, edit hall, scale)
   hall
 }
 
@@ -70,7 +74,13 @@ pub fn hall_of_rivals(seed: u64, scale: SmallScale) -> Hall {
     confirm_anywhere(edit rng, edit hall, rng.below(hall.requests.size))
   }
 
+  add_sponsors(edit rng, edit hall, scale)
   hall
+}
+
+fn add_sponsors(edit rng: random.Rng, edit hall: Hall, scale: Scale) {
+  if not scale.has_sponsors { return }
+  for edit request in hall.requests { request.is_sponsor = rng.below(2) == 0 }
 }
 
 // Each request names each zone one time in three.
@@ -146,7 +156,8 @@ fn random_shape(edit rng: random.Rng, scale: Scale) -> Shape {
 fn random_request(edit rng: random.Rng, scale: Scale, name: Str, line: Int) -> Request {
   counts: List<SideCount> = [1, 1, 1, 1, 2, 2, 3, 4]
   opening = Opening { sides: counts[rng.below(8)], or_more: rng.below(2) == 0 }
-  Request { name, shape: random_shape(edit rng, scale), opening, zones: [], confirmed: none, line }
+  shape = random_shape(edit rng, scale)
+  Request { name, shape, opening, zones: [], is_sponsor: false, confirmed: none, line }
 }
 
 // Writes a hall in the format that README.md gives.
@@ -158,6 +169,7 @@ pub fn file_of(hall: Hall) -> Text {
     Request { name, shape, opening, confirmed, .. } = request
     text.add("booth {name}; {shape.width}x{shape.height}; open {opening.sides}")
     if opening.or_more { text.add("+") }
+    if request.is_sponsor { text.add("; sponsor") }
     for Separation { asker, rival, distance } in hall.separations {
       if asker == booth { text.add("; {distance} from {hall.requests[rival].name}") }
     }
