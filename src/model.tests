@@ -427,13 +427,24 @@ fn let_in(hall: Hall, places: [Rect?], booth: Size) -> List<Rect?> {
   copy places
 }
 
+// Each sponsor has the place that would rank first if the sponsors before it were confirmed.
+pub fn sponsors_choices(hall: Hall) -> List<Rect?> {
+  var places = confirmed_places(hall)
+  for booth in waiting(hall) {
+    if hall.requests[booth].is_sponsor { places[booth] = ranking(hall, places, booth).first() }
+  }
+
+  places
+}
+
 // The plan before any booth is moved.
 pub fn best_try(hall: Hall) -> List<Rect?> {
-  confirmed = confirmed_places(hall)
-  var order = waiting(hall).sorted_by(booth => (valid_places(hall, confirmed, booth).size, booth))
-  var best = copy confirmed
+  chosen = sponsors_choices(hall)
+  others = waiting(hall).filter(booth => not hall.requests[booth].is_sponsor)
+  var order = others.sorted_by(booth => (valid_places(hall, chosen, booth).size, booth))
+  var best = copy chosen
   loop {
-    var places = copy confirmed
+    var places = copy chosen
     for booth in order { places[booth] = ranking(hall, places, booth).first() }
     if booked(places) <= booked(best) { return best }
     best = places

@@ -39,7 +39,8 @@ pub fn plan(hall: Hall, places: [Rect?], reason: fn(Size) -> Text) -> Text {
   for booth, request in hall.requests {
     if places[booth] is some(place) {
       size = "{place.right - place.left}x{place.bottom - place.top}"
-      status = if request.confirmed == place { "confirmed" } else { "new" }
+      unconfirmed = if request.is_sponsor { "sponsor" } else { "new" }
+      status = if request.confirmed == place { "confirmed" } else { unconfirmed }
       placed.add("{booth + 1} {request.name} {size} {model.place_name(place)} {status} ")
       placed.add("{frontage(hall, place)}\n")
     } else {

@@ -38,46 +38,65 @@ pub fn plan(confirmed: Layout) -> Layout {
   claim result.turns_nobody_away_for_a_rival()
 
   // Making room costs nobody their place, and leaves a try that placed everybody as it is.
-  claim if best_try(confirmed) returns tried {
+  claim if place_sponsors(confirmed) returns sponsored and best_try(sponsored) returns tried {
     result.takes_nothing_from(tried) and if tried.is_complete() { identical(result, tried) }
   }
 
-  // Each booth had its turn, and then some were let in.
-  claim any tried: Layout, order: List<Booth>, late: Latecomers {
-    takes_turns(confirmed, order, tried) and lets_in(tried, late.order, result)
+  // The sponsors had their turns, the others had theirs, and then some were let in.
+  claim if place_sponsors(confirmed) returns sponsored {
+    any tried: Layout, order: List<Booth>, late: Latecomers {
+      takes_turns(sponsored, order, tried) and lets_in(tried, late.order, result)
+    }
   }
 
-  // The plan is the one in which the hardest go first, or else it books more floor.
-  claim if place_in_order(confirmed, hardest_first(confirmed)) returns first_try {
+  // The plan is the one in which the hardest follow the sponsors, or else it books more floor.
+  claim if place_sponsors(confirmed) returns sponsored
+      and place_in_order(sponsored, hardest_first(sponsored)) returns first_try {
     identical(result, first_try) or result.booked_area() > first_try.booked_area()
   }
 
-  make_room(best_try(confirmed))
+  make_room(best_try(place_sponsors(confirmed)))
 }
 
-// The plan before any booth is moved.
-fn best_try(confirmed: Layout) -> Layout {
-  claim result.builds_on(confirmed)
+// Gives each sponsor that has no place its turn, in the file's order.
+fn place_sponsors(confirmed: Layout) -> Layout {
+  sponsors = left_out(confirmed).filter(booth => confirmed.hall.requests[booth].is_sponsor)
+  if sponsors.is_empty() { confirmed } else { place_in_order(confirmed, sponsors) }
+}
+
+// The requests that have no place, in the file's order.
+fn left_out(layout: Layout) -> List<Booth> {
+  var booths = List<Booth>()
+  for booth, place in layout.places {
+    if place is none { booths.push(booth) }
+  }
+
+  booths
+}
+
+// The plan before any booth is moved. Every try begins with the booths that `start` has.
+fn best_try(start: Layout) -> Layout {
+  claim result.builds_on(start)
   claim result.turns_nobody_away_needlessly()
-  claim any order: List<Booth> { takes_turns(confirmed, order, result) }
+  claim any order: List<Booth> { takes_turns(start, order, result) }
 
   // It's the try in which the hardest go first, unless starting again booked more floor.
-  claim if place_in_order(confirmed, hardest_first(confirmed)) returns first_try {
+  claim if place_in_order(start, hardest_first(start)) returns first_try {
     identical(result, first_try) or result.booked_area() > first_try.booked_area()
   }
 
-  var order = hardest_first(confirmed)
-  var best = place_in_order(confirmed, order)
+  var order = hardest_first(start)
+  var best = place_in_order(start, order)
 
   // Let those who were crowded out go first, for as long as that books more floor.
-  while order.any(booth => is_crowded_out(confirmed, best, booth)) {
-    invariant best.builds_on(confirmed) and best.turns_nobody_away_needlessly()
-    invariant every booth, place in confirmed.places {
+  while order.any(booth => is_crowded_out(start, best, booth)) {
+    invariant best.builds_on(start) and best.turns_nobody_away_needlessly()
+    invariant every booth, place in start.places {
       if place is none { order.has(booth) }
     }
 
     order.sort_by(booth => best.places[booth] is not none)
-    attempt = place_in_order(confirmed, order)
+    attempt = place_in_order(start, order)
     if attempt.booked_squares() <= best.booked_squares() { break }
     best = attempt
   }
@@ -85,31 +104,32 @@ fn best_try(confirmed: Layout) -> Layout {
   best
 }
 
-// Whether a booth that `layout` leaves out would have had a place, but for the other new booths.
-fn is_crowded_out(confirmed: Layout, layout: Layout, booth: Booth) -> Bool {
-  layout.places[booth] is none and not confirmed.valid_places(booth).is_empty()
+// Whether a booth that `layout` leaves out would have had a place, but for the booths since
+// `start`.
+fn is_crowded_out(start: Layout, layout: Layout, booth: Booth) -> Bool {
+  layout.places[booth] is none and not start.valid_places(booth).is_empty()
 }
 
 // The requests with the fewest places go first, or the others would use those places up.
-fn hardest_first(confirmed: Layout) -> List<Booth> {
-  claim every booth, place in confirmed.places { result.has(booth) == (place is none) }
+fn hardest_first(start: Layout) -> List<Booth> {
+  claim every booth, place in start.places { result.has(booth) == (place is none) }
 
   claim every later in 0..result.size {
     every earlier in 0..later {
-      (confirmed.valid_places(result[earlier]).size, result[earlier])
-        < (confirmed.valid_places(result[later]).size, result[later])
+      (start.valid_places(result[earlier]).size, result[earlier])
+        < (start.valid_places(result[later]).size, result[later])
     }
   }
 
-  var waiting = List<Booth>(), choices = List.filled(confirmed.places.size, 0)
-  for booth, place in confirmed.places {
+  var waiting = List<Booth>(), choices = List.filled(start.places.size, 0)
+  for booth, place in start.places {
     invariant every later in 0..waiting.size {
       waiting[later] < booth and every earlier in 0..later { waiting[earlier] < waiting[later] }
     }
 
     if place is none {
       waiting.push(booth)
-      choices[booth] = confirmed.valid_places(booth).size
+      choices[booth] = start.valid_places(booth).size
     }
   }
 
@@ -117,14 +137,14 @@ fn hardest_first(confirmed: Layout) -> List<Booth> {
 }
 
 // Gives each booth in turn its best place.
-fn place_in_order(confirmed: Layout, order: [Booth]) -> Layout {
-  claim result.builds_on(confirmed)
-  claim takes_turns(confirmed, order, result)
+fn place_in_order(start: Layout, order: [Booth]) -> Layout {
+  claim result.builds_on(start)
+  claim takes_turns(start, order, result)
   claim every booth in order {
     result.places[booth] is not none or result.has_no_room_for(booth)
   }
 
-  var layout = confirmed, usable = UsableFloor.of(confirmed)
+  var layout = start, usable = UsableFloor.of(start)
   for at, booth in order {
     invariant every done in order[..at] {
       done < layout.places.size

@@ -77,13 +77,18 @@ test "the plan is the model's" (seed: u64, scale: model.SmallScale) {
 
 // Only about one hall in forty gains by starting again, so generated seeds would try few of them.
 test "where starting again helps, the plan is the model's" {
-  (scale, seeds) = each((model.Scale.small, 2000), (model.Scale.small_zoned, 8000))
+  (scale, seeds) = each(
+    (model.Scale.small, 2000),
+    (model.Scale.small_zoned, 8000),
+    (model.Scale.small_sponsored, 12000),
+  )
   var helped = 0
   for seed in 0..seeds {
     hall = model.random_hall(u64(seed), scale)
     confirmed = Layout.confirmed(hall)
-    first_try = place_in_order(confirmed, hardest_first(confirmed)).places
-    places = best_try(confirmed).places
+    sponsored = place_sponsors(confirmed)
+    first_try = place_in_order(sponsored, hardest_first(sponsored)).places
+    places = best_try(sponsored).places
     if places == first_try { continue }
 
     helped += 1
@@ -137,12 +142,16 @@ test "a request stays out if more than one rival would have to move" {
 
 // Only about one hall of rivals in forty gains by a move.
 test "where room is made, the plan is the model's, and nobody loses by it" {
-  (scale, seeds) = each((model.Scale.small, 8000), (model.Scale.small_zoned, 24000))
+  (scale, seeds) = each(
+    (model.Scale.small, 8000),
+    (model.Scale.small_zoned, 24000),
+    (model.Scale.small_sponsored, 8000),
+  )
   var helped = 0
   for seed in 0..seeds {
     hall = model.hall_of_rivals(u64(seed), scale)
     confirmed = Layout.confirmed(hall)
-    (before, after) = (best_try(confirmed).places, plan(confirmed).places)
+    (before, after) = (best_try(place_sponsors(confirmed)).places, plan(confirmed).places)
     if after == before { continue }
 
     helped += 1
@@ -180,4 +189,13 @@ test "a rival is only searched if its leaving might free a place" {
 
   // All that's too near Middle is too near West as well.
   expect rivals_in_the_way(layout, 3) == [0, 2]
+}
+
+test "a sponsor has the one place, though an earlier request wants it" {
+  expect planned("== .. ..", ["A; 2x2; open 1", "B; 2x2; open 1; sponsor"]) == ["none", "A2:B3"]
+}
+
+test "starting again doesn't go ahead of a sponsor" {
+  booths = ["Wide; 3x2; open 1; sponsor", "Small; 2x2; open 1", "Long; 4x2; open 1"]
+  expect planned("===== ..... .....", booths) == ["A2:C3", "D2:E3", "none"]
 }

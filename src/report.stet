@@ -3,7 +3,7 @@ import unicode
 import ./drawing
 import ./floor { Floor, Side, ZoneId }
 import ./geometry { Rect }
-import ./hall { Booth, Hall }
+import ./hall { Booth, Hall, Request }
 import ./layout { Layout }
 import ./ranking
 import ./refusal
@@ -33,12 +33,22 @@ fn placed(layout: Layout) -> Text {
       request.name,
       "{place.width()}x{place.height()}",
       place.text(),
-      if request.confirmed is none { "new" } else { "confirmed" },
+      status(request),
       frontage(layout.hall.floor, place),
     ])
   }
 
   if rows.size == 1 { "" } else { unicode.format_table(rows, [:right]) }
+}
+
+fn status(request: Request) -> Str {
+  if request.confirmed is not none {
+    "confirmed"
+  } else if request.is_sponsor {
+    "sponsor"
+  } else {
+    "new"
+  }
 }
 
 fn not_placed(layout: Layout) -> Text {
