@@ -55,6 +55,8 @@ pub data Hall {
       every zone in request.zones { zone < floor.zones.size }
     }
 
+pub fn Hall.is_sponsor(self, booth: Booth) -> Bool { @requests[booth].is_sponsor }
+
 pub spec fn Hall.are_rivals(self, a: Booth, b: Booth) -> Bool {
   any each in @separations { each.is_between(a, b) }
 }

@@ -50,7 +50,7 @@ spec fn lets_in(start: Layout, order: [Booth], end: Layout) -> Bool {
   }
 }
 
-fn make_room(tried: Layout) -> Layout {
+fn make_room(tried: Layout, sponsors_may_move: Bool) -> Layout {
   claim result.turns_nobody_away_needlessly() and result.turns_nobody_away_for_a_rival()
   claim any late: Latecomers { lets_in(tried, late.order, result) }
   claim result.takes_nothing_from(tried)
@@ -63,24 +63,26 @@ fn make_room(tried: Layout) -> Layout {
     invariant lets_in(tried, late.order, layout)
 
     var has_let_in = false
-    for booth in 0..layout.places.size {
+    queue = left_out(layout).sorted_by(booth => not layout.hall.is_sponsor(booth))
+    for at, booth in queue {
       invariant usable.measures(layout) and layout.takes_nothing_from(tried)
       invariant lets_in(tried, late.order, layout)
       invariant identical(layout, tried) or layout.booked_area() > tried.booked_area()
-      invariant has_let_in or every done in 0..booth {
+      invariant has_let_in or every done in queue[..at] {
         if layout.places[done] is none {
           layout.has_no_room_for(done) and layout.has_no_rival_to_move(done)
         }
       }
 
-      if layout.places[booth] is not none { continue }
-
       spec before = layout
-      try_again(edit layout, edit usable, booth)
+      try_again(edit layout, edit usable, booth, sponsors_may_move)
       if layout.places[booth] is not none {
         has_let_in = true
         spec late = Latecomers { order: late.order + [booth] }
         proof more_booths_book_more(before, layout, booth)
+
+        // Floor that a move has freed goes to the sponsors first.
+        if has_room_for_a_sponsor(layout, queue[..at]) { break }
       }
     }
 
@@ -88,7 +90,16 @@ fn make_room(tried: Layout) -> Layout {
   }
 }
 
-fn try_again(edit layout: Layout, edit usable: UsableFloor, booth: Booth) {
+// Whether one of `booths` is a sponsor that's left out, and has a valid place.
+fn has_room_for_a_sponsor(layout: Layout, booths: [Booth]) -> Bool {
+  booths.any(booth => {
+    layout.hall.is_sponsor(booth)
+      and layout.places[booth] is none
+      and not layout.valid_places(booth).is_empty()
+  })
+}
+
+fn try_again(edit layout: Layout, edit usable: UsableFloor, booth: Booth, sponsors_may_move: Bool) {
   require booth < layout.places.size and layout.places[booth] is none
   proved require usable.measures(layout)
   claim usable.measures(layout)
@@ -102,11 +113,19 @@ fn try_again(edit layout: Layout, edit usable: UsableFloor, booth: Booth) {
   }
 
   take_turn(edit layout, edit usable, booth)
-  if layout.places[booth] is none { move_a_rival(edit layout, edit usable, booth) }
+  if layout.places[booth] is none {
+    move_a_rival(edit layout, edit usable, booth, sponsors_may_move)
+  }
 }
 
-// Lets `booth` in by moving the first of its rivals for which that works, if there is one.
-fn move_a_rival(edit layout: Layout, edit usable: UsableFloor, booth: Booth) {
+// Lets `booth` in by moving the first of its rivals for which that works, if there is one. Sponsors
+// are tried last.
+fn move_a_rival(
+  edit layout: Layout,
+  edit usable: UsableFloor,
+  booth: Booth,
+  sponsors_may_move: Bool,
+) {
   proved require booth < layout.places.size and layout.places[booth] is none
   proved require usable.measures(layout) and layout.has_no_room_for(booth)
   claim usable.measures(layout)
@@ -118,6 +137,8 @@ fn move_a_rival(edit layout: Layout, edit usable: UsableFloor, booth: Booth) {
   }
 
   rivals = rivals_in_the_way(layout, booth)
+    .filter(rival => sponsors_may_move or not layout.hall.is_sponsor(rival))
+    .sorted_by(rival => layout.hall.is_sponsor(rival))
   for at, rival in rivals {
     invariant usable.measures(layout) and identical(layout, old layout)
     invariant every tried in rivals[..at] { layout.has_no_room_by_moving(booth, tried) }

@@ -217,6 +217,14 @@ pub fn waiting(hall: Hall) -> List<Size> {
   booths
 }
 
+pub fn sponsors(hall: Hall, booths: [Size]) -> List<Size> {
+  booths.filter(booth => hall.requests[booth].is_sponsor)
+}
+
+fn non_sponsors(hall: Hall, booths: [Size]) -> List<Size> {
+  booths.filter(booth => not hall.requests[booth].is_sponsor)
+}
+
 // Every rectangle of free floor.
 pub fn free_rects(hall: Hall, places: [Rect?]) -> List<Rect> {
   var rects = List<Rect>()
@@ -401,22 +409,43 @@ pub fn with_place(places: [Rect?], booth: Size, place: Rect?) -> List<Rect?> {
 }
 
 // The plan that README.md describes.
-pub fn plan(hall: Hall) -> List<Rect?> {
+pub fn plan(hall: Hall) -> List<Rect?> { move_sponsors(hall, plan_around_sponsors(hall)) }
+
+// The plan in which every sponsor keeps its choice.
+pub fn plan_around_sponsors(hall: Hall) -> List<Rect?> {
   var places = best_try(hall)
   loop {
     before = copy places
-    for booth in waiting(hall).filter(each => before[each] is none) {
-      places = let_in(hall, places, booth)
+    for booth in non_sponsors(hall, waiting(hall)).filter(each => before[each] is none) {
+      places = let_in(hall, places, booth, non_sponsors(hall, movable_rivals(hall, places, booth)))
     }
 
     if places == before { return places }
   }
 }
 
-fn let_in(hall: Hall, places: [Rect?], booth: Size) -> List<Rect?> {
+fn move_sponsors(hall: Hall, around: [Rect?]) -> List<Rect?> {
+  var places = copy around
+  loop {
+    before = copy places
+    out = waiting(hall).filter(each => before[each] is none)
+    queue = sponsors(hall, out) + non_sponsors(hall, out)
+    for at, booth in queue {
+      passed_over = sponsors(hall, queue[..at]).filter(each => places[each] is none)
+      if passed_over.any(each => valid_places(hall, places, each) != []) { break }
+
+      rivals = movable_rivals(hall, places, booth)
+      places = let_in(hall, places, booth, non_sponsors(hall, rivals) + sponsors(hall, rivals))
+    }
+
+    if places == before { return places }
+  }
+}
+
+fn let_in(hall: Hall, places: [Rect?], booth: Size, rivals: [Size]) -> List<Rect?> {
   if ranking(hall, places, booth).first() is some(best) { return with_place(places, booth, best) }
 
-  for rival in movable_rivals(hall, places, booth) {
+  for rival in rivals {
     remaining = with_place(places, rival, none)
     for place in ranking(hall, remaining, booth) {
       after = with_place(remaining, booth, place)
@@ -430,8 +459,8 @@ fn let_in(hall: Hall, places: [Rect?], booth: Size) -> List<Rect?> {
 // Each sponsor has the place that would rank first if the sponsors before it were confirmed.
 pub fn sponsors_choices(hall: Hall) -> List<Rect?> {
   var places = confirmed_places(hall)
-  for booth in waiting(hall) {
-    if hall.requests[booth].is_sponsor { places[booth] = ranking(hall, places, booth).first() }
+  for booth in sponsors(hall, waiting(hall)) {
+    places[booth] = ranking(hall, places, booth).first()
   }
 
   places
@@ -440,7 +469,7 @@ pub fn sponsors_choices(hall: Hall) -> List<Rect?> {
 // The plan before any booth is moved.
 pub fn best_try(hall: Hall) -> List<Rect?> {
   chosen = sponsors_choices(hall)
-  others = waiting(hall).filter(booth => not hall.requests[booth].is_sponsor)
+  others = non_sponsors(hall, waiting(hall))
   var order = others.sorted_by(booth => (valid_places(hall, chosen, booth).size, booth))
   var best = copy chosen
   loop {

@@ -55,12 +55,16 @@ pub fn plan(confirmed: Layout) -> Layout {
     identical(result, first_try) or result.booked_area() > first_try.booked_area()
   }
 
-  make_room(best_try(place_sponsors(confirmed)))
+  around = make_room(best_try(place_sponsors(confirmed)), sponsors_may_move: false)
+  if not confirmed.hall.requests.any(request => request.is_sponsor) { return around }
+
+  // Nobody may be turned away for an unconfirmed rival's sake, even a sponsor's.
+  make_room(around, sponsors_may_move: true)
 }
 
 // Gives each sponsor that has no place its turn, in the file's order.
 fn place_sponsors(confirmed: Layout) -> Layout {
-  sponsors = left_out(confirmed).filter(booth => confirmed.hall.requests[booth].is_sponsor)
+  sponsors = left_out(confirmed).filter(booth => confirmed.hall.is_sponsor(booth))
   if sponsors.is_empty() { confirmed } else { place_in_order(confirmed, sponsors) }
 }
 

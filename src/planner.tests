@@ -1,9 +1,9 @@
 import ./hall_file
 import ./model
 
-fn planned(rows: Str, booths: [Str]) -> List<Text> {
+fn planned(rows: Str, booths: [Str], smallest: Str = "2x2") -> List<Text> {
   lines = booths.map(booth => "booth {booth}").join("\n")
-  hall = hall_file.parse("floor\n{rows.replace(" ", "\n")}\nend\n{lines}")
+  hall = hall_file.parse("smallest {smallest}\nfloor\n{rows.replace(" ", "\n")}\nend\n{lines}")
   plan(Layout.confirmed(hall)).places.map(place => place?.text() else "none")
 }
 
@@ -60,14 +60,21 @@ test "nobody is left out who'd fit if one unconfirmed rival stood elsewhere" (
   scale: model.SmallScale,
 ) {
   hall = model.hall_of_rivals(seed, scale)
-  places = plan(Layout.confirmed(hall)).places
+  expect not would_fit_by_a_move(hall, plan(Layout.confirmed(hall)).places)
+}
+
+fn would_fit_by_a_move(hall: hall.Hall, places: [Rect?]) -> Bool {
   for booth in model.waiting(hall).filter(each => places[each] is none) {
     for rival in model.movable_rivals(hall, places, booth) {
       for elsewhere in model.valid_places(hall, places, rival) {
-        expect model.valid_places(hall, model.with_place(places, rival, elsewhere), booth) == []
+        if model.valid_places(hall, model.with_place(places, rival, elsewhere), booth) != [] {
+          return true
+        }
       }
     }
   }
+
+  false
 }
 
 test "the plan is the model's" (seed: u64, scale: model.SmallScale) {
@@ -198,4 +205,78 @@ test "a sponsor has the one place, though an earlier request wants it" {
 test "starting again doesn't go ahead of a sponsor" {
   booths = ["Wide; 3x2; open 1; sponsor", "Small; 2x2; open 1", "Long; 4x2; open 1"]
   expect planned("===== ..... .....", booths) == ["A2:C3", "D2:E3", "none"]
+}
+
+test "a sponsor moves if nothing else would let its rival in" {
+  rows = "============== .....#..#..... .....#..#....."
+  rival = each("Globex; 2x2; open 1; 6 from Acme", "Globex; 2x2; open 1; 6 from Acme; sponsor")
+  expect planned(rows, ["Acme; 2x2; open 1; sponsor"]) == ["G2:H3"]
+  expect planned(rows, ["Acme; 2x2; open 1; sponsor", rival]) == ["J2:K3", "A2:B3"]
+}
+
+// The next three halls came from a search, since few random ones tell these orders apart.
+test "a sponsor stays if another booth's move makes room, though that comes later" {
+  rows = "======== ..#...=. ...#.... ..#.#... .#..=..."
+  booths = [
+    "A; 1x2; open 1+; sponsor",
+    "B; 3x2; open 1+; sponsor; 3 from A",
+    "C; 2x2; open 1+; 5 from D",
+    "D; 1x2; open 1+",
+  ]
+  expect planned(rows, booths, smallest: "3x2") == ["C5:D5", "none", "A2:B3", "H2:H3"]
+}
+
+test "once sponsors may move, they're still tried after the other rivals" {
+  rows = "========== .#........ .#..#..... .#.....##. .......... #.....=..."
+  booths = [
+    "A; 1x1; open 1; sponsor; 5 from E; 5 from B",
+    "B; 1x1; open 1; 1 from E; 1 from C",
+    "C; 1x2; open 1; 1 from E; 5 from A",
+    "D; 3x2; open 1+; 3 from B; 1 from E",
+    "E; 2x1; open 1+",
+  ]
+  expect planned(rows, booths, smallest: "2x1") == ["H6:H6", "C2:C2", "A2:A3", "G2:I3", "none"]
+}
+
+test "floor that a move frees goes to a sponsor before anybody else" {
+  booths = [
+    "A; 3x2; open 1+; 1 from B",
+    "B; 2x1; open 1+; sponsor",
+    "C; 3x1; open 1; sponsor; 1 from D",
+    "D; 1x1; open 1; sponsor; 5 from B",
+  ]
+  expect planned("#.=...##. ..=...#.. ========#", booths, smallest: "2x1")
+    == ["none", "B1:B2", "D1:F1", "H2:H2"]
+}
+
+test "a sponsor keeps its choice, unless a rival would be turned away for it" {
+  (scale, seeds) = each((model.Scale.small_sponsored, 8000), (model.Scale.small_with_both, 24000))
+  var upset = 0
+  for seed in 0..seeds {
+    hall = model.hall_of_rivals(u64(seed), scale)
+    confirmed = Layout.confirmed(hall)
+    (chosen, places) = (place_sponsors(confirmed).places, plan(confirmed).places)
+    if model.sponsors(hall, model.waiting(hall)).all(booth => places[booth] == chosen[booth]) {
+      continue
+    }
+
+    upset += 1
+    expect chosen == model.sponsors_choices(hall) and places == model.plan(hall)
+    expect would_fit_by_a_move(hall, model.plan_around_sponsors(hall))
+    expect not would_fit_by_a_move(hall, places)
+  }
+
+  expect upset >= 100
+}
+
+test "a sponsor with no rival stands where options would put it" (seed: u64, is_zoned: Bool) {
+  var hall = model.random_hall(seed, if is_zoned { :large_with_both } else { :small_sponsored })
+  places = plan(Layout.confirmed(hall)).places
+  for booth in model.sponsors(hall, model.waiting(hall)) {
+    layout = Layout.confirmed(hall)
+    var usable = UsableFloor.of(layout)
+    first = ranking.rank(layout, edit usable, booth).first()?.place
+    if first is not none and hall.separations_of(booth).is_empty() { expect places[booth] == first }
+    hall.requests[booth].confirmed = first
+  }
 }
