@@ -57,8 +57,22 @@ pub data Hall {
 
 pub fn Hall.is_sponsor(self, booth: Booth) -> Bool { @requests[booth].is_sponsor }
 
+// Sponsors have their turns first, and otherwise it's the file's order.
+pub spec fn Hall.goes_before(self, a: Booth, b: Booth) -> Bool {
+  if @is_sponsor(a) == @is_sponsor(b) { a < b } else { @is_sponsor(a) }
+}
+
+// Sponsors are moved last, and otherwise it's the file's order.
+pub spec fn Hall.moves_before(self, a: Booth, b: Booth) -> Bool {
+  if @is_sponsor(a) == @is_sponsor(b) { a < b } else { @is_sponsor(b) }
+}
+
 pub spec fn Hall.are_rivals(self, a: Booth, b: Booth) -> Bool {
   any each in @separations { each.is_between(a, b) }
+}
+
+pub spec fn Hall.has_a_rival(self, booth: Booth) -> Bool {
+  any each in @separations { each.asker == booth or each.rival == booth }
 }
 
 // Whether booth `a` at `place` and booth `b` at `spot` would keep all that they ask of each other.

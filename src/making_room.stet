@@ -23,8 +23,38 @@ spec fn is_move(before: Layout, booth: Booth, rival: Booth, after: Layout) -> Bo
 // Whether the move was that of the first rival for which any would work.
 spec fn is_first_move(before: Layout, booth: Booth, after: Layout) -> Bool {
   any rival in 0..before.places.size {
-    is_move(before, booth, rival, after) and every earlier in 0..rival {
-      if before.may_move_for(booth, earlier) { before.has_no_room_by_moving(booth, earlier) }
+    is_move(before, booth, rival, after) and every earlier in 0..before.places.size {
+      if before.may_move_for(booth, earlier) and before.hall.moves_before(earlier, rival) {
+        before.has_no_room_by_moving(booth, earlier)
+      }
+    }
+  }
+}
+
+// Whether `booth` would have no place even if one of the rivals that may move did.
+spec fn no_move_helps(layout: Layout, booth: Booth, sponsors_may_move: Bool) -> Bool {
+  every rival in 0..layout.places.size {
+    if layout.may_move_for(booth, rival)
+        and (sponsors_may_move or not layout.hall.is_sponsor(rival)) {
+      layout.has_no_room_by_moving(booth, rival)
+    }
+  }
+}
+
+// Whether the only booths of `before` that have moved have a rival, and may move.
+spec fn moves_only_rivals(before: Layout, after: Layout, sponsors_may_move: Bool) -> Bool {
+  every booth, place in before.places {
+    if place is not none and after.places[booth] != place {
+      (sponsors_may_move or not before.hall.is_sponsor(booth)) and before.hall.has_a_rival(booth)
+    }
+  }
+}
+
+// Whether no sponsor that goes before `booth` is left out while it has a valid place.
+spec fn passes_over_no_sponsor(layout: Layout, booth: Booth) -> Bool {
+  every other, place in layout.places {
+    if place is none and layout.hall.is_sponsor(other) and layout.hall.goes_before(other, booth) {
+      layout.has_no_room_for(other)
     }
   }
 }
@@ -46,34 +76,83 @@ spec data Latecomers { order: List<Booth> }
 spec fn lets_in(start: Layout, order: [Booth], end: Layout) -> Bool {
   last = order.last() else return identical(end, start)
   any before: Layout {
-    lets_in(start, order[..order.size - 1], before) and is_let_in(before, last, end)
+    lets_in(start, order[..order.size - 1], before)
+      and is_let_in(before, last, end)
+      and passes_over_no_sponsor(before, last)
   }
 }
 
-fn make_room(tried: Layout, sponsors_may_move: Bool) -> Layout {
+// Nobody may be turned away for an unconfirmed rival's sake, even if that rival is a sponsor.
+fn move_sponsors(around: Layout) -> Layout {
+  proved require around.turns_nobody_away_needlessly()
+  proved require every booth, place in around.places {
+    if place is none { no_move_helps(around, booth, sponsors_may_move: false) }
+  }
+
   claim result.turns_nobody_away_needlessly() and result.turns_nobody_away_for_a_rival()
+  claim any late: Latecomers { lets_in(around, late.order, result) }
+  claim result.takes_nothing_from(around) and moves_only_rivals(around, result, true)
+  claim identical(result, around) or result.booked_area() > around.booked_area()
+  claim if around.turns_nobody_away_for_a_rival() { identical(result, around) }
+
+  if not around.hall.requests.any(request => request.is_sponsor) {
+    prove lets_in(around, Latecomers { order: [] }.order, around)
+    return around
+  }
+
+  make_room(around, sponsors_may_move: true)
+}
+
+fn make_room(tried: Layout, sponsors_may_move: Bool) -> Layout {
+  claim result.turns_nobody_away_needlessly()
+  claim every booth, place in result.places {
+    if place is none { no_move_helps(result, booth, sponsors_may_move) }
+  }
+
   claim any late: Latecomers { lets_in(tried, late.order, result) }
-  claim result.takes_nothing_from(tried)
+  claim result.takes_nothing_from(tried) and moves_only_rivals(tried, result, sponsors_may_move)
   claim identical(result, tried) or result.booked_area() > tried.booked_area()
-  claim if tried.is_complete() { identical(result, tried) }
+  claim if tried.turns_nobody_away_needlessly() and tried.turns_nobody_away_for_a_rival() {
+    identical(result, tried)
+  }
 
   var layout = tried, usable = UsableFloor.of(tried)
   spec var late = Latecomers { order: [] }
   loop {
     invariant lets_in(tried, late.order, layout)
+    invariant layout.takes_nothing_from(tried)
+      and moves_only_rivals(tried, layout, sponsors_may_move)
+    invariant if tried.turns_nobody_away_needlessly() and tried.turns_nobody_away_for_a_rival() {
+      identical(layout, tried)
+    }
 
     var has_let_in = false
-    queue = left_out(layout).sorted_by(booth => not layout.hall.is_sponsor(booth))
+    queue = waiting_list(layout)
     for at, booth in queue {
       invariant usable.measures(layout) and layout.takes_nothing_from(tried)
       invariant lets_in(tried, late.order, layout)
       invariant identical(layout, tried) or layout.booked_area() > tried.booked_area()
-      invariant has_let_in or every done in queue[..at] {
-        if layout.places[done] is none {
-          layout.has_no_room_for(done) and layout.has_no_rival_to_move(done)
+      invariant moves_only_rivals(tried, layout, sponsors_may_move)
+      invariant if tried.turns_nobody_away_needlessly() and tried.turns_nobody_away_for_a_rival() {
+        identical(layout, tried)
+      }
+
+      invariant every each, place in layout.places {
+        if place is none { queue.has(each) }
+      }
+
+      invariant every i in at..queue.size { layout.places[queue[i]] is none }
+      invariant every done in queue[..at] {
+        if layout.places[done] is none and layout.hall.is_sponsor(done) {
+          layout.has_no_room_for(done)
         }
       }
 
+      invariant has_let_in or every done in queue[..at] {
+        layout.has_no_room_for(done) and no_move_helps(layout, done, sponsors_may_move)
+      }
+
+      prove passes_over_no_sponsor(layout, booth)
       spec before = layout
       try_again(edit layout, edit usable, booth, sponsors_may_move)
       if layout.places[booth] is not none {
@@ -90,8 +169,25 @@ fn make_room(tried: Layout, sponsors_may_move: Bool) -> Layout {
   }
 }
 
+// The requests that have no place, with the sponsors first.
+fn waiting_list(layout: Layout) -> List<Booth> {
+  claim every booth in result { booth < layout.places.size }
+  claim every booth, place in layout.places { result.has(booth) == (place is none) }
+  claim every later in 0..result.size {
+    every earlier in 0..later { layout.hall.goes_before(result[earlier], result[later]) }
+  }
+
+  left_out(layout).sorted_by(booth => not layout.hall.is_sponsor(booth))
+}
+
 // Whether one of `booths` is a sponsor that's left out, and has a valid place.
 fn has_room_for_a_sponsor(layout: Layout, booths: [Booth]) -> Bool {
+  claim result or every booth in booths {
+    if layout.hall.is_sponsor(booth) and layout.places[booth] is none {
+      layout.has_no_room_for(booth)
+    }
+  }
+
   booths.any(booth => {
     layout.hall.is_sponsor(booth)
       and layout.places[booth] is none
@@ -104,10 +200,15 @@ fn try_again(edit layout: Layout, edit usable: UsableFloor, booth: Booth, sponso
   proved require usable.measures(layout)
   claim usable.measures(layout)
   claim layout.takes_nothing_from(old layout)
+    and moves_only_rivals(old layout, layout, sponsors_may_move)
+  claim every other, place in (old layout).places {
+    if place is none and other != booth { layout.places[other] is none }
+  }
+
   claim if layout.places[booth] is none {
     identical(layout, old layout)
       and layout.has_no_room_for(booth)
-      and layout.has_no_rival_to_move(booth)
+      and no_move_helps(layout, booth, sponsors_may_move)
   } else {
     is_let_in(old layout, booth, layout)
   }
@@ -130,8 +231,9 @@ fn move_a_rival(
   proved require usable.measures(layout) and layout.has_no_room_for(booth)
   claim usable.measures(layout)
   claim layout.takes_nothing_from(old layout)
+    and moves_only_rivals(old layout, layout, sponsors_may_move)
   claim if layout.places[booth] is none {
-    identical(layout, old layout) and layout.has_no_rival_to_move(booth)
+    identical(layout, old layout) and no_move_helps(layout, booth, sponsors_may_move)
   } else {
     is_first_move(old layout, booth, layout)
   }
@@ -139,9 +241,19 @@ fn move_a_rival(
   rivals = rivals_in_the_way(layout, booth)
     .filter(rival => sponsors_may_move or not layout.hall.is_sponsor(rival))
     .sorted_by(rival => layout.hall.is_sponsor(rival))
+  prove every later in 0..rivals.size {
+    every earlier in 0..later { not layout.hall.moves_before(rivals[later], rivals[earlier]) }
+  }
+
   for at, rival in rivals {
     invariant usable.measures(layout) and identical(layout, old layout)
     invariant every tried in rivals[..at] { layout.has_no_room_by_moving(booth, tried) }
+
+    prove every earlier in 0..layout.places.size {
+      if layout.may_move_for(booth, earlier) and layout.hall.moves_before(earlier, rival) {
+        layout.has_no_room_by_moving(booth, earlier)
+      }
+    }
 
     try_moving(edit layout, edit usable, booth, rival)
     if layout.places[booth] is not none { return }

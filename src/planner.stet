@@ -6,6 +6,7 @@ import ./hall { Booth, Separation }
 import ./layout {
   Layout, more_booths_make_no_room, more_booths_book_more, share_a_square,
   only_the_rival_was_in_the_way, each_would_fit_alone, the_places_settle_the_rest,
+  no_room_means_no_place,
 }
 import ./ranking
 import ./spacing
@@ -31,6 +32,12 @@ spec fn takes_turns(start: Layout, order: [Booth], end: Layout) -> Bool {
   }
 }
 
+spec fn is_increasing(booths: [Booth]) -> Bool {
+  every later in 0..booths.size {
+    every earlier in 0..later { booths[earlier] < booths[later] }
+  }
+}
+
 pub fn plan(confirmed: Layout) -> Layout {
   proved require confirmed.has_only_confirmations()
   claim result.builds_on(confirmed)
@@ -44,9 +51,26 @@ pub fn plan(confirmed: Layout) -> Layout {
 
   // The sponsors had their turns, the others had theirs, and then some were let in.
   claim if place_sponsors(confirmed) returns sponsored {
-    any tried: Layout, order: List<Booth>, late: Latecomers {
-      takes_turns(sponsored, order, tried) and lets_in(tried, late.order, result)
+    any tried: Layout, around: Layout, order: List<Booth>, late: Latecomers, later: Latecomers {
+      takes_turns(sponsored, order, tried)
+        and lets_in(tried, late.order, around)
+        and lets_in(around, later.order, result)
     }
+  }
+
+  // No sponsor loses its place, and one that has no rival stands where it chose.
+  claim if place_sponsors(confirmed) returns sponsored {
+    result.takes_nothing_from(sponsored) and every booth, place in sponsored.places {
+      if place is not none and not confirmed.hall.has_a_rival(booth) {
+        result.places[booth] == place
+      }
+    }
+  }
+
+  // The plan around the sponsors stands, unless it turns somebody away for a rival's sake.
+  claim if plan_around_sponsors(confirmed) returns around
+      and around.turns_nobody_away_for_a_rival() {
+    identical(result, around)
   }
 
   // The plan is the one in which the hardest follow the sponsors, or else it books more floor.
@@ -55,23 +79,79 @@ pub fn plan(confirmed: Layout) -> Layout {
     identical(result, first_try) or result.booked_area() > first_try.booked_area()
   }
 
-  around = make_room(best_try(place_sponsors(confirmed)), sponsors_may_move: false)
-  if not confirmed.hall.requests.any(request => request.is_sponsor) { return around }
-
-  // Nobody may be turned away for an unconfirmed rival's sake, even a sponsor's.
-  make_room(around, sponsors_may_move: true)
+  move_sponsors(plan_around_sponsors(confirmed))
 }
 
-// Gives each sponsor that has no place its turn, in the file's order.
+fn plan_around_sponsors(confirmed: Layout) -> Layout {
+  proved require confirmed.has_only_confirmations()
+  claim result.builds_on(confirmed)
+
+  // Each sponsor stands where it chose, or is left out if it found no place.
+  claim if place_sponsors(confirmed) returns sponsored {
+    result.builds_on(sponsored) and every booth, place in sponsored.places {
+      if confirmed.hall.is_sponsor(booth) { result.places[booth] == place }
+    }
+  }
+
+  // Whoever is left out could only be let in by moving a sponsor.
+  claim result.turns_nobody_away_needlessly()
+  claim every booth, place in result.places {
+    if place is none { no_move_helps(result, booth, sponsors_may_move: false) }
+  }
+
+  claim if place_sponsors(confirmed) returns sponsored and best_try(sponsored) returns tried {
+    tried.builds_on(sponsored)
+      and result.takes_nothing_from(tried)
+      and moves_only_rivals(tried, result, sponsors_may_move: false)
+      and (any late: Latecomers { lets_in(tried, late.order, result) })
+      and (identical(result, tried) or result.booked_area() > tried.booked_area())
+      and if tried.is_complete() { identical(result, tried) }
+  }
+
+  sponsored = place_sponsors(confirmed)
+  around = make_room(best_try(sponsored), sponsors_may_move: false)
+  prove around.builds_on(sponsored)
+  prove every booth, place in sponsored.places {
+    if place is none and sponsored.has_no_room_for(booth) { around.places[booth] is none }
+  } by {
+    no_room_means_no_place(sponsored, around, booth)
+  }
+
+  around
+}
+
 fn place_sponsors(confirmed: Layout) -> Layout {
+  claim result.builds_on(confirmed)
+  claim every booth, place in result.places {
+    if confirmed.hall.is_sponsor(booth) {
+      place is not none or result.has_no_room_for(booth)
+    } else {
+      place == confirmed.places[booth]
+    }
+  }
+
+  // Each sponsor that isn't confirmed had one turn, in the file's order, and nobody else had any.
+  claim any order: List<Booth> {
+    takes_turns(confirmed, order, result)
+      and is_increasing(order)
+      and every booth, place in confirmed.places {
+        order.has(booth) == (place is none and confirmed.hall.is_sponsor(booth))
+      }
+  }
+
   sponsors = left_out(confirmed).filter(booth => confirmed.hall.is_sponsor(booth))
   if sponsors.is_empty() { confirmed } else { place_in_order(confirmed, sponsors) }
 }
 
 // The requests that have no place, in the file's order.
 fn left_out(layout: Layout) -> List<Booth> {
+  claim is_increasing(result) and every booth in result { booth < layout.places.size }
+  claim every booth, place in layout.places { result.has(booth) == (place is none) }
+
   var booths = List<Booth>()
   for booth, place in layout.places {
+    invariant is_increasing(booths) and every each in booths { each < booth }
+
     if place is none { booths.push(booth) }
   }
 
@@ -144,6 +224,7 @@ fn hardest_first(start: Layout) -> List<Booth> {
 fn place_in_order(start: Layout, order: [Booth]) -> Layout {
   claim result.builds_on(start)
   claim takes_turns(start, order, result)
+  claim every booth, place in start.places { order.has(booth) or result.places[booth] == place }
   claim every booth in order {
     result.places[booth] is not none or result.has_no_room_for(booth)
   }

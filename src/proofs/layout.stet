@@ -35,6 +35,24 @@ proof fn no_booth_is_an_obstacle(layout: Layout, booth: Booth, place: Rect, othe
   }
 }
 
+// A booth that's added later would have fitted earlier.
+pub proof fn no_room_means_no_place(earlier: Layout, later: Layout, booth: Booth) {
+  require later.builds_on(earlier) and booth < earlier.places.size
+  claim if earlier.places[booth] is none and earlier.has_no_room_for(booth) {
+    later.places[booth] is none
+  }
+
+  if earlier.places[booth] is none and later.places[booth] is some(place) {
+    prove every other in 0..earlier.places.size {
+      if other != booth { not earlier.is_obstacle(other, booth, place) }
+    } by {
+      no_booth_is_an_obstacle(later, booth, place, other)
+    }
+
+    prove earlier.is_valid(booth, place)
+  }
+}
+
 // If moving a rival lets a booth in, then nobody else was in its way.
 pub proof fn only_the_rival_was_in_the_way(
   before: Layout,
