@@ -337,6 +337,7 @@ fn Approach.shorten(
       lanes.is_reach(@depths[mouth], @reserved[mouth], @smallest, lane, @reaches[mouth][lane])
     }
   } by {
+    // These lanes are too far from those that were shortened to be affected.
     lanes.far_lane_keeps_its_reach(
       (old @depths)[mouth],
       @depths[mouth],

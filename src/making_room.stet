@@ -241,6 +241,8 @@ fn move_a_rival(
   rivals = rivals_in_the_way(layout, booth)
     .filter(rival => sponsors_may_move or not layout.hall.is_sponsor(rival))
     .sorted_by(rival => layout.hall.is_sponsor(rival))
+
+  // The rivals are in the order in which they should move, and none is missing that could help.
   prove every later in 0..rivals.size {
     every earlier in 0..later { not layout.hall.moves_before(rivals[later], rivals[earlier]) }
   }

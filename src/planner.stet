@@ -110,6 +110,8 @@ fn plan_around_sponsors(confirmed: Layout) -> Layout {
 
   sponsored = place_sponsors(confirmed)
   around = make_room(best_try(sponsored), sponsors_may_move: false)
+
+  // No sponsor has moved, so one that found no place still has none.
   prove around.builds_on(sponsored)
   prove every booth, place in sponsored.places {
     if place is none and sponsored.has_no_room_for(booth) { around.places[booth] is none }
@@ -150,8 +152,6 @@ fn left_out(layout: Layout) -> List<Booth> {
 
   var booths = List<Booth>()
   for booth, place in layout.places {
-    invariant is_increasing(booths) and every each in booths { each < booth }
-
     if place is none { booths.push(booth) }
   }
 

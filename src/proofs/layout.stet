@@ -49,6 +49,7 @@ pub proof fn no_room_means_no_place(earlier: Layout, later: Layout, booth: Booth
       no_booth_is_an_obstacle(later, booth, place, other)
     }
 
+    // Nobody was in its way, so there was room after all.
     prove earlier.is_valid(booth, place)
   }
 }
