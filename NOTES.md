@@ -43,6 +43,8 @@ floor. To pin a sponsor, confirm it. If sponsors should never move, rule 7 needs
   the one whose long side runs east to west. Unbooked floor is free here, even if it's reserved.
 - After the sponsors, of requests with equally many valid places, the one that's earlier in the file
   goes first.
+- A sponsor that finds no place gets another chance like any other request, but only once the others
+  have been planned. If that takes a move, an earlier sponsor may be the rival that moves.
 - A sponsor that was moved, or let in late, still has the status `sponsor`. The word is written in
   lower case, and makes no difference to a confirmed booth.
 - A request may be smaller than `smallest`, and may then use scrap.

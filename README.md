@@ -78,6 +78,21 @@ booth Bakery; 2x2; open 1; in Food; in Power
 Zone Food (reserved): 14 squares of floor, 10 booked, 4 usable, 0 scrap.
 ```
 
+### Sponsors
+
+```
+booth Globex; 3x2; open 1; sponsor
+```
+
+- `sponsor` goes anywhere after `open`, once. `confirm` keeps the word, and `options` ignores it.
+- Sponsors that aren't confirmed choose before everybody else, in the file's order. Each takes the
+  place that `options` would rank first if the sponsors before it were confirmed. Its status in the
+  plan is `sponsor`.
+- **Sponsors can make a plan book less floor,** since nobody goes ahead of them to get a better fit.
+- **An earlier sponsor can crowd out a later one,** even if another choice would have fitted both.
+- **A sponsor can still be moved for a rival** who would otherwise be turned away, as described
+  below. It keeps a place, but may lose the one that it chose. To pin it there, confirm it.
+
 ## The plan
 
 ```
@@ -115,17 +130,21 @@ Placed 6 of 9 booths.
 Of 126 squares of floor: 51 booked, 74 usable, 1 scrap (no use to a booth of 2x2 or more).
 ```
 
-The requests with the fewest valid places go first, and each takes the place that leaves the most
-usable floor. If some are crowded out, it starts again with those first, for as long as that books
-more floor.
+Once the sponsors have chosen, the requests with the fewest valid places left go first, and each
+takes the place that leaves the most usable floor. If some are crowded out, it starts again from the
+sponsors' choices with those first, for as long as that books more floor.
 
 Then it goes through the requests that are left out, in the file's order, until a whole round places
 nobody. Two booths are rivals if either asks for a distance from the other.
 1. A request that now has a valid place takes its best one.
-2. Otherwise each of its rivals that's placed but not confirmed is tried, in the file's order. With
-   that rival off the floor, the request takes its highest ranked place that still leaves the rival
-   one, and the rival then takes its own best. The first rival for which that works is the one that
-   moves, even if it has only just been moved or let in.
+2. Otherwise each of its rivals that's placed, and is neither confirmed nor a sponsor, is tried in
+   the file's order. With that rival off the floor, the request takes its highest ranked place that
+   still leaves the rival one, and the rival then takes its own best. The first rival for which that
+   works is the one that moves, even if it has only just been moved or let in.
+
+If somebody is still left out whom an unconfirmed sponsor's move would let in, the rounds go on, and
+now such sponsors are tried too, after a request's other rivals. The sponsors that are left out go
+first in each round. If a move gives one of them a valid place after its turn, a new round begins.
 
 Only one booth moves for a request, and only its rival. A request that would need more stays out, so
 another arrangement may fit more. `options` ranks a request's places among the confirmed booths
@@ -160,18 +179,25 @@ Proved, for every hall as it has been read:
   The exception is a request that a rival moved for. It took, with that rival off the floor, a place
   that left as much as any that let both fit. The rival then had a turn like any other.
 - A booth is only moved to let in a rival who had no valid place. It's the one booth that moves for
-  that request, and the first in the file whose move would do.
-- In the first try, the requests with the fewest valid places go first, and of those with equally
-  many, the earlier in the file. The plan is that first try, or else it books more floor.
+  that request, and the first in the file whose move would do, counting sponsors last.
+- The sponsors that aren't confirmed have their turns before anybody else, in the file's order, and
+  every try begins from their choices. A sponsor that got a place keeps one, and keeps the same one
+  if it has no rival.
+- The others are planned with every sponsor where it chose. That's the final plan, unless it leaves
+  out a request that one sponsor's move would let in. Nobody is let in late while a sponsor that
+  goes before them is left out and has a valid place.
+- In the first try, the requests with the fewest valid places after the sponsors' choices go first,
+  and of those with equally many, the earlier in the file. The plan is that first try, or else it
+  books more floor.
 
 The proofs start from the hall that was read, and stop at the plan or the ranking that's handed over
-to be printed. So matching the name after `in` to its zone is only tested. They're about runs that
-finish, and don't say that a plan is the best possible.
+to be printed. So reading `sponsor`, and matching the name after `in` to its zone, are only tested.
+They're about runs that finish, and don't say that a plan is the best possible.
 
 Only tested, against a slow model on random halls. Small ones are up to 10x8, with 6 requests and a
 `smallest` of up to 3x3, and large ones up to 32x20, with 14 requests and up to 6x6. Both have
 confirmed booths, and requests with several rivals. Each is drawn with no zones, and with up to 3 or
-5 that may overlap or be reserved.
+5 that may overlap or be reserved. In further halls, about half of the requests are sponsors.
 - On small halls: which of two places that leave as much floor ranks first and is taken, who goes
   first when the planner starts again, and when it stops, and the order in which those left out are
   let in. Further small halls are drawn so that rivals are often in each other's way.
@@ -184,6 +210,7 @@ input, and how the tables line up, are tested only on fixed cases. On halls of 3
 check the built program's drawing and totals, that it explains a waiting list of 10,000 alike
 requests about as fast as it plans them, and that making room stays quick when the hall is full or
 600 requests ask for too great a distance. With 30 zones, they check its time, that each booth keeps
-to the zones, and each zone's totals.
+to the zones, and each zone's totals. With sponsors, they check its time, and that the plan is the
+one that you'd get by confirming each sponsor's first option by hand.
 
 Overflow and indexes are checked at run time where they aren't proved safe.
