@@ -2,11 +2,12 @@
 
 ## Open questions about the spec
 **Should a sponsor ever be moved to let a rival in?** Sponsors are meant to get the place that
-`options` ranks first, with the others planned around them. But a sponsor isn't confirmed, and rule 7
-says that nobody is turned away if moving one unconfirmed rival would make room. The sponsors' ticket
-doesn't name rule 7, so it's kept. A sponsor moves only if the plan that was made around the sponsors
-would break it. The move is like any other, so the rival picks first and may take the sponsor's old
-floor. To pin a sponsor, confirm it. If sponsors should never move, rule 7 needs an exception.
+`options` ranks first, with the others planned around them. But a sponsor isn't confirmed, and rule
+7 says that nobody is turned away if moving one unconfirmed rival would make room. The sponsors'
+ticket doesn't name rule 7, so it's kept. A sponsor moves only if the plan that was made around the
+sponsors would break it. The move is like any other, so the rival picks first and may take the
+sponsor's old floor. To pin a sponsor, confirm it. If sponsors should never move, rule 7 needs an
+exception.
 
 ## Rules that must always hold
 1. No two booths share a square, and no booth stands on an aisle, a column or outside the hall.

@@ -2,7 +2,7 @@
 # Checks sponsors in a full hall of 300x300, against placing them by hand with `options`.
 set -eu
 
-# Prints a hall with $1 requests. Every fifth asks to be $2 from another, and every $3rd is a sponsor.
+# Prints a hall with $1 requests. Each fifth asks to be $2 from another, and 1 in $3 is a sponsor.
 hall() {
   awk -v count="$1" -v distance="$2" -v every="$3" 'BEGIN {
     print "floor"
