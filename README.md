@@ -169,30 +169,32 @@ Proved, for every hall as it has been read:
   where it was confirmed.
 - A request is left out only if the finished plan has no valid place for it, and would have none
   if any one of its unconfirmed rivals moved to another valid place.
-- Making room costs no booth its place in the plan, and leaves a try that placed everybody as it is.
 - A square is counted as usable exactly if a booth of the `smallest` size or more could still cover
   it, have an open side, and lie wholly inside one reserved zone or outside them all.
   src/ground.stet has that definition.
 - A ranking has every valid place once, and no other. Each place's score is the usable floor that it
   would leave, and none is ranked above one that leaves more.
-- Each new booth took, on its turn, a place that left as much usable floor as any it could have had.
-  The exception is a request that a rival moved for. It took, with that rival off the floor, a place
-  that left as much as any that let both fit. The rival then had a turn like any other.
+- The sponsors that aren't confirmed choose first, in the file's order. The others are then planned
+  with every sponsor where it chose.
+- In the first try, those others go in order of fewest valid places left, and then in the file's
+  order. The final plan is that first try, or else it books more floor.
+- On its turn, each booth takes a place that leaves as much usable floor as any it could have had.
+  If a rival moves for it, that's the best of the places that let both fit, and the rival then has a
+  turn like any other.
 - A booth is only moved to let in a rival who had no valid place. It's the one booth that moves for
   that request, and the first in the file whose move would do, counting sponsors last.
-- The sponsors that aren't confirmed have their turns before anybody else, in the file's order, and
-  every try begins from their choices. A sponsor that got a place keeps one, and keeps the same one
-  if it has no rival.
-- The others are planned with every sponsor where it chose. That's the final plan, unless it leaves
-  out a request that one sponsor's move would let in. Nobody is let in late while a sponsor that
-  goes before them is left out and has a valid place.
-- In the first try, the requests with the fewest valid places after the sponsors' choices go first,
-  and of those with equally many, the earlier in the file. The plan is that first try, or else it
-  books more floor.
+- Making room never drops a booth from the plan, and moves nobody if a try placed everybody.
+- Sponsors stay where they chose, unless the plan around them leaves out a request that would fit if
+  a sponsor who is its rival moved. A sponsor never moves if it names no rival and nobody names it.
+- A request isn't let in late while a sponsor that goes before it is left out and already has a
+  valid place. That doesn't cover the floor that a rival gives up for the request: the request picks
+  from it first, even if a sponsor was turned away for want of it.
 
 The proofs start from the hall that was read, and stop at the plan or the ranking that's handed over
-to be printed. So reading `sponsor`, and matching the name after `in` to its zone, are only tested.
-They're about runs that finish, and don't say that a plan is the best possible.
+to be printed. So reading the file is only tested, including `at`, `sponsor` and matching the names
+of rivals and zones. So is all that's printed, including the file that `confirm` writes, and so is
+the choice between places that leave equally much floor. The proofs are about runs that finish, and
+don't say how long one takes, or that a plan is the best possible.
 
 Only tested, against a slow model on random halls. Small ones are up to 10x8, with 6 requests and a
 `smallest` of up to 3x3, and large ones up to 32x20, with 14 requests and up to 6x6. Both have
