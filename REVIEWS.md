@@ -95,3 +95,99 @@ README.md or NOTES.md allows each of these, but they could hurt somebody.
    open on that side, with no warning.
 4. **Deleting a cancelled booth's line renumbers every booth below it,** even confirmed ones, whose
    numbers may have been printed already.
+
+## 2027-01-09, a second look (c3f1446)
+
+One more bug, of speed, and two more things for the owner to decide. The code hasn't changed, so all
+of the above still stands. I found no wrong answer.
+
+### What I tried
+- The wording of reasons, which the model above left out. On 5,000 random halls of up to 34x12, with
+  zones, rivals, sponsors and confirmed booths, my own check agreed with all 53,280 reasons from
+  `plan` and 8,433 from `options`.
+- The same halls with the floor and zones last, each line's parts shuffled, sizes turned and rivals
+  and zones named in lower case, and again once confirmed. No booth's place changed.
+- A file cut at every byte, and 6,000 with a few bytes changed. Nothing panicked, and what `confirm`
+  wrote always read back. Also a file given twice, a plan fed back in, and columns past ZZZ.
+- Names with joiners, zero-width spaces or accents typed two ways, and a zone named `reserved`.
+- Blocks that the requests fill exactly, so that the best plan is known.
+- About 55 halls of 300x300 to 1,000x1,000: rivals in pairs, chains and whole trades, 6,000
+  sponsors, 297 reserved zones, a round hall, many sizes of booth, and halls measured in feet.
+
+### Bug 3: planning takes minutes if each trade's booths keep apart, and they don't all fit
+The hall is 300x300, with 3,000 requests, and each names the earlier ones in its own trade. Unlike
+in bug 1, the booths divide their blocks evenly.
+
+```sh
+trades() {  # the size of a trade, and the distance between its booths
+  awk -v group=$1 -v apart=$2 'BEGIN {
+    print "floor"
+    for (y = 0; y < 300; y++) {
+      row = ""
+      for (x = 0; x < 300; x++) row = row (y % 9 < 3 || x % 33 < 3 ? "=" : ".")
+      print row
+    }
+    print "end"
+    for (n = 0; n < 3000; n++) {
+      rivals = ""
+      for (r = n - n % group; r < n; r++) rivals = rivals "; " apart " from B" r
+      print "booth B" n "; " (n % 3 == 2 ? "6x3" : "3x3") "; open 1" rivals
+    }
+  }'
+}
+trades 50 40 | tmp/main plan -
+```
+
+| Booths in a trade | Distance | Left out | Time |
+|-|-|-|-|
+| 30 | 30 | 0 | 8 s |
+| 30 | 60 | 951 | **79 s** |
+| 50 | 30 | 0 | 11 s |
+| 50 | 40 | 682 | **131 s** |
+
+**Right answer:** a plan within about 30 seconds. README.md says that such a hall takes "10 to 30
+seconds if each request names 50 rivals", and here none has more than 49, whoever asks. With 50
+rivals each picked at random, it does take 16 to 31 s, even with 2,199 left out. But real rivals come
+in trades, and an organizer only learns that a distance is too great by trying it.
+
+**It did:** the times in the table. `confirm` is as slow.
+
+### For the owner to decide
+README.md or NOTES.md allows both of these.
+
+5. **With the default `smallest`, booths that would fill a block exactly are turned away.**
+
+   ```
+   floor
+   ===========
+   =.........=
+   =.........=
+   =.........=
+   ===========
+   end
+   booth Acme; 3x3; open 1+
+   booth Globex; 3x3; open 1+
+   booth Initech; 3x3; open 1+
+   ```
+
+   Acme gets D2:F4 and Globex G2:I4, and Initech is left out, though all three fit side by side. Ties
+   go to the place with the fewest open sides, and the strip 2 wide that Acme leaves counts as usable,
+   though no request could use it. In the hall of bug 3, 5,940 such requests would fill the floor, and
+   594 are left out. `smallest 3x3` places everybody in both, but neither the plan nor README.md
+   suggests it. Should `smallest` default to the smallest size that's requested?
+6. **A request can be told that its places are taken, when it was its distance that kept it out.**
+
+   ```
+   floor
+   ======
+   ......
+   ......
+   end
+   booth Acme; 2x2; open 1; at A2:B3
+   booth Globex; 2x2; open 1; 5 from Acme; sponsor
+   booth Initech; 4x2; open 1
+   ```
+
+   Globex is told "The 5 places that suit it are taken". But it chose first, when three were free and
+   all too near Acme. Dropping Initech wouldn't let it in, and dropping `5 from Acme` would. Reasons
+   describe the finished plan, so a full hall hides the distance. Only `options` mentions it.
