@@ -982,6 +982,24 @@ test "confirm prints the hall with the plan's places" (seed: u64, scale: model.S
   })
 }
 
+test "a hall with no `smallest` gets what it would with its default written in" (
+  seed: u64,
+  scale: model.Scale,
+) with scenarios {
+  var hall = model.random_hall(seed, scale)
+  hall.smallest = model.default_smallest(hall)
+  written = model.file_of(hall)
+  left_out = written.replace("smallest", "# smallest")
+  with_tool(() => {
+    for command in ["plan -", "options - N0"] {
+      expect run_command(command, input: left_out) == run_command(command, input: written)
+    }
+
+    expect run_command("confirm -", input: left_out).stdout
+      == run_command("confirm -", input: written).stdout.replace("smallest", "# smallest")
+  })
+}
+
 test "booths that were confirmed stay put when more requests come" (seed: u64, scale: model.Scale) {
   text = model.file_of(model.random_hall(seed, scale))
   first = planner.plan(confirmed_layout(text))

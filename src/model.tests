@@ -160,6 +160,15 @@ fn random_request(edit rng: random.Rng, scale: Scale, name: Str, line: Int) -> R
   Request { name, shape, opening, zones: [], is_sponsor: false, confirmed: none, line }
 }
 
+// The `smallest` of a file that doesn't give one.
+pub fn default_smallest(hall: Hall) -> Shape {
+  if hall.requests.is_empty() { return Shape { width: 2, height: 2 } }
+
+  sides = hall.requests.map(request => [request.shape.width, request.shape.height].sorted())
+  (short, long) = (sides.map(pair => pair[0]).sorted()[0], sides.map(pair => pair[1]).sorted()[0])
+  Shape { width: if long < 2 { 2 } else { long }, height: if short < 2 { 2 } else { short } }
+}
+
 // Writes a hall in the format that README.md gives.
 pub fn file_of(hall: Hall) -> Text {
   var text = "smallest {hall.smallest.width}x{hall.smallest.height}\nfloor\n"

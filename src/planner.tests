@@ -19,6 +19,15 @@ test "a row is filled with no gaps" {
   expect planned("========= ......... .........", booths) == ["H2:I3", "E2:G3", "A2:D3"]
 }
 
+test "with no `smallest`, alike square booths that fill an island all get a place" {
+  (side, count) = (each(2..=8), each(2..=8))
+  aisle = "{"=".repeat(side * count + 2)}\n"
+  rows = "={".".repeat(side * count)}=\n".repeat(side)
+  booths = List.filled_by(count, n => "booth B{n}; {side}x{side}; open 1+\n").join("")
+  expect plan(Layout.confirmed(hall_file.parse("floor\n{aisle}{rows}{aisle}end\n{booths}")))
+    .is_complete()
+}
+
 test "of two requests for the one place, the earlier has it" {
   expect planned("== .. ..", ["A; 2x2; open 1", "B; 2x2; open 1"]) == ["A2:B3", "none"]
 }
