@@ -28,7 +28,9 @@ exception.
     wholly outside them all.
 12. If I'm a sponsor, I choose before everybody who isn't, and before the sponsors below me in the
     file. I keep the place that I chose, unless rule 7 needs me to move.
-13. A hall without sponsors gets the answers that it got before there were any, as quickly.
+13. A hall with a `smallest` line and no sponsors gets the answers that it got before there were
+    sponsors, as quickly.
+14. A hall without a `smallest` line gets what it would with its default written in.
 
 ## Other rules
 - `open 2` is exactly two sides, and any two, so it may get opposite sides and not a corner.

@@ -46,8 +46,14 @@ booth Wonka;     4x3; open 4
 - Between `floor` and `end`, `.` is floor, `=` is an aisle and `#` is a column or a wall. North is
   up. The rows have to be equally long and indented alike, so draw what's outside the hall as `#`.
   Elsewhere, a line that begins with `#` is a comment.
-- `smallest` is the smallest booth that's worth renting out, 2x2 if you leave it out. Free floor is
-  *usable* if a booth of that size or more could cover it and have an open side. The rest is *scrap*.
+- `smallest` is the smallest booth that's worth renting out. Free floor is *usable* if a booth of
+  that size or more could cover it and have an open side. The rest is *scrap*.
+- If you leave `smallest` out, it comes from the file's booths, confirmed or not: the shortest of
+  their long sides by the shortest of their short sides, each raised to 2 if it's less. So 4x3 and
+  2x6 give 4x2. With no booths it's 2x2. The plan's totals say which size was used.
+- **One small booth lowers that default for the whole hall,** and the plan may then save strips that
+  nobody else can use. Write a `smallest` line if a few booths are smaller than those that you mostly
+  sell, if you expect smaller requests later, or to keep the size fixed as you add booths.
 - A `booth` has a name, a size, which may be turned either way, and its open sides. `open 2` is
   exactly two, and `open 2+` is two or more.
 - `4 from Acme` keeps the two booths at least 4 squares apart, in a straight line between their

@@ -5,8 +5,6 @@ import ./geometry { Length, Rect, Shape }
 import ./hall { Booth, Hall, Opening, Request, Separation, SideCount }
 import ./layout { Layout }
 
-const default_smallest = Shape { width: 2, height: 2 }
-
 // `line` is none for a mistake in the file as a whole.
 pub data Mistake { line: Int?, message: Text }
 
@@ -47,8 +45,24 @@ pub fn parse(text: Str) -> Hall {
   floor = draft.zoned_floor()
   separations = draft.wishes.map(wish => draft.find_rival(wish))
   draft.find_zones()
-  smallest = draft.smallest else default_smallest
+  smallest = draft.smallest else default_smallest(draft.requests)
   Hall { floor, smallest, requests: draft.requests, separations }
+}
+
+// The shortest of the booths' long sides by the shortest of their short sides, with neither
+// below 2.
+fn default_smallest(requests: [Request]) -> Shape {
+  claim result.width >= result.height >= 2
+
+  // Floor that one of the booths could use isn't scrap, unless that booth is one square wide.
+  claim every request in requests {
+    (a, b) = (max(request.shape.width, 2), max(request.shape.height, 2))
+    (a >= result.width and b >= result.height) or (b >= result.width and a >= result.height)
+  }
+
+  long = requests.map(request => max(request.shape.width, request.shape.height)).min() else 2
+  short = requests.map(request => min(request.shape.width, request.shape.height)).min() else 2
+  Shape { width: max(long, 2), height: max(short, 2) }
 }
 
 // Returns `text`, the file that `layout`'s hall came from, with an `at` added for each new booth.

@@ -875,7 +875,7 @@ test "a zone's totals have plurals and commas" with scenarios {
   rows = "{".".repeat(1200)}\n".repeat(3)
   zones = "zone All; A1:ATD4\nzone One; A1:A2; reserved\nzone Aisle; A1:B1"
   with_tool(() => {
-    hall = "floor\n{"=".repeat(1200)}\n{rows}end\n{zones}\nbooth A; 600x2; open 1; at WC2:ATD3"
+    hall = "smallest 2x2\nfloor\n{"=".repeat(1200)}\n{rows}end\n{zones}\nbooth A; 600x2; open 1; at WC2:ATD3"
     expect run_command("plan -", input: hall).stdout.lines().last_items(3) == [
       "Zone All: 3,600 squares of floor, 1,200 booked, 1,797 usable, 603 scrap.",
       "Zone One (reserved): 1 square of floor, 0 booked, 0 usable, 1 scrap.",

@@ -5,6 +5,7 @@ set -eu
 # Prints a hall of 300x300 with $1 requests, of which every fifth asks to be $2 from another.
 hall() {
   awk -v count="$1" -v distance="$2" 'BEGIN {
+    print "smallest 2x2"
     print "floor"
     for (y = 0; y < 300; y++) {
       row = ""

@@ -5,6 +5,7 @@ set -eu
 # Prints a hall with $1 requests. Each fifth asks to be $2 from another, and 1 in $3 is a sponsor.
 hall() {
   awk -v count="$1" -v distance="$2" -v every="$3" 'BEGIN {
+    print "smallest 2x2"
     print "floor"
     for (y = 0; y < 300; y++) {
       row = ""

@@ -10,6 +10,7 @@ hall() {
     function column(x) { return (x < 26 ? "" : column(int(x / 26) - 1)) sprintf("%c", 65 + x % 26) }
     function rect(x, y, width, height) { return "; " column(x) (y + 1) ":" column(x + width - 1) (y + height) }
     BEGIN {
+      print "smallest 2x2"
       print "floor"
       for (y = 0; y < 300; y++) {
         row = ""
