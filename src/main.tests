@@ -622,6 +622,85 @@ test "sponsors keep to zones and separations, and a confirmed one shows as confi
   })
 }
 
+test "plan says that a sponsor was moved, before it says who has no place" with scenarios {
+  hall = """
+    floor
+    ========
+    ....#...
+    ....#...
+    end
+    booth Acme; 2x2; open 1; sponsor
+    booth Globex; 4x2; open 1; sponsor
+    booth Initech; 4x2; open 1; 1 from Acme
+    """
+  with_tool(() => {
+    expect run_command("plan -", input: hall) == CommandResult {
+      exit_code: 1,
+      stdout: """
+           A B C D E F G H
+        1  = = = = = = = =
+        2  3 3 3 3 # 1 1 x
+        3  3 3 3 3 # 1 1 x
+
+        Each booth's squares show its number.  = aisle  # column  . usable  x scrap
+
+        No.  Exhibitor  Size  Place  Status   Frontage
+          1  Acme       2x2   F2:G3  sponsor  2 (north 2)
+          3  Initech    4x2   A2:D3  new      4 (north 4)
+
+        Moved for a rival:
+          1. Acme chose A2:B3, and is now at F2:G3.
+
+        Not placed:
+          2. Globex (4x2, 1 open side)
+            The only place that suits it, A2:D3, is taken by Initech.
+
+        Placed 2 of 3 booths.
+        Of 14 squares of floor: 12 booked, 0 usable, 2 scrap (no use to a booth of 2x2 or more).
+
+        """,
+    }
+  })
+}
+
+test "plan lists the sponsor that was moved, and not one that stayed" with scenarios {
+  hall = """
+    smallest 2x2
+    floor
+    ===========
+    ..#....#...
+    ..#....#...
+    end
+    booth Initech; 4x2; open 1; 1 from Acme
+    booth Globex; 2x2; open 1; sponsor
+    booth Acme; 2x2; open 1; sponsor
+    """
+  with_tool(() => {
+    expect run_command("plan -", input: hall) == CommandResult {
+      stdout: """
+           A B C D E F G H I J K
+        1  = = = = = = = = = = =
+        2  2 2 # 1 1 1 1 # 3 3 x
+        3  2 2 # 1 1 1 1 # 3 3 x
+
+        Each booth's squares show its number.  = aisle  # column  . usable  x scrap
+
+        No.  Exhibitor  Size  Place  Status   Frontage
+          1  Initech    4x2   D2:G3  new      4 (north 4)
+          2  Globex     2x2   A2:B3  sponsor  2 (north 2)
+          3  Acme       2x2   I2:J3  sponsor  2 (north 2)
+
+        Moved for a rival:
+          3. Acme chose D2:E3, and is now at I2:J3.
+
+        Placed 3 of 3 booths.
+        Of 18 squares of floor: 16 booked, 0 usable, 2 scrap (no use to a booth of 2x2 or more).
+
+        """,
+    }
+  })
+}
+
 test "confirm keeps `sponsor` as written" with scenarios {
   hall = """
     smallest 2x2
