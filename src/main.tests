@@ -1,5 +1,7 @@
 // These tests run the real main on a simulated machine.
 import server/scenarios { CommandResult, run_command }
+import ./geometry { Rect }
+import ./hall
 import ./model
 import ./model_output { words_by_line }
 import ./ranking
@@ -1009,18 +1011,59 @@ test "confirm adds the new places, and leaves the rest of the file alone" with s
   })
 }
 
+// The model's function of this name is too slow for a large hall.
+fn sponsors_choices(hall: hall.Hall) -> List<Rect?> {
+  var layout = Layout.confirmed(hall)
+  for booth in model.sponsors(hall, model.waiting(hall)) {
+    var usable = UsableFloor.of(layout)
+    if ranking.rank(layout, edit usable, booth).first() is some(best) {
+      layout.add(booth, best.place)
+    }
+  }
+
+  copy layout.places
+}
+
 // Other tests compare the planner's places, the ranking and the reasons with the model. These three
 // take them as given, and check what's printed of them.
 test "plan prints what the model does" (seed: u64, scale: model.Scale) with scenarios {
   hall = model.random_hall(seed, scale)
   layout = planner.plan(Layout.confirmed(hall))
-  expected = model_output.plan(hall, layout.places, booth => refusal.of_request(layout, booth))
+  expected = model_output.plan(hall, sponsors_choices(hall), layout.places, booth => {
+    refusal.of_request(layout, booth)
+  })
+
   with_tool(() => {
     ran = run_command("plan -", input: model.file_of(hall))
     expect ran.stdout.starts_with(model_output.drawing(hall, layout.places))
     expect words_by_line(ran.stdout) == words_by_line(expected)
     expect ran.exit_code == if expected.contains("Not placed") { 1 } else { 0 }
   })
+}
+
+// Few random halls move a sponsor, so generated seeds would try hardly any.
+test "plan lists each sponsor that isn't where it chose, and nobody else" with scenarios {
+  var moved = 0, let_in_late = 0
+  with_tool(() => {
+    for seed in 0..8000 {
+      hall = model.hall_of_rivals(u64(seed), :small_sponsored)
+      (chosen, layout) = (sponsors_choices(hall), planner.plan(Layout.confirmed(hall)))
+      upset = model.sponsors(hall, model.waiting(hall))
+        .filter(booth => layout.places[booth] != chosen[booth])
+      if upset.is_empty() { continue }
+
+      moved += upset.count(booth => chosen[booth] is not none)
+      let_in_late += upset.count(booth => chosen[booth] is none)
+      expected = model_output.plan(hall, model.sponsors_choices(hall), layout.places, booth => {
+        refusal.of_request(layout, booth)
+      })
+
+      expect words_by_line(run_command("plan -", input: model.file_of(hall)).stdout)
+        == words_by_line(expected)
+    }
+  })
+
+  expect moved >= 100 and let_in_late >= 30
 }
 
 type FewPlaces = Int where 1 <= it <= 3

@@ -33,9 +33,10 @@ pub fn drawing(hall: Hall, places: [Rect?]) -> Text {
   "{text}\n\nEach booth's squares show its number.  = aisle  # column  . usable  x scrap\n"
 }
 
-// `reason` explains a request that has no place.
-pub fn plan(hall: Hall, places: [Rect?], reason: fn(Size) -> Text) -> Text {
-  var placed = "", refused = ""
+// `chosen` has the places once the sponsors had chosen, and `reason` explains a request that has no
+// place.
+pub fn plan(hall: Hall, chosen: [Rect?], places: [Rect?], reason: fn(Size) -> Text) -> Text {
+  var placed = "", moved = "", refused = ""
   for booth, request in hall.requests {
     if places[booth] is some(place) {
       size = "{place.right - place.left}x{place.bottom - place.top}"
@@ -43,6 +44,10 @@ pub fn plan(hall: Hall, places: [Rect?], reason: fn(Size) -> Text) -> Text {
       status = if request.confirmed == place { "confirmed" } else { unconfirmed }
       placed.add("{booth + 1} {request.name} {size} {model.place_name(place)} {status} ")
       placed.add("{frontage(hall, place)}\n")
+      if request.is_sponsor and chosen[booth] is some(choice) and choice != place {
+        moved.add("{booth + 1}. {request.name} chose {model.place_name(choice)}, ")
+        moved.add("and is now at {model.place_name(place)}.\n")
+      }
     } else {
       refused.add("{booth + 1}. {describe(hall, request)}\n{reason(booth)}\n")
     }
@@ -53,6 +58,7 @@ pub fn plan(hall: Hall, places: [Rect?], reason: fn(Size) -> Text) -> Text {
     text.add("\nNo. Exhibitor Size Place Status Frontage\n{placed}")
   }
 
+  if moved != "" { text.add("\nMoved for a rival:\n{moved}") }
   if refused != "" { text.add("\nNot placed:\n{refused}") }
   "{text}\n{totals(hall, places)}{zone_totals(hall, places)}"
 }
