@@ -1,13 +1,7 @@
 # Notes
 
 ## Open questions about the spec
-**Should a sponsor ever be moved to let a rival in?** Sponsors are meant to get the place that
-`options` ranks first, with the others planned around them. But a sponsor isn't confirmed, and rule
-7 says that nobody is turned away if moving one unconfirmed rival would make room. The sponsors'
-ticket doesn't name rule 7, so it's kept. A sponsor moves only if the plan that was made around the
-sponsors would break it. The move is like any other, so the rival picks first and may take the
-sponsor's old floor. To pin a sponsor, confirm it. If sponsors should never move, rule 7 needs an
-exception.
+None.
 
 ## Rules that must always hold
 1. No two booths share a square, and no booth stands on an aisle, a column or outside the hall.
@@ -27,7 +21,8 @@ exception.
 11. Floor is only usable if the booth that could cover it lies wholly inside one reserved zone, or
     wholly outside them all.
 12. If I'm a sponsor, I choose before everybody who isn't, and before the sponsors below me in the
-    file. I keep the place that I chose, unless rule 7 needs me to move.
+    file. I keep the place that I chose, unless rule 7 needs me to move. If I'm not where I chose,
+    the plan says so.
 13. A hall with a `smallest` line and no sponsors gets the answers that it got before there were
     sponsors, as quickly.
 14. A hall without a `smallest` line gets what it would with its default written in.
@@ -48,6 +43,7 @@ exception.
   goes first.
 - A sponsor that finds no place gets another chance like any other request, but only once the others
   have been planned. If that takes a move, an earlier sponsor may be the rival that moves.
+- A sponsor's move is like any other, so the rival picks first and may take the sponsor's old floor.
 - A sponsor that was moved, or let in late, still has the status `sponsor`. The word is written in
   lower case, and makes no difference to a confirmed booth.
 - A request may be smaller than `smallest`, and may then use scrap.

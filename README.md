@@ -97,7 +97,17 @@ booth Globex; 3x2; open 1; sponsor
 - **Sponsors can make a plan book less floor,** since nobody goes ahead of them to get a better fit.
 - **An earlier sponsor can crowd out a later one,** even if another choice would have fitted both.
 - **A sponsor can still be moved for a rival** who would otherwise be turned away, as described
-  below. It keeps a place, but may lose the one that it chose. To pin it there, confirm it.
+  below. It keeps a place, but may lose the one that it chose.
+
+After its table, `plan` lists each sponsor that chose a place and ended up in another:
+
+```
+Moved for a rival:
+  1. Acme chose A2:B3, and is now at F2:G3.
+```
+
+To pin such a sponsor, type the place that it chose on its line, as in `at A2:B3`. **`confirm` writes
+the new place,** so do that first.
 
 ## The plan
 

@@ -78,14 +78,14 @@ fn exit_for(layout: Layout) -> Exit {
 fn run(command: Command) -> Outcome {
   match command {
     :plan(file) => {
-      layout = planner.plan(confirmed_layout(read_text(file)))
-      Outcome { output: report.plan(layout), exit: exit_for(layout) }
+      plan = planner.plan(confirmed_layout(read_text(file)))
+      Outcome { output: report.plan(plan), exit: exit_for(plan.layout) }
     }
     :options(file, name, listing) =>
       list_options(confirmed_layout(read_text(file)), name, listing.top)
     :confirm(file) => {
       text = read_text(file)
-      layout = planner.plan(confirmed_layout(text))
+      layout = planner.plan(confirmed_layout(text)).layout
       Outcome { output: hall_file.with_confirmations(text, layout), exit: exit_for(layout) }
     }
   }

@@ -1028,7 +1028,7 @@ fn sponsors_choices(hall: hall.Hall) -> List<Rect?> {
 // take them as given, and check what's printed of them.
 test "plan prints what the model does" (seed: u64, scale: model.Scale) with scenarios {
   hall = model.random_hall(seed, scale)
-  layout = planner.plan(Layout.confirmed(hall))
+  layout = planner.plan(Layout.confirmed(hall)).layout
   expected = model_output.plan(hall, sponsors_choices(hall), layout.places, booth => {
     refusal.of_request(layout, booth)
   })
@@ -1047,7 +1047,7 @@ test "plan lists each sponsor that isn't where it chose, and nobody else" with s
   with_tool(() => {
     for seed in 0..8000 {
       hall = model.hall_of_rivals(u64(seed), :small_sponsored)
-      (chosen, layout) = (sponsors_choices(hall), planner.plan(Layout.confirmed(hall)))
+      (chosen, layout) = (sponsors_choices(hall), planner.plan(Layout.confirmed(hall)).layout)
       upset = model.sponsors(hall, model.waiting(hall))
         .filter(booth => layout.places[booth] != chosen[booth])
       if upset.is_empty() { continue }
@@ -1093,7 +1093,7 @@ test "confirm prints the hall with the plan's places" (seed: u64, scale: model.S
     with scenarios {
   hall = model.random_hall(seed, scale)
   var settled = copy hall
-  for booth, place in planner.plan(Layout.confirmed(hall)).places {
+  for booth, place in planner.plan(Layout.confirmed(hall)).layout.places {
     settled.requests[booth].confirmed = place
   }
 
@@ -1124,11 +1124,11 @@ test "a hall with no `smallest` gets what it would with its default written in" 
 
 test "booths that were confirmed stay put when more requests come" (seed: u64, scale: model.Scale) {
   text = model.file_of(model.random_hall(seed, scale))
-  first = planner.plan(confirmed_layout(text))
+  first = planner.plan(confirmed_layout(text)).layout
   saved = hall_file.with_confirmations(text, first)
   expect confirmed_layout(saved).places == first.places
 
-  second = planner.plan(confirmed_layout("{saved}booth Late; 1x2; open 1+; 2 from N0"))
+  second = planner.plan(confirmed_layout("{saved}booth Late; 1x2; open 1+; 2 from N0")).layout
   expect second.places[..first.places.size] == first.places
 }
 

@@ -38,15 +38,32 @@ spec fn is_increasing(booths: [Booth]) -> Bool {
   }
 }
 
-pub fn plan(confirmed: Layout) -> Layout {
+pub data Plan {
+  layout: Layout,
+  moved: List<MovedSponsor>,  // in the file's order
+}
+
+pub data MovedSponsor { booth: Booth, chosen: Rect, place: Rect }
+
+// `sponsored` is the layout once the sponsors had chosen.
+spec fn MovedSponsor.is_true_of(self, sponsored: Layout, layout: Layout) -> Bool {
+  @booth < sponsored.places.size
+    and @booth < layout.places.size
+    and sponsored.places[@booth] == @chosen
+    and layout.places[@booth] == @place
+    and @place != @chosen
+}
+
+pub fn plan(confirmed: Layout) -> Plan {
   proved require confirmed.has_only_confirmations()
-  claim result.builds_on(confirmed)
-  claim result.turns_nobody_away_needlessly()
-  claim result.turns_nobody_away_for_a_rival()
+  claim result.layout.builds_on(confirmed)
+  claim result.layout.turns_nobody_away_needlessly()
+  claim result.layout.turns_nobody_away_for_a_rival()
 
   // Making room costs nobody their place, and leaves a try that placed everybody as it is.
   claim if place_sponsors(confirmed) returns sponsored and best_try(sponsored) returns tried {
-    result.takes_nothing_from(tried) and if tried.is_complete() { identical(result, tried) }
+    result.layout.takes_nothing_from(tried)
+      and if tried.is_complete() { identical(result.layout, tried) }
   }
 
   // The sponsors had their turns, the others had theirs, and then some were let in.
@@ -54,43 +71,80 @@ pub fn plan(confirmed: Layout) -> Layout {
     any tried: Layout, around: Layout, order: List<Booth>, late: Latecomers, later: Latecomers {
       takes_turns(sponsored, order, tried)
         and lets_in(tried, late.order, around)
-        and lets_in(around, later.order, result)
+        and lets_in(around, later.order, result.layout)
     }
   }
 
   // No sponsor loses its place, and one that has no rival stands where it chose.
   claim if place_sponsors(confirmed) returns sponsored {
-    result.takes_nothing_from(sponsored) and every booth, place in sponsored.places {
+    result.layout.takes_nothing_from(sponsored) and every booth, place in sponsored.places {
       if place is not none and not confirmed.hall.has_a_rival(booth) {
-        result.places[booth] == place
+        result.layout.places[booth] == place
       }
     }
   }
 
   // The plan around the sponsors stands, unless it turns somebody away for a rival's sake.
-  claim if plan_around_sponsors(confirmed) returns around
+  claim if place_sponsors(confirmed) returns sponsored
+      and plan_around_sponsors(sponsored) returns around
       and around.turns_nobody_away_for_a_rival() {
-    identical(result, around)
+    identical(result.layout, around)
   }
 
   // The plan is the one in which the hardest follow the sponsors, or else it books more floor.
   claim if place_sponsors(confirmed) returns sponsored
       and place_in_order(sponsored, hardest_first(sponsored)) returns first_try {
-    identical(result, first_try) or result.booked_area() > first_try.booked_area()
+    identical(result.layout, first_try) or result.layout.booked_area() > first_try.booked_area()
   }
 
-  move_sponsors(plan_around_sponsors(confirmed))
+  // A sponsor is listed as moved exactly if it chose a place and stands in another.
+  claim if place_sponsors(confirmed) returns sponsored {
+    every each: MovedSponsor {
+      result.moved.has(each) == each.is_true_of(sponsored, result.layout)
+    }
+  }
+
+  sponsored = place_sponsors(confirmed)
+  layout = move_sponsors(plan_around_sponsors(sponsored))
+  moved = moved_sponsors(sponsored, layout)
+  Plan { layout, moved }
 }
 
-fn plan_around_sponsors(confirmed: Layout) -> Layout {
-  proved require confirmed.has_only_confirmations()
-  claim result.builds_on(confirmed)
+fn moved_sponsors(sponsored: Layout, layout: Layout) -> List<MovedSponsor> {
+  proved require layout.takes_nothing_from(sponsored)
+  claim every each: MovedSponsor { result.has(each) == each.is_true_of(sponsored, layout) }
+
+  var moved = List<MovedSponsor>()
+  for booth, choice in sponsored.places {
+    invariant every each: MovedSponsor {
+      moved.has(each) == (each.booth < booth and each.is_true_of(sponsored, layout))
+    }
+
+    chosen = choice else continue
+    place = layout.places[booth] else panic("no sponsor is dropped from the plan")
+    if place != chosen { moved.push(MovedSponsor { booth, chosen, place }) }
+  }
+
+  moved
+}
+
+// Whether each sponsor has had its turn, and nobody else has a place unless it's confirmed.
+spec fn only_sponsors_have_chosen(layout: Layout) -> Bool {
+  every booth, place in layout.places {
+    if layout.hall.is_sponsor(booth) {
+      place is not none or layout.has_no_room_for(booth)
+    } else {
+      place == layout.hall.requests[booth].confirmed
+    }
+  }
+}
+
+fn plan_around_sponsors(sponsored: Layout) -> Layout {
+  proved require only_sponsors_have_chosen(sponsored)
 
   // Each sponsor stands where it chose, or is left out if it found no place.
-  claim if place_sponsors(confirmed) returns sponsored {
-    result.builds_on(sponsored) and every booth, place in sponsored.places {
-      if confirmed.hall.is_sponsor(booth) { result.places[booth] == place }
-    }
+  claim result.builds_on(sponsored) and every booth, place in sponsored.places {
+    if sponsored.hall.is_sponsor(booth) { result.places[booth] == place }
   }
 
   // Whoever is left out could only be let in by moving a sponsor.
@@ -99,7 +153,7 @@ fn plan_around_sponsors(confirmed: Layout) -> Layout {
     if place is none { no_move_helps(result, booth, sponsors_may_move: false) }
   }
 
-  claim if place_sponsors(confirmed) returns sponsored and best_try(sponsored) returns tried {
+  claim if best_try(sponsored) returns tried {
     tried.builds_on(sponsored)
       and result.takes_nothing_from(tried)
       and moves_only_rivals(tried, result, sponsors_may_move: false)
@@ -108,7 +162,6 @@ fn plan_around_sponsors(confirmed: Layout) -> Layout {
       and if tried.is_complete() { identical(result, tried) }
   }
 
-  sponsored = place_sponsors(confirmed)
   around = make_room(best_try(sponsored), sponsors_may_move: false)
 
   // No sponsor has moved, so one that found no place still has none.

@@ -4,7 +4,7 @@ import ./model
 fn planned(rows: Str, booths: [Str], smallest: Str = "2x2") -> List<Text> {
   lines = booths.map(booth => "booth {booth}").join("\n")
   hall = hall_file.parse("smallest {smallest}\nfloor\n{rows.replace(" ", "\n")}\nend\n{lines}")
-  plan(Layout.confirmed(hall)).places.map(place => place?.text() else "none")
+  plan(Layout.confirmed(hall)).layout.places.map(place => place?.text() else "none")
 }
 
 test "a hall with no requests has an empty plan" { expect planned("=.", []) == [] }
@@ -24,7 +24,7 @@ test "with no `smallest`, alike square booths that fill an island all get a plac
   aisle = "{"=".repeat(side * count + 2)}\n"
   rows = "={".".repeat(side * count)}=\n".repeat(side)
   booths = List.filled_by(count, n => "booth B{n}; {side}x{side}; open 1+\n").join("")
-  expect plan(Layout.confirmed(hall_file.parse("floor\n{aisle}{rows}{aisle}end\n{booths}")))
+  expect plan(Layout.confirmed(hall_file.parse("floor\n{aisle}{rows}{aisle}end\n{booths}"))).layout
     .is_complete()
 }
 
@@ -56,7 +56,7 @@ test "by the model, each booth's place is valid, and the others have none" (
   scale: model.Scale,
 ) {
   hall = model.random_hall(seed, scale)
-  layout = plan(Layout.confirmed(hall))
+  layout = plan(Layout.confirmed(hall)).layout
   for booth, place in layout.places {
     if hall.requests[booth].confirmed is some(confirmed) { expect place == confirmed }
     valid = model.valid_places(hall, layout.places, booth)
@@ -69,7 +69,7 @@ test "nobody is left out who'd fit if one unconfirmed rival stood elsewhere" (
   scale: model.SmallScale,
 ) {
   hall = model.hall_of_rivals(seed, scale)
-  expect not would_fit_by_a_move(hall, plan(Layout.confirmed(hall)).places)
+  expect not would_fit_by_a_move(hall, plan(Layout.confirmed(hall)).layout.places)
 }
 
 fn would_fit_by_a_move(hall: hall.Hall, places: [Rect?]) -> Bool {
@@ -88,7 +88,7 @@ fn would_fit_by_a_move(hall: hall.Hall, places: [Rect?]) -> Bool {
 
 test "the plan is the model's" (seed: u64, scale: model.SmallScale) {
   hall = model.random_hall(seed, scale)
-  expect plan(Layout.confirmed(hall)).places == model.plan(hall)
+  expect plan(Layout.confirmed(hall)).layout.places == model.plan(hall)
 }
 
 // Only about one hall in forty gains by starting again, so generated seeds would try few of them.
@@ -110,7 +110,7 @@ test "where starting again helps, the plan is the model's" {
     helped += 1
     expect model.booked(places) > model.booked(first_try)
     expect places == model.best_try(hall)
-    expect plan(confirmed).places == model.plan(hall)
+    expect plan(confirmed).layout.places == model.plan(hall)
   }
 
   expect helped >= 40
@@ -167,7 +167,7 @@ test "where room is made, the plan is the model's, and nobody loses by it" {
   for seed in 0..seeds {
     hall = model.hall_of_rivals(u64(seed), scale)
     confirmed = Layout.confirmed(hall)
-    (before, after) = (best_try(place_sponsors(confirmed)).places, plan(confirmed).places)
+    (before, after) = (best_try(place_sponsors(confirmed)).places, plan(confirmed).layout.places)
     if after == before { continue }
 
     helped += 1
@@ -264,7 +264,7 @@ test "a sponsor keeps its choice, unless a rival would be turned away for it" {
   for seed in 0..seeds {
     hall = model.hall_of_rivals(u64(seed), scale)
     confirmed = Layout.confirmed(hall)
-    (chosen, places) = (place_sponsors(confirmed).places, plan(confirmed).places)
+    (chosen, places) = (place_sponsors(confirmed).places, plan(confirmed).layout.places)
     if model.sponsors(hall, model.waiting(hall)).all(booth => places[booth] == chosen[booth]) {
       continue
     }
@@ -280,7 +280,7 @@ test "a sponsor keeps its choice, unless a rival would be turned away for it" {
 
 test "a sponsor with no rival stands where options would put it" (seed: u64, is_zoned: Bool) {
   var hall = model.random_hall(seed, if is_zoned { :large_with_both } else { :small_sponsored })
-  places = plan(Layout.confirmed(hall)).places
+  places = plan(Layout.confirmed(hall)).layout.places
   for booth in model.sponsors(hall, model.waiting(hall)) {
     layout = Layout.confirmed(hall)
     var usable = UsableFloor.of(layout)

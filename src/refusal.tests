@@ -6,7 +6,7 @@ import ./planner
 fn reason(booths: [Str]) -> Text {
   lines = booths.map(booth => "booth {booth}").join("\n")
   hall = hall_file.parse("floor\n========\n=.......\n=.......\nend\n{lines}")
-  of_request(planner.plan(Layout.confirmed(hall)), booths.size - 1)
+  of_request(planner.plan(Layout.confirmed(hall)).layout, booths.size - 1)
 }
 
 test "the floor has no such place" {
@@ -153,7 +153,7 @@ fn model_reasons(hall: Hall, places: [Rect?], booth: Booth) -> List<Text> {
 
 // Returns the plan's reasons, once each has been compared with the model's.
 fn checked_reasons(hall: Hall) -> List<Text> {
-  layout = planner.plan(Layout.confirmed(hall))
+  layout = planner.plan(Layout.confirmed(hall)).layout
   reasons = of_all_unplaced(layout)
   expect reasons.map(((booth, _)) => booth)
     == model.waiting(hall).filter(booth => layout.places[booth] is none)

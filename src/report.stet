@@ -5,19 +5,23 @@ import ./floor { Floor, Side, ZoneId }
 import ./geometry { Rect }
 import ./hall { Booth, Hall, Request }
 import ./layout { Layout }
+import ./planner { MovedSponsor, Plan }
 import ./ranking
 import ./refusal
 import ./usable { UsableFloor }
 
-pub fn plan(layout: Layout) -> Text {
-  proved require layout.keeps_confirmations() and layout.turns_nobody_away_needlessly()
-  proved require layout.turns_nobody_away_for_a_rival()
+pub fn plan(planned: Plan) -> Text {
+  proved require planned.layout.keeps_confirmations()
+  proved require planned.layout.turns_nobody_away_needlessly()
+  proved require planned.layout.turns_nobody_away_for_a_rival()
 
+  layout = planned.layout
   usable = UsableFloor.of(layout)
   zones = List.filled_by(layout.hall.floor.zones.size, id => zone_totals(layout, usable, id))
   sections = [
     drawing.draw(layout, usable),
     placed(layout),
+    moved_for_a_rival(planned),
     not_placed(layout),
     totals(layout, usable) + zones.join(""),
   ]
@@ -49,6 +53,16 @@ fn status(request: Request) -> Str {
   } else {
     "new"
   }
+}
+
+fn moved_for_a_rival(planned: Plan) -> Text {
+  var text = ""
+  for MovedSponsor { booth, chosen, place } in planned.moved {
+    name = planned.layout.hall.requests[booth].name
+    text.add("  {booth + 1}. {name} chose {chosen.text()}, and is now at {place.text()}.\n")
+  }
+
+  if text.is_empty() { "" } else { "Moved for a rival:\n{text}" }
 }
 
 fn not_placed(layout: Layout) -> Text {
