@@ -1,4 +1,5 @@
 // These tests run the real main on a simulated machine.
+import random
 import server/scenarios { CommandResult, run_command }
 import ./geometry { Rect }
 import ./hall
@@ -1122,6 +1123,38 @@ test "confirm prints the hall with the plan's places" (seed: u64, scale: model.S
     expect run_command("confirm -", input: model.file_of(hall))
       == CommandResult { exit_code, stdout: model.file_of(settled) }
   })
+}
+
+// All that Unicode calls white space, but for LF.
+const spaces = "\t\u{B}\u{C}\r \u{85}\u{A0}\u{1680}\u{2000}\u{2001}\u{2002}\u{2003}\u{2004}\u{2005}"
+  + "\u{2006}\u{2007}\u{2008}\u{2009}\u{200A}\u{2028}\u{2029}\u{202F}\u{205F}\u{3000}"
+
+// Puts some space before and after each of the booths' lines, which is the same for the same seed.
+fn with_margins(text: Str, seed: u64) -> Text {
+  var rng = random.new(seed)
+  letters = spaces.char_list()
+  lines = text.lines().map(line => {
+    margins = List.filled_by(2, _ => {
+      List.filled_by(rng.below(4), _ => "{letters[rng.below(letters.size)]}").join("")
+    })
+
+    if line.starts_with("booth") { "{margins[0]}{line}{margins[1]}" } else { copy line }
+  })
+
+  lines.join("\n")
+}
+
+test "what confirm writes reads back, whatever space is around a line" (
+  seed: u64,
+  scale: model.Scale,
+) {
+  var hall = model.random_hall(seed, scale)
+  text = with_margins(model.file_of(hall), seed)
+  layout = planner.plan(confirmed_layout(text)).layout
+  saved = hall_file.with_confirmations(text, layout)
+  for booth, place in layout.places { hall.requests[booth].confirmed = place }
+  expect saved == with_margins(model.file_of(hall), seed)
+  expect confirmed_layout(saved).places == layout.places
 }
 
 test "a hall with no `smallest` gets what it would with its default written in" (
