@@ -26,6 +26,7 @@ None.
 13. A hall with a `smallest` line and no sponsors gets the answers that it got before there were
     sponsors, as quickly.
 14. A hall without a `smallest` line gets what it would with its default written in.
+15. Whatever `confirm` writes reads back, with every placed booth confirmed where it was planned.
 
 ## Other rules
 - `open 2` is exactly two sides, and any two, so it may get opposite sides and not a corner.
@@ -67,4 +68,5 @@ None.
   break in the middle of it.
 - A rival with no place restricts nobody.
 - `options` lists 10 places unless `--top` says otherwise, and refuses a confirmed booth.
+- `confirm` puts `at` straight after a line's last part, before any space or break that ends it.
 - `confirm` leaves the requests that it can't place as they were, and `plan` says why.

@@ -76,7 +76,8 @@ pub fn with_confirmations(text: Str, layout: Layout) -> Text {
 
     place = layout.places[booth] else continue
     edit line = lines[request.line - 1]
-    line.insert(line.trim_end().size, "; at {place.text()}")
+    end = unicode.split_suffix_where(line, letter => letter.is_space()).0.size
+    line.insert(end, "; at {place.text()}")
   }
 
   lines.join("\n")
