@@ -1,7 +1,7 @@
 // The part of the hall that never changes: its aisles, its columns and the floor between them.
 part zones, proofs/floor
 
-import ./geometry { Rect }
+import ./geometry { Rect, share_a_square }
 
 // `blocked` is a column, a wall or anything else that is neither for rent nor for walking on.
 pub table Square | symbol: Char {
@@ -77,6 +77,51 @@ pub fn Floor.can_hold(self, place: Rect) -> Bool {
   }
 
   true
+}
+
+// Whether any booth that would overlap `place` lies inside `area`.
+pub spec fn Floor.surrounds(self, area: Rect, place: Rect) -> Bool {
+  every booth: Rect {
+    if @is_all_floor(booth) and share_a_square(booth, place) {
+      area.left <= booth.left
+        and booth.right <= area.right
+        and area.top <= booth.top
+        and booth.bottom <= area.bottom
+    }
+  }
+}
+
+// Stretches `place` each way for as long as there's floor in line with it. That's often its block.
+pub fn Floor.surroundings(self, place: Rect) -> Rect {
+  claim @surrounds(result, place)
+
+  var left = place.left, top = place.top, right = place.right, bottom = place.bottom
+  while left > 0 and @has_floor_down(place, left - 1) { left -= 1 }
+  while top > 0 and @has_floor_across(place, top - 1) { top -= 1 }
+  while @has_floor_down(place, right) { right += 1 }
+  while @has_floor_across(place, bottom) { bottom += 1 }
+
+  // A booth that reached further would have floor in line with the north-west square of the
+  // overlap.
+  prove every booth: Rect {
+    if @is_all_floor(booth) and share_a_square(booth, place) {
+      (x, y) = (max(booth.left, place.left), max(booth.top, place.top))
+      (booth.left >= left or @at(left - 1, y) == :floor)
+        and (booth.top >= top or @at(x, top - 1) == :floor)
+        and (booth.right <= right or @at(right, y) == :floor)
+        and (booth.bottom <= bottom or @at(x, bottom) == :floor)
+    }
+  }
+
+  Rect { left, top, right, bottom }
+}
+
+fn Floor.has_floor_across(self, place: Rect, y: Int) -> Bool {
+  any x in place.left..place.right { @at(x, y) == :floor }
+}
+
+fn Floor.has_floor_down(self, place: Rect, x: Int) -> Bool {
+  any y in place.top..place.bottom { @at(x, y) == :floor }
 }
 
 pub spec fn Floor.meets_aisle(self, place: Rect, side: Side) -> Bool {

@@ -19,6 +19,17 @@ pub spec fn Rect.covers(self, x: Int, y: Int) -> Bool {
   @left <= x < @right and @top <= y < @bottom
 }
 
+pub spec fn share_a_square(a: Rect, b: Rect) -> Bool {
+  a.left < b.right and b.left < a.right and a.top < b.bottom and b.top < a.bottom
+}
+
+pub fn Rect.overlaps(self, other: Rect) -> Bool {
+  claim result == share_a_square(self, other)
+
+  max(@left, other.left) < min(@right, other.right)
+    and max(@top, other.top) < min(@bottom, other.bottom)
+}
+
 pub fn Rect.has_shape(self, shape: Shape) -> Bool {
   claim result
     == ((@right - @left == shape.width and @bottom - @top == shape.height)

@@ -2,7 +2,7 @@
 part proofs/ground
 
 import ./floor { Floor, Side }
-import ./geometry { Rect, Shape }
+import ./geometry { Rect, Shape, share_a_square }
 
 // A hall's floor, with some booths on it.
 pub spec data Ground { floor: Floor, smallest: Shape, places: List<Rect?> }
@@ -61,4 +61,9 @@ pub spec fn Ground.usable_in(self, place: Rect) -> Int {
 // How many squares of the whole hall are usable.
 pub spec fn Ground.usable_squares(self) -> Int {
   range_list(0, @floor.rows.size).sum(y => @usable_in_row(y, 0, @floor.width))
+}
+
+// How many usable squares a booth at `place` would take away, by standing on them or making scrap.
+pub spec fn Ground.cost_of(self, place: Rect) -> Int {
+  @usable_squares() - @adding(place).usable_squares()
 }

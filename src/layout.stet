@@ -2,7 +2,7 @@
 part proofs/layout
 
 import ./floor { ZoneId }
-import ./geometry { Rect, are_apart }
+import ./geometry { Rect, are_apart, share_a_square }
 import ./ground { Ground }
 import ./hall { Booth, Hall, Separation }
 import ./sites { has_no_repeats, suits }
@@ -69,10 +69,6 @@ pub spec fn Layout.is_vacant(self, place: Rect) -> Bool {
   every other in @places {
     if other is some(rect) { not share_a_square(rect, place) }
   }
-}
-
-pub spec fn share_a_square(a: Rect, b: Rect) -> Bool {
-  a.left < b.right and b.left < a.right and a.top < b.bottom and b.top < a.bottom
 }
 
 pub spec fn Layout.keeps(self, separation: Separation, booth: Booth, place: Rect) -> Bool {

@@ -116,7 +116,7 @@ fn make_room(tried: Layout, sponsors_may_move: Bool) -> Layout {
     identical(result, tried)
   }
 
-  var layout = tried, usable = UsableFloor.of(tried)
+  var layout = tried, trials = Trials.of(tried)
   spec var late = Latecomers { order: [] }
   loop {
     invariant lets_in(tried, late.order, layout)
@@ -129,7 +129,7 @@ fn make_room(tried: Layout, sponsors_may_move: Bool) -> Layout {
     var has_let_in = false
     queue = waiting_list(layout)
     for at, booth in queue {
-      invariant usable.measures(layout) and layout.takes_nothing_from(tried)
+      invariant trials.measures(layout) and layout.takes_nothing_from(tried)
       invariant lets_in(tried, late.order, layout)
       invariant identical(layout, tried) or layout.booked_area() > tried.booked_area()
       invariant moves_only_rivals(tried, layout, sponsors_may_move)
@@ -154,7 +154,7 @@ fn make_room(tried: Layout, sponsors_may_move: Bool) -> Layout {
 
       prove passes_over_no_sponsor(layout, booth)
       spec before = layout
-      try_again(edit layout, edit usable, booth, sponsors_may_move)
+      try_again(edit layout, edit trials, booth, sponsors_may_move)
       if layout.places[booth] is not none {
         has_let_in = true
         spec late = Latecomers { order: late.order + [booth] }
@@ -195,10 +195,10 @@ fn has_room_for_a_sponsor(layout: Layout, booths: [Booth]) -> Bool {
   })
 }
 
-fn try_again(edit layout: Layout, edit usable: UsableFloor, booth: Booth, sponsors_may_move: Bool) {
+fn try_again(edit layout: Layout, edit trials: Trials, booth: Booth, sponsors_may_move: Bool) {
   require booth < layout.places.size and layout.places[booth] is none
-  proved require usable.measures(layout)
-  claim usable.measures(layout)
+  proved require trials.measures(layout)
+  claim trials.measures(layout)
   claim layout.takes_nothing_from(old layout)
     and moves_only_rivals(old layout, layout, sponsors_may_move)
   claim every other, place in (old layout).places {
@@ -213,23 +213,18 @@ fn try_again(edit layout: Layout, edit usable: UsableFloor, booth: Booth, sponso
     is_let_in(old layout, booth, layout)
   }
 
-  take_turn(edit layout, edit usable, booth)
+  take_turn(edit layout, edit trials, booth)
   if layout.places[booth] is none {
-    move_a_rival(edit layout, edit usable, booth, sponsors_may_move)
+    move_a_rival(edit layout, edit trials, booth, sponsors_may_move)
   }
 }
 
 // Lets `booth` in by moving the first of its rivals for which that works, if there is one. Sponsors
 // are tried last.
-fn move_a_rival(
-  edit layout: Layout,
-  edit usable: UsableFloor,
-  booth: Booth,
-  sponsors_may_move: Bool,
-) {
+fn move_a_rival(edit layout: Layout, edit trials: Trials, booth: Booth, sponsors_may_move: Bool) {
   proved require booth < layout.places.size and layout.places[booth] is none
-  proved require usable.measures(layout) and layout.has_no_room_for(booth)
-  claim usable.measures(layout)
+  proved require trials.measures(layout) and layout.has_no_room_for(booth)
+  claim trials.measures(layout)
   claim layout.takes_nothing_from(old layout)
     and moves_only_rivals(old layout, layout, sponsors_may_move)
   claim if layout.places[booth] is none {
@@ -248,7 +243,7 @@ fn move_a_rival(
   }
 
   for at, rival in rivals {
-    invariant usable.measures(layout) and identical(layout, old layout)
+    invariant trials.measures(layout) and identical(layout, old layout)
     invariant every tried in rivals[..at] { layout.has_no_room_by_moving(booth, tried) }
 
     prove every earlier in 0..layout.places.size {
@@ -257,7 +252,7 @@ fn move_a_rival(
       }
     }
 
-    try_moving(edit layout, edit usable, booth, rival)
+    try_moving(edit layout, edit trials, booth, rival)
     if layout.places[booth] is not none { return }
   }
 }
@@ -343,11 +338,11 @@ fn first_obstacle(layout: Layout, separations: [Separation], booth: Booth, place
 }
 
 // Places `booth` and moves `rival`, or else changes nothing.
-fn try_moving(edit layout: Layout, edit usable: UsableFloor, booth: Booth, rival: Booth) {
+fn try_moving(edit layout: Layout, edit trials: Trials, booth: Booth, rival: Booth) {
   proved require booth < layout.places.size and layout.places[booth] is none
   proved require rival < layout.places.size and layout.may_move_for(booth, rival)
-  proved require usable.measures(layout)
-  claim usable.measures(layout)
+  proved require trials.measures(layout)
+  claim trials.measures(layout)
   claim if layout.places[booth] is none {
     identical(layout, old layout) and layout.has_no_room_by_moving(booth, rival)
   } else {
@@ -362,9 +357,9 @@ fn try_moving(edit layout: Layout, edit usable: UsableFloor, booth: Booth, rival
     return
   }
 
-  usable = UsableFloor.of(layout)
+  trials = Trials.of(layout)
   spec lifted = layout
-  take_best_of(edit layout, edit usable, booth, places)
+  take_best_of(edit layout, edit trials, booth, places)
   spec between = layout
 
   // The spot that was left for the rival is still valid, so its turn finds a place.
@@ -377,7 +372,7 @@ fn try_moving(edit layout: Layout, edit usable: UsableFloor, booth: Booth, rival
     }
   }
 
-  take_turn(edit layout, edit usable, rival)
+  take_turn(edit layout, edit trials, rival)
 }
 
 // The valid places for `booth` that leave one for `rival`, where neither has a place. Booths that

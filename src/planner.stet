@@ -1,16 +1,15 @@
 // Places all of a hall's requests. It's a heuristic, so another plan may fit more of them.
 part making_room
 
-import ./geometry { Rect, are_apart }
+import ./geometry { Rect, are_apart, share_a_square }
 import ./hall { Booth, Separation }
 import ./layout {
-  Layout, more_booths_make_no_room, more_booths_book_more, share_a_square,
-  only_the_rival_was_in_the_way, each_would_fit_alone, the_places_settle_the_rest,
-  no_room_means_no_place,
+  Layout, more_booths_make_no_room, more_booths_book_more, only_the_rival_was_in_the_way,
+  each_would_fit_alone, the_places_settle_the_rest, no_room_means_no_place,
 }
 import ./ranking
 import ./spacing
-import ./usable { UsableFloor }
+import ./trials { Trials }
 
 // Whether `after` is `before` once `booth` has taken a best place, or has found none.
 spec fn is_turn(before: Layout, booth: Booth, after: Layout) -> Bool {
@@ -282,7 +281,7 @@ fn place_in_order(start: Layout, order: [Booth]) -> Layout {
     result.places[booth] is not none or result.has_no_room_for(booth)
   }
 
-  var layout = start, usable = UsableFloor.of(start)
+  var layout = start, trials = Trials.of(start)
   for at, booth in order {
     invariant every done in order[..at] {
       done < layout.places.size
@@ -290,28 +289,28 @@ fn place_in_order(start: Layout, order: [Booth]) -> Layout {
     }
 
     spec before = layout
-    take_turn(edit layout, edit usable, booth)
+    take_turn(edit layout, edit trials, booth)
     proof more_booths_make_no_room(before, layout)
   }
 
   layout
 }
 
-fn take_turn(edit layout: Layout, edit usable: UsableFloor, booth: Booth) {
+fn take_turn(edit layout: Layout, edit trials: Trials, booth: Booth) {
   require booth < layout.places.size and layout.places[booth] is none
-  proved require usable.measures(layout)
-  claim usable.measures(layout)
+  proved require trials.measures(layout)
+  claim trials.measures(layout)
   claim is_turn(old layout, booth, layout)
   claim if layout.places[booth] is none { identical(layout, old layout) }
 
-  take_best_of(edit layout, edit usable, booth, layout.valid_places(booth))
+  take_best_of(edit layout, edit trials, booth, layout.valid_places(booth))
 }
 
 // Gives `booth` the best of some valid places, unless there are none.
-fn take_best_of(edit layout: Layout, edit usable: UsableFloor, booth: Booth, places: [Rect]) {
+fn take_best_of(edit layout: Layout, edit trials: Trials, booth: Booth, places: [Rect]) {
   proved require booth < layout.places.size and layout.places[booth] is none
-  proved require usable.measures(layout) and every place in places { layout.is_valid(booth, place) }
-  claim usable.measures(layout)
+  proved require trials.measures(layout) and every place in places { layout.is_valid(booth, place) }
+  claim trials.measures(layout)
   claim (old layout).is_without(layout, booth)
   claim if layout.places[booth] is some(place) {
     (old layout).is_best_of(places, place)
@@ -319,7 +318,7 @@ fn take_best_of(edit layout: Layout, edit usable: UsableFloor, booth: Booth, pla
     places.is_empty() and identical(layout, old layout)
   }
 
-  place = ranking.best(layout, edit usable, places) else return
+  place = ranking.best(layout, edit trials, places) else return
   layout.add(booth, place) catch _ { panic("the best place is a valid one") }
-  usable.occupy(place)
+  trials.occupy(layout.hall.floor, place)
 }

@@ -1,5 +1,6 @@
 import ./hall_file
 import ./model
+import ./usable { UsableFloor }
 
 fn planned(rows: Str, booths: [Str], smallest: Str = "2x2") -> List<Text> {
   lines = booths.map(booth => "booth {booth}").join("\n")

@@ -3,6 +3,7 @@ import ./geometry { Rect }
 import ./ground { a_booth_costs_its_own_squares, like_grounds_leave_as_much }
 import ./hall { Booth }
 import ./layout { Layout }
+import ./trials { Trials }
 import ./usable { UsableFloor }
 
 pub data Candidate {
@@ -57,10 +58,10 @@ pub fn rank(layout: Layout, edit usable: UsableFloor, booth: Booth) -> List<Cand
 
 // Returns the one of `places` that `rank` would put highest, without trying those that can't beat
 // the leader.
-pub fn best(layout: Layout, edit usable: UsableFloor, places: [Rect]) -> Rect? {
-  proved require usable.measures(layout)
+pub fn best(layout: Layout, edit trials: Trials, places: [Rect]) -> Rect? {
+  proved require trials.measures(layout)
   proved require every place in places { layout.hall.floor.is_all_floor(place) }
-  claim usable.measures(layout)
+  claim trials.measures(layout)
   claim if result is some(place) { layout.is_best_of(places, place) } else { places.is_empty() }
 
   var leader: Candidate? = none
@@ -73,22 +74,27 @@ pub fn best(layout: Layout, edit usable: UsableFloor, places: [Rect]) -> Rect? {
       at == 0
     }
 
-    proof like_grounds_leave_as_much(usable.ground, layout.ground(), place)
-    proof a_booth_costs_its_own_squares(usable.ground, place)
+    proof like_grounds_leave_as_much(trials.usable.ground, layout.ground(), place)
+    proof a_booth_costs_its_own_squares(trials.usable.ground, place)
 
     // At best, a place costs only the usable squares that it stands on.
-    hope = Candidate.of(layout, place, usable.squares() - usable.count_in(place))
-    if not hope.beats(leader) { continue }
+    hope = trials.usable.squares() - trials.usable.count_in(place)
+    if not beats(layout, place, hope, leader) { continue }
 
-    candidate = Candidate { ..hope, usable_left: usable.left_by(place) }
-    if candidate.beats(leader) { leader = candidate }
+    usable_left = trials.left_by(layout.hall.floor, place)
+    if beats(layout, place, usable_left, leader) {
+      leader = Candidate.of(layout, place, usable_left)
+    }
   }
 
   leader?.place
 }
 
-fn Candidate.beats(self, leader: Candidate?) -> Bool {
-  if leader is some(other) { @order() < other.order() } else { true }
+// Whether `place` would rank above `leader` if it left this much. Only a tie takes a closer look.
+fn beats(layout: Layout, place: Rect, usable_left: Int, leader: Candidate?) -> Bool {
+  other = leader else return true
+  if usable_left != other.usable_left { return usable_left > other.usable_left }
+  Candidate.of(layout, place, usable_left).order() < other.order()
 }
 
 fn Candidate.of(layout: Layout, place: Rect, usable_left: Int) -> Candidate {

@@ -22,7 +22,7 @@ test "places are scored as in the model, and the best is the first of them" (
 ) {
   hall = model.random_hall(seed, scale)
   var layout = Layout.confirmed(hall)
-  var usable = UsableFloor.of(layout)
+  var usable = UsableFloor.of(layout), trials = Trials.of(layout)
   for booth in model.waiting(hall).first_items(3) {
     candidates = rank(layout, edit usable, booth)
 
@@ -33,11 +33,12 @@ test "places are scored as in the model, and the best is the first of them" (
       expect candidates[index].usable_left == model.usable_squares(hall, after).size
     }
 
-    chosen = best(layout, edit usable, layout.valid_places(booth))
+    chosen = best(layout, edit trials, layout.valid_places(booth))
     expect chosen == candidates.first()?.place
     place = chosen else continue
     layout.add(booth, place)
     usable.occupy(place)
+    trials.occupy(hall.floor, place)
   }
 }
 

@@ -62,3 +62,81 @@ proof fn a_booth_costs_a_row(ground: Ground, place: Rect, y: Size) {
   range_list_join(0, place.left, width)
   range_list_join(place.left, place.right, width)
 }
+
+// No square is near enough to both places for each to have a say in whether it's usable.
+pub proof fn far_booths_change_no_cost(
+  ground: Ground,
+  place: Rect,
+  around_place: Rect,
+  added: Rect,
+  around_added: Rect,
+) {
+  require ground.floor.surrounds(around_place, place)
+  require ground.floor.surrounds(around_added, added)
+  require not share_a_square(around_added, around_place)
+  claim ground.adding(added).cost_of(place) == ground.cost_of(place)
+
+  prove every x: Int, y: Int { costs_alike(ground, ground.adding(added), place, x, y) } by {
+    a_far_square_is_untouched(ground, place, around_place, x, y)
+    a_far_square_is_untouched(ground.adding(added), place, around_place, x, y)
+    a_far_square_is_untouched(ground, added, around_added, x, y)
+    a_far_square_is_untouched(ground.adding(place), added, around_added, x, y)
+    order_is_ignored(ground, place, added, x, y)
+  }
+
+  rows_cost_alike(ground, ground.adding(added), place, ground.floor.rows.size)
+}
+
+proof fn a_far_square_is_untouched(ground: Ground, place: Rect, around: Rect, x: Int, y: Int) {
+  require ground.floor.surrounds(around, place)
+  claim around.covers(x, y) or ground.adding(place).is_usable(x, y) == ground.is_usable(x, y)
+
+  prove every booth: Rect {
+    if booth.covers(x, y) and not around.covers(x, y) {
+      ground.adding(place).has_room_for(booth) == ground.has_room_for(booth)
+    }
+  }
+}
+
+proof fn order_is_ignored(ground: Ground, first: Rect, second: Rect, x: Int, y: Int) {
+  spec a = ground.adding(first).adding(second)
+  spec b = ground.adding(second).adding(first)
+  claim a.is_usable(x, y) == b.is_usable(x, y)
+
+  prove a.is_like(b)
+  prove every booth: Rect { a.has_room_for(booth) == b.has_room_for(booth) }
+}
+
+// Whether a booth at `place` does the same to one square in both grounds.
+spec fn costs_alike(a: Ground, b: Ground, place: Rect, x: Int, y: Int) -> Bool {
+  (a.adding(place).is_usable(x, y) == a.is_usable(x, y)
+      and b.adding(place).is_usable(x, y) == b.is_usable(x, y))
+    or (a.is_usable(x, y) == b.is_usable(x, y)
+      and a.adding(place).is_usable(x, y) == b.adding(place).is_usable(x, y))
+}
+
+proof fn rows_cost_alike(a: Ground, b: Ground, place: Rect, end: Size) {
+  require every x: Int, y: Int { costs_alike(a, b, place, x, y) }
+
+  spec width = a.floor.width
+  claim range_list(0, end).sum(y => a.usable_in_row(y, 0, width))
+      - range_list(0, end).sum(y => a.adding(place).usable_in_row(y, 0, width))
+    == range_list(0, end).sum(y => b.usable_in_row(y, 0, width))
+      - range_list(0, end).sum(y => b.adding(place).usable_in_row(y, 0, width))
+
+  if end > 0 {
+    rows_cost_alike(a, b, place, end - 1)
+    a_row_costs_alike(a, b, place, end - 1, width)
+  }
+}
+
+proof fn a_row_costs_alike(a: Ground, b: Ground, place: Rect, y: Int, end: Size) {
+  require every x: Int { costs_alike(a, b, place, x, y) }
+  claim a.usable_in_row(y, 0, end) - a.adding(place).usable_in_row(y, 0, end)
+    == b.usable_in_row(y, 0, end) - b.adding(place).usable_in_row(y, 0, end)
+
+  if end > 0 {
+    a_row_costs_alike(a, b, place, y, end - 1)
+    prove costs_alike(a, b, place, end - 1, y)
+  }
+}
