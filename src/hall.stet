@@ -82,21 +82,33 @@ pub spec fn Hall.are_far_enough(self, a: Booth, place: Rect, b: Booth, spot: Rec
   }
 }
 
-// The separations that bind a booth, whoever asked for them.
-pub fn Hall.separations_of(self, booth: Booth) -> List<Separation> {
-  @separations.filter(separation => separation.other_than(booth) is not none)
+// Whether `separations` are those that bind a booth, whoever asked for them.
+pub spec fn Hall.binds(self, booth: Booth, separations: [Separation]) -> Bool {
+  every each: Separation {
+    separations.has(each)
+      == (@separations.has(each) and (each.asker == booth or each.rival == booth))
+  }
 }
 
-// The greatest distance that either of two rivals asks from the other.
-pub fn Hall.distance_between(self, a: Booth, b: Booth) -> Length {
-  proved require @are_rivals(a, b)
-  claim any each in @separations { each.is_between(a, b) and each.distance == result }
-  claim every each in @separations {
-    if each.is_between(a, b) { each.distance <= result }
+// Lists each booth's separations, in the file's order.
+pub fn Hall.separations_by_booth(self) -> List<List<Separation>> {
+  claim result.size == @requests.size
+  claim every booth, separations in result { @binds(booth, separations) }
+
+  var by_booth = List.filled(@requests.size, List<Separation>())
+  for at, separation in @separations {
+    invariant by_booth.size == @requests.size and every booth, found in by_booth {
+      every each: Separation {
+        found.has(each)
+          == (@separations[..at].has(each) and (each.asker == booth or each.rival == booth))
+      }
+    }
+
+    by_booth[separation.asker].push(separation)
+    by_booth[separation.rival].push(separation)
   }
 
-  between = @separations.filter(each => each.other_than(a) == b)
-  between.max_by(each => each.distance)?.distance else panic("the two are rivals")
+  by_booth
 }
 
 pub fn Hall.find(self, name: Str) -> Booth? {

@@ -1,17 +1,19 @@
 // Where the booths stand. Only this module can change a Layout, and every Layout keeps the rules.
 part proofs/layout
 
+import ./clearance { Clearance, is_barred }
 import ./floor { ZoneId }
-import ./geometry { Rect, are_apart, share_a_square }
+import ./geometry { Length, Rect, are_apart, share_a_square }
 import ./ground { Ground }
 import ./hall { Booth, Hall, Separation }
 import ./sites { has_no_repeats, suits }
 
 pub type Layout {
   pub readonly hall: Hall,
-  pub readonly places: List<Rect?>,                 // one for each request
-  pub readonly suitable: List<Frozen<List<Rect>>>,  // each request's places in the empty hall
-  owners: List<List<Booth?>>,                       // who has each square, by row and column
+  pub readonly places: List<Rect?>,                  // one for each request
+  pub readonly suitable: List<Frozen<List<Rect>>>,   // each request's places in the empty hall
+  pub readonly separations: List<List<Separation>>,  // those that bind each request
+  owners: List<List<Booth?>>,                        // who has each square, by row and column
 }
   claim @places.size == @hall.requests.size
   claim @owners.size == @hall.floor.rows.size
@@ -24,6 +26,9 @@ pub type Layout {
       places.value.has(place) == suits(@hall.floor, @hall.requests[booth], place)
     }
   }
+
+  claim @separations.size == @hall.requests.size
+  claim every booth, separations in @separations { @hall.binds(booth, separations) }
 
   // Each booth is on plain floor, with the size, the open sides and the zones that were asked for.
   claim every booth, place in @places {
@@ -220,7 +225,8 @@ fn Layout.empty(take hall: Hall) -> Layout {
   row: List<Booth?> = List.filled(hall.floor.width, none)
   owners = List.filled(hall.floor.height(), row)
   suitable = sites.for_each_request(hall.floor, hall.requests)
-  Layout { hall, places, suitable, owners }
+  separations = hall.separations_by_booth()
+  Layout { hall, places, suitable, separations, owners }
 }
 
 // A confirmed booth that breaks a rule.
@@ -313,7 +319,7 @@ pub fn Layout.add(edit self, booth: Booth, place: Rect) fails Objection {
 pub fn Layout.remove(edit self, booth: Booth) -> Rect {
   require booth < @places.size and @hall.requests[booth].confirmed is none
   claim @is_without(old self, booth) and (old @places)[booth] == result
-  claim identical(@suitable, old @suitable)
+  claim identical(@suitable, old @suitable) and identical(@separations, old @separations)
 
   place = @places[booth] else panic("the booth has a place")
   mark(edit @owners, place, none)
@@ -365,7 +371,7 @@ fn Layout.objection(self, booth: Booth, place: Rect) -> Objection? {
   }
 
   if @occupant(place) is some(other) { return :overlaps(other) }
-  for separation in @hall.separations {
+  for separation in @separations[booth] {
     if @would_break(separation, booth, place) { return :too_near(separation) }
   }
 
@@ -409,15 +415,64 @@ pub fn Layout.would_break(self, separation: Separation, booth: Booth, place: Rec
   @places[other] is some(rect) and not place.is_apart(rect, separation.distance)
 }
 
+// The greatest distance that either of two rivals asks from the other.
+pub fn Layout.distance_between(self, a: Booth, b: Booth) -> Length {
+  proved require @hall.are_rivals(a, b)
+  claim any each in @hall.separations { each.is_between(a, b) and each.distance == result }
+  claim every each in @hall.separations {
+    if each.is_between(a, b) { each.distance <= result }
+  }
+
+  between = @separations[a].filter(each => each.other_than(a) == b)
+  between.max_by(each => each.distance)?.distance else panic("the two are rivals")
+}
+
 // Returns every place where a booth could be added.
 pub fn Layout.valid_places(self, booth: Booth) -> List<Rect> {
   require booth < @places.size
   claim every place: Rect { result.has(place) == @is_valid(booth, place) }
   claim has_no_repeats(result)
 
-  separations = @hall.separations_of(booth)
-  @suitable[booth].value.filter(place => {
-    @occupant(place) is none
-      and not separations.any(separation => @would_break(separation, booth, place))
+  @valid_among(booth, @suitable[booth].value)
+}
+
+// Returns those of some suitable places where a booth could be added.
+pub fn Layout.valid_among(self, booth: Booth, places: [Rect]) -> List<Rect> {
+  proved require booth < @places.size
+    and every place in places { @suitable[booth].value.has(place) }
+  claim every place: Rect {
+    result.has(place) == (places.has(place) and @is_valid(booth, place))
+  }
+
+  claim if has_no_repeats(places) { has_no_repeats(result) }
+
+  clearances = @clearances(booth)
+  var valid = List<Rect>(), latest: Size = 0
+  for place in places {
+    if @occupant(place) is none
+        and clearance.too_near(clearances, place, none, edit latest) is none {
+      valid.push(place)
+    }
+  }
+
+  valid
+}
+
+// Whether `clearances` bar a booth from just the places that are too near each of its rivals.
+pub spec fn Layout.has_clearances(self, booth: Booth, clearances: [Clearance]) -> Bool {
+  every place: Rect, rival: Booth {
+    is_barred(clearances, place, rival)
+      == (@places.get(rival) is some(some(rect))
+        and not @hall.are_far_enough(booth, place, rival, rect))
+  }
+}
+
+pub fn Layout.clearances(self, booth: Booth) -> List<Clearance> {
+  require booth < @places.size
+  claim @has_clearances(booth, result)
+
+  @separations[booth].filter_map(separation => {
+    rival = try separation.other_than(booth)
+    Clearance { rival, place: try @places[rival], distance: separation.distance }
   })
 }

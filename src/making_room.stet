@@ -82,6 +82,28 @@ spec fn lets_in(start: Layout, order: [Booth], end: Layout) -> Bool {
   }
 }
 
+// The outermost places that each rival could move to, for those that have been tried since the plan
+// last changed. The requests of one trade have the same rivals, so they share these searches.
+type Leeway = Map<Booth, List<Rect>>
+
+spec fn is_leeway_of(leeway: Leeway, layout: Layout) -> Bool {
+  every rival, spots in leeway {
+    every lifted: Layout {
+      if lifted.is_without(layout, rival) { are_outermost(lifted, rival, spots) }
+    }
+  }
+}
+
+// Whether `spots` are valid for `rival`, and include its farthest valid place from anywhere.
+spec fn are_outermost(layout: Layout, rival: Booth, spots: [Rect]) -> Bool {
+  (every spot in spots { layout.is_valid(rival, spot) })
+    and every spot: Rect, from: Rect, distance: Length {
+      if layout.is_valid(rival, spot) and are_apart(from, spot, distance) {
+        is_apart_from_any(from, spots, distance)
+      }
+    }
+}
+
 // Nobody may be turned away for an unconfirmed rival's sake, even if that rival is a sponsor.
 fn move_sponsors(around: Layout) -> Layout {
   proved require around.turns_nobody_away_needlessly()
@@ -116,10 +138,10 @@ fn make_room(tried: Layout, sponsors_may_move: Bool) -> Layout {
     identical(result, tried)
   }
 
-  var layout = tried, trials = Trials.of(tried)
+  var layout = tried, trials = Trials.of(tried), leeway: Leeway = Map()
   spec var late = Latecomers { order: [] }
   loop {
-    invariant lets_in(tried, late.order, layout)
+    invariant lets_in(tried, late.order, layout) and is_leeway_of(leeway, layout)
     invariant layout.takes_nothing_from(tried)
       and moves_only_rivals(tried, layout, sponsors_may_move)
     invariant if tried.turns_nobody_away_needlessly() and tried.turns_nobody_away_for_a_rival() {
@@ -130,7 +152,7 @@ fn make_room(tried: Layout, sponsors_may_move: Bool) -> Layout {
     queue = waiting_list(layout)
     for at, booth in queue {
       invariant trials.measures(layout) and layout.takes_nothing_from(tried)
-      invariant lets_in(tried, late.order, layout)
+      invariant lets_in(tried, late.order, layout) and is_leeway_of(leeway, layout)
       invariant identical(layout, tried) or layout.booked_area() > tried.booked_area()
       invariant moves_only_rivals(tried, layout, sponsors_may_move)
       invariant if tried.turns_nobody_away_needlessly() and tried.turns_nobody_away_for_a_rival() {
@@ -154,9 +176,10 @@ fn make_room(tried: Layout, sponsors_may_move: Bool) -> Layout {
 
       prove passes_over_no_sponsor(layout, booth)
       spec before = layout
-      try_again(edit layout, edit trials, booth, sponsors_may_move)
+      try_again(edit layout, edit trials, edit leeway, booth, sponsors_may_move)
       if layout.places[booth] is not none {
         has_let_in = true
+        leeway.clear()
         spec late = Latecomers { order: late.order + [booth] }
         proof more_booths_book_more(before, layout, booth)
 
@@ -195,10 +218,16 @@ fn has_room_for_a_sponsor(layout: Layout, booths: [Booth]) -> Bool {
   })
 }
 
-fn try_again(edit layout: Layout, edit trials: Trials, booth: Booth, sponsors_may_move: Bool) {
+fn try_again(
+  edit layout: Layout,
+  edit trials: Trials,
+  edit leeway: Leeway,
+  booth: Booth,
+  sponsors_may_move: Bool,
+) {
   require booth < layout.places.size and layout.places[booth] is none
-  proved require trials.measures(layout)
-  claim trials.measures(layout)
+  proved require trials.measures(layout) and is_leeway_of(leeway, layout)
+  claim trials.measures(layout) and is_leeway_of(leeway, old layout)
   claim layout.takes_nothing_from(old layout)
     and moves_only_rivals(old layout, layout, sponsors_may_move)
   claim every other, place in (old layout).places {
@@ -215,16 +244,23 @@ fn try_again(edit layout: Layout, edit trials: Trials, booth: Booth, sponsors_ma
 
   take_turn(edit layout, edit trials, booth)
   if layout.places[booth] is none {
-    move_a_rival(edit layout, edit trials, booth, sponsors_may_move)
+    move_a_rival(edit layout, edit trials, edit leeway, booth, sponsors_may_move)
   }
 }
 
 // Lets `booth` in by moving the first of its rivals for which that works, if there is one. Sponsors
 // are tried last.
-fn move_a_rival(edit layout: Layout, edit trials: Trials, booth: Booth, sponsors_may_move: Bool) {
+fn move_a_rival(
+  edit layout: Layout,
+  edit trials: Trials,
+  edit leeway: Leeway,
+  booth: Booth,
+  sponsors_may_move: Bool,
+) {
   proved require booth < layout.places.size and layout.places[booth] is none
   proved require trials.measures(layout) and layout.has_no_room_for(booth)
-  claim trials.measures(layout)
+  proved require is_leeway_of(leeway, layout)
+  claim trials.measures(layout) and is_leeway_of(leeway, old layout)
   claim layout.takes_nothing_from(old layout)
     and moves_only_rivals(old layout, layout, sponsors_may_move)
   claim if layout.places[booth] is none {
@@ -233,7 +269,9 @@ fn move_a_rival(edit layout: Layout, edit trials: Trials, booth: Booth, sponsors
     is_first_move(old layout, booth, layout)
   }
 
-  rivals = rivals_in_the_way(layout, booth)
+  blocked = rivals_in_the_way(layout, booth)
+  rivals = blocked.keys()
+    .sorted()
     .filter(rival => sponsors_may_move or not layout.hall.is_sponsor(rival))
     .sorted_by(rival => layout.hall.is_sponsor(rival))
 
@@ -242,8 +280,13 @@ fn move_a_rival(edit layout: Layout, edit trials: Trials, booth: Booth, sponsors
     every earlier in 0..later { not layout.hall.moves_before(rivals[later], rivals[earlier]) }
   }
 
+  prove every rival, _ in blocked {
+    if sponsors_may_move or not layout.hall.is_sponsor(rival) { rivals.has(rival) }
+  }
+
   for at, rival in rivals {
     invariant trials.measures(layout) and identical(layout, old layout)
+    invariant is_leeway_of(leeway, layout)
     invariant every tried in rivals[..at] { layout.has_no_room_by_moving(booth, tried) }
 
     prove every earlier in 0..layout.places.size {
@@ -252,19 +295,29 @@ fn move_a_rival(edit layout: Layout, edit trials: Trials, booth: Booth, sponsors
       }
     }
 
-    try_moving(edit layout, edit trials, booth, rival)
+    places = blocked.get(rival) else panic("the rivals are its keys")
+    try_moving(edit layout, edit trials, edit leeway, booth, rival, places)
     if layout.places[booth] is not none { return }
   }
 }
 
-// The rivals that may move for `booth`, in the file's order. It leaves out one whose leaving would
-// plainly free no place, so that a request with many rivals doesn't search the hall for each.
-fn rivals_in_the_way(layout: Layout, booth: Booth) -> List<Booth> {
+// Whether `places` suit `booth`, and include each in which nobody but `rival` is in its way.
+spec fn are_blocked_by(layout: Layout, booth: Booth, rival: Booth, places: [Rect]) -> Bool {
+  suitable = layout.suitable[booth].value
+  (every place in places { suitable.has(place) }) and every place in suitable {
+    if layout.has_no_obstacle_but(rival, booth, place) { places.has(place) }
+  }
+}
+
+// The rivals that may move for `booth`, each with the places that its leaving might free. So a
+// request with many rivals searches the hall once, and not once for each.
+fn rivals_in_the_way(layout: Layout, booth: Booth) -> Map<Booth, List<Rect>> {
   proved require booth < layout.places.size and layout.places[booth] is none
   proved require layout.has_no_room_for(booth)
-  claim result.is_sorted()
-  claim every rival in result {
-    rival < layout.places.size and layout.may_move_for(booth, rival)
+  claim every rival, places in result {
+    rival < layout.places.size
+      and layout.may_move_for(booth, rival)
+      and are_blocked_by(layout, booth, rival, places)
   }
 
   claim every rival in 0..layout.places.size {
@@ -273,37 +326,38 @@ fn rivals_in_the_way(layout: Layout, booth: Booth) -> List<Booth> {
     }
   }
 
-  separations = layout.hall.separations_of(booth)
-  movable = Set.of(separations.filter_map(each => each.other_than(booth)).filter(rival => {
-    layout.places[rival] is not none and layout.hall.requests[rival].confirmed is none
-  }))
+  movable = movable_rivals(layout, booth)
+  var found = Map<Booth, List<Rect>>()
+  if movable.is_empty() { return found }
 
-  if movable.is_empty() { return [] }
-
-  var found = Set<Booth>()
+  clearances = layout.clearances(booth)
+  var first: Size = 0, second: Size = 0
   suitable = layout.suitable[booth].value
   for at, place in suitable {
-    invariant every rival in found { movable.has(rival) }
+    invariant every rival, places in found {
+      movable.has(rival) and every each in places { suitable.has(each) }
+    }
+
     invariant every done in suitable[..at] {
       every rival in movable {
-        if layout.has_no_obstacle_but(rival, booth, done) { found.has(rival) }
+        if layout.has_no_obstacle_but(rival, booth, done) {
+          found.get(rival) is some(places) and places.has(done)
+        }
       }
     }
 
-    rival = first_obstacle(layout, separations, booth, place) else continue
-    if not movable.has(rival) or found.has(rival) { continue }
-
-    is_alone = separations.all(each => {
-      each.other_than(booth) == rival or not layout.would_break(each, booth, place)
-    })
-
-    if is_alone { found.add(rival) }
+    rival = first_obstacle(layout, clearances, booth, place, edit first) else continue
+    if clearance.too_near(clearances, place, rival, edit second) is none and movable.has(rival) {
+      found.get_or_insert(rival, []).push(place)
+    }
   }
 
   // A place that a move would give the booth has no other obstacle, so the loop came to it.
   prove every rival in movable {
     every other: Layout {
-      if other.fits_both(layout, booth, rival) { found.has(rival) }
+      if other.fits_both(layout, booth, rival) and other.places[booth] is some(place) {
+        found.get(rival) is some(places) and places.has(place)
+      }
     }
   } by {
     if other.places[booth] is some(place) {
@@ -311,46 +365,78 @@ fn rivals_in_the_way(layout: Layout, booth: Booth) -> List<Booth> {
     }
   }
 
-  rivals = found.keys().sorted()
   prove every rival in 0..layout.places.size {
     if movable.has(rival) and not found.has(rival) { layout.has_no_room_by_moving(booth, rival) }
   }
 
-  rivals
+  found
+}
+
+fn movable_rivals(layout: Layout, booth: Booth) -> Set<Booth> {
+  proved require booth < layout.places.size
+  claim every rival: Booth {
+    result.has(rival) == (rival < layout.places.size and layout.may_move_for(booth, rival))
+  }
+
+  rivals = layout.separations[booth].filter_map(each => each.other_than(booth))
+  prove every rival: Booth { rivals.has(rival) == layout.hall.are_rivals(booth, rival) }
+  Set.of(rivals.filter(rival => {
+    layout.places[rival] is not none and layout.hall.requests[rival].confirmed is none
+  }))
 }
 
 // Returns a booth that stands on `place`, or else a rival that's too near it.
-fn first_obstacle(layout: Layout, separations: [Separation], booth: Booth, place: Rect) -> Booth? {
+fn first_obstacle(
+  layout: Layout,
+  clearances: [Clearance],
+  booth: Booth,
+  place: Rect,
+  edit latest: Size,
+) -> Booth? {
   proved require booth < layout.places.size and layout.suitable[booth].value.has(place)
-  proved require every each: Separation {
-    separations.has(each)
-      == (layout.hall.separations.has(each) and each.other_than(booth) is not none)
-  }
-
+  proved require layout.has_clearances(booth, clearances)
   claim if result is some(other) {
     layout.is_obstacle(other, booth, place)
   } else {
     layout.is_valid(booth, place)
   }
 
-  layout.occupant(place)
-    else separations.first_where(each => layout.would_break(each, booth, place))?.other_than(booth)
+  layout.occupant(place) else clearance.too_near(clearances, place, none, edit latest)
 }
 
-// Places `booth` and moves `rival`, or else changes nothing.
-fn try_moving(edit layout: Layout, edit trials: Trials, booth: Booth, rival: Booth) {
+// Gives `booth` one of the `blocked` places and moves `rival`, or else changes nothing.
+fn try_moving(
+  edit layout: Layout,
+  edit trials: Trials,
+  edit leeway: Leeway,
+  booth: Booth,
+  rival: Booth,
+  blocked: [Rect],
+) {
   proved require booth < layout.places.size and layout.places[booth] is none
   proved require rival < layout.places.size and layout.may_move_for(booth, rival)
-  proved require trials.measures(layout)
-  claim trials.measures(layout)
+  proved require are_blocked_by(layout, booth, rival, blocked)
+  proved require trials.measures(layout) and is_leeway_of(leeway, layout)
+  claim trials.measures(layout) and is_leeway_of(leeway, old layout)
   claim if layout.places[booth] is none {
     identical(layout, old layout) and layout.has_no_room_by_moving(booth, rival)
   } else {
     is_move(old layout, booth, rival, layout)
   }
 
+  prove every other: Layout {
+    if other.fits_both(layout, booth, rival) and other.places[booth] is some(place) {
+      blocked.has(place)
+    }
+  } by {
+    if other.places[booth] is some(place) {
+      only_the_rival_was_in_the_way(layout, other, booth, rival, place)
+    }
+  }
+
   home = layout.remove(rival)
-  places = places_that_leave_room(layout, booth, rival)
+  spots = leeway.get_or_insert_by(rival, () => spacing.outermost(layout.valid_places(rival)))
+  places = places_that_leave_room(layout, booth, rival, blocked, spots)
   if places.is_empty() {
     layout.add(rival, home) catch _ { panic("the rival's place is as it left it") }
     proof the_places_settle_the_rest(layout, old layout)
@@ -375,11 +461,26 @@ fn try_moving(edit layout: Layout, edit trials: Trials, booth: Booth, rival: Boo
   take_turn(edit layout, edit trials, rival)
 }
 
-// The valid places for `booth` that leave one for `rival`, where neither has a place. Booths that
-// are any distance apart can't overlap, so the distance is all that matters between the two.
-fn places_that_leave_room(layout: Layout, booth: Booth, rival: Booth) -> List<Rect> {
+// The valid places among `blocked` for `booth` that leave one of `spots` for `rival`, where neither
+// has a place. Booths that are any distance apart can't overlap, so the distance is all that
+// matters between the two.
+fn places_that_leave_room(
+  layout: Layout,
+  booth: Booth,
+  rival: Booth,
+  blocked: [Rect],
+  spots: [Rect],
+) -> List<Rect> {
   proved require layout.hall.are_rivals(booth, rival)
   proved require layout.places[booth] is none and layout.places[rival] is none
+  proved require are_outermost(layout, rival, spots)
+  proved require every place in blocked { layout.suitable[booth].value.has(place) }
+  proved require every other: Layout {
+    if other.fits_both(layout, booth, rival) and other.places[booth] is some(place) {
+      blocked.has(place)
+    }
+  }
+
   claim every place in result { layout.is_valid(booth, place) }
   claim every place in result {
     any spot: Rect {
@@ -395,7 +496,7 @@ fn places_that_leave_room(layout: Layout, booth: Booth, rival: Booth) -> List<Re
     }
   }
 
-  distance = layout.hall.distance_between(booth, rival)
+  distance = layout.distance_between(booth, rival)
 
   prove every other: Layout {
     if other.fits_both(layout, booth, rival)
@@ -411,5 +512,5 @@ fn places_that_leave_room(layout: Layout, booth: Booth, rival: Booth) -> List<Re
     }
   }
 
-  spacing.apart_from_any(layout.valid_places(booth), layout.valid_places(rival), distance)
+  spacing.apart_from_any(layout.valid_among(booth, blocked), spots, distance)
 }

@@ -1,14 +1,15 @@
 // Places all of a hall's requests. It's a heuristic, so another plan may fit more of them.
 part making_room
 
-import ./geometry { Rect, are_apart, share_a_square }
-import ./hall { Booth, Separation }
+import ./clearance { Clearance }
+import ./geometry { Length, Rect, are_apart, share_a_square }
+import ./hall { Booth }
 import ./layout {
   Layout, more_booths_make_no_room, more_booths_book_more, only_the_rival_was_in_the_way,
   each_would_fit_alone, the_places_settle_the_rest, no_room_means_no_place,
 }
 import ./ranking
-import ./spacing
+import ./spacing { is_apart_from_any }
 import ./trials { Trials }
 
 // Whether `after` is `before` once `booth` has taken a best place, or has found none.

@@ -1,3 +1,4 @@
+import ./hall { Separation }
 import ./hall_file
 import ./model
 import ./usable { UsableFloor }
@@ -205,7 +206,25 @@ test "a rival is only searched if its leaving might free a place" {
   }
 
   // All that's too near Middle is too near West as well.
-  expect rivals_in_the_way(layout, 3) == [0, 2]
+  blocked = rivals_in_the_way(layout, 3)
+  expect blocked.map((rival, places) => (rival, places.map(place => place.text()).join(" ")))
+    == [(0, "A2:A2 E2:E2"), (2, "G2:G2 H2:H2 I2:I2 J2:J2")]
+}
+
+// Only here do many requests that are left out have the same rivals.
+test "where all the requests keep apart from each other, the plan is the model's" (
+  seed: u64,
+  scale: model.SmallScale,
+) {
+  var hall = model.hall_of_rivals(seed, scale)
+  for edit request in hall.requests { request.confirmed = none }
+  for asker in 0..hall.requests.size {
+    for rival in 0..asker {
+      hall.separations.push(Separation { asker, rival, distance: 1 + Int(seed % 3) })
+    }
+  }
+
+  expect plan(Layout.confirmed(hall)).layout.places == model.plan(hall)
 }
 
 test "a sponsor has the one place, though an earlier request wants it" {
@@ -286,7 +305,7 @@ test "a sponsor with no rival stands where options would put it" (seed: u64, is_
     layout = Layout.confirmed(hall)
     var usable = UsableFloor.of(layout)
     first = ranking.rank(layout, edit usable, booth).first()?.place
-    if first is not none and hall.separations_of(booth).is_empty() { expect places[booth] == first }
+    if first is not none and layout.separations[booth].is_empty() { expect places[booth] == first }
     hall.requests[booth].confirmed = first
   }
 }

@@ -112,7 +112,7 @@ fn occupants(layout: Layout, place: Rect) -> List<Booth> {
 fn rivals_are_near(layout: Layout, booth: Booth) -> Text {
   vacant = layout.suitable[booth].value.filter(place => layout.occupant(place) is none)
   var limits = List<Text>()
-  for separation in layout.hall.separations {
+  for separation in layout.separations[booth] {
     rival = separation.other_than(booth) else continue
     if vacant.any(place => layout.would_break(separation, booth, place)) {
       limits.push_unique("{separation.distance} from {mention(layout.hall, rival)}")

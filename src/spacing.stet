@@ -1,7 +1,7 @@
 // Finds the places that are far enough from some other place, without comparing every pair.
 import ./geometry { Length, Rect, are_apart, wider_gaps_keep_apart }
 
-spec fn is_apart_from_any(place: Rect, others: [Rect], distance: Int) -> Bool {
+pub spec fn is_apart_from_any(place: Rect, others: [Rect], distance: Int) -> Bool {
   any other in others { are_apart(place, other, distance) }
 }
 
@@ -44,7 +44,7 @@ spec fn reach_as_far(few: [Rect], places: [Rect]) -> Bool {
 
 // Keeps the two ends of each row of places, and then of each column. It leaves out the most if
 // `places` come row by row, as a layout's do.
-fn outermost(places: [Rect]) -> List<Rect> {
+pub fn outermost(places: [Rect]) -> List<Rect> {
   claim reach_as_far(result, places)
 
   ends_of_lines(ends_of_lines(places).sorted_by(place => (place.left, place.right)))

@@ -3,6 +3,7 @@ part of layout
 
 pub proof fn the_places_settle_the_rest(a: Layout, b: Layout) {
   require identical(a.hall, b.hall) and identical(a.suitable, b.suitable) and a.places == b.places
+  require identical(a.separations, b.separations)
   claim identical(a, b)
 
   prove every y in 0..a.owners.size { a.owners[y] == b.owners[y] } by {
