@@ -286,7 +286,6 @@ fn move_a_rival(
 
   for at, rival in rivals {
     invariant trials.measures(layout) and identical(layout, old layout)
-    invariant is_leeway_of(leeway, layout)
     invariant every tried in rivals[..at] { layout.has_no_room_by_moving(booth, tried) }
 
     prove every earlier in 0..layout.places.size {

@@ -77,8 +77,11 @@ pub proof fn far_booths_change_no_cost(
   claim ground.adding(added).cost_of(place) == ground.cost_of(place)
 
   prove every x: Int, y: Int { costs_alike(ground, ground.adding(added), place, x, y) } by {
+    // A square that's far from the place costs it nothing, with or without the added booth.
     a_far_square_is_untouched(ground, place, around_place, x, y)
     a_far_square_is_untouched(ground.adding(added), place, around_place, x, y)
+
+    // Any other is far from the added booth, which leaves it as it was, with or without the place.
     a_far_square_is_untouched(ground, added, around_added, x, y)
     a_far_square_is_untouched(ground.adding(place), added, around_added, x, y)
     order_is_ignored(ground, place, added, x, y)
@@ -90,21 +93,12 @@ pub proof fn far_booths_change_no_cost(
 proof fn a_far_square_is_untouched(ground: Ground, place: Rect, around: Rect, x: Int, y: Int) {
   require ground.floor.surrounds(around, place)
   claim around.covers(x, y) or ground.adding(place).is_usable(x, y) == ground.is_usable(x, y)
-
-  prove every booth: Rect {
-    if booth.covers(x, y) and not around.covers(x, y) {
-      ground.adding(place).has_room_for(booth) == ground.has_room_for(booth)
-    }
-  }
 }
 
 proof fn order_is_ignored(ground: Ground, first: Rect, second: Rect, x: Int, y: Int) {
   spec a = ground.adding(first).adding(second)
   spec b = ground.adding(second).adding(first)
   claim a.is_usable(x, y) == b.is_usable(x, y)
-
-  prove a.is_like(b)
-  prove every booth: Rect { a.has_room_for(booth) == b.has_room_for(booth) }
 }
 
 // Whether a booth at `place` does the same to one square in both grounds.
@@ -135,8 +129,5 @@ proof fn a_row_costs_alike(a: Ground, b: Ground, place: Rect, y: Int, end: Size)
   claim a.usable_in_row(y, 0, end) - a.adding(place).usable_in_row(y, 0, end)
     == b.usable_in_row(y, 0, end) - b.adding(place).usable_in_row(y, 0, end)
 
-  if end > 0 {
-    a_row_costs_alike(a, b, place, y, end - 1)
-    prove costs_alike(a, b, place, end - 1, y)
-  }
+  if end > 0 { a_row_costs_alike(a, b, place, y, end - 1) }
 }
