@@ -1,23 +1,11 @@
 // Ranks the valid places for a booth by the usable floor that they leave.
+import ./candidate { Candidate }
 import ./geometry { Rect }
 import ./ground { a_booth_costs_its_own_squares, like_grounds_leave_as_much }
 import ./hall { Booth }
 import ./layout { Layout }
 import ./trials { Trials }
 import ./usable { UsableFloor }
-
-pub data Candidate {
-  place: Rect,
-  usable_left: Int,  // squares, in the whole hall
-  open_count: Int,
-  exposed: Int,  // how much of its outline borders free floor
-}
-
-// Lower is better. Of the places that leave as much floor, it prefers one that saves the corners
-// for others, and then a snug one, which keeps the rest of the floor in large pieces.
-fn Candidate.order(self) -> (Int, Int, Int, Int, Int, Int) {
-  (-@usable_left, @open_count, @exposed, @place.top, @place.left, @place.bottom)
-}
 
 // Returns every valid place, best first.
 pub fn rank(layout: Layout, edit usable: UsableFloor, booth: Booth) -> List<Candidate> {
@@ -79,44 +67,18 @@ pub fn best(layout: Layout, edit trials: Trials, places: [Rect]) -> Rect? {
 
     // At best, a place costs only the usable squares that it stands on.
     hope = trials.usable.squares() - trials.usable.count_in(place)
-    if not beats(layout, place, hope, leader) { continue }
+    if not could_beat(layout, place, hope, leader) { continue }
 
-    usable_left = trials.left_by(layout.hall.floor, place)
-    if beats(layout, place, usable_left, leader) {
-      leader = Candidate.of(layout, place, usable_left)
-    }
+    candidate = trials.candidate(layout, place)
+    if candidate.beats(leader) { leader = candidate }
   }
 
   leader?.place
 }
 
 // Whether `place` would rank above `leader` if it left this much. Only a tie takes a closer look.
-fn beats(layout: Layout, place: Rect, usable_left: Int, leader: Candidate?) -> Bool {
+fn could_beat(layout: Layout, place: Rect, usable_left: Int, leader: Candidate?) -> Bool {
   other = leader else return true
   if usable_left != other.usable_left { return usable_left > other.usable_left }
-  Candidate.of(layout, place, usable_left).order() < other.order()
-}
-
-fn Candidate.of(layout: Layout, place: Rect, usable_left: Int) -> Candidate {
-  claim result.place == place and result.usable_left == usable_left
-
-  open_count = layout.hall.floor.open_count(place)
-  Candidate { place, usable_left, open_count, exposed: exposed_length(layout, place) }
-}
-
-fn exposed_length(layout: Layout, place: Rect) -> Int {
-  var length = 0
-  for x in place.left..place.right {
-    for y in [place.top - 1, place.bottom] {
-      if layout.is_free(x, y) { length += 1 }
-    }
-  }
-
-  for y in place.top..place.bottom {
-    for x in [place.left - 1, place.right] {
-      if layout.is_free(x, y) { length += 1 }
-    }
-  }
-
-  length
+  Candidate.of(layout, place, usable_left).beats(other)
 }

@@ -1,13 +1,14 @@
-// Remembers what each place cost when it was tried, until a booth is added near enough to change
+// Remembers how each place scored when it was tried, until a booth is added near enough to change
 // that. Where every place makes scrap, each turn would otherwise try them all again.
+import ./candidate { Candidate }
 import ./floor { Floor }
 import ./geometry { Rect, share_a_square }
 import ./ground { Ground, far_booths_change_no_cost }
 import ./layout { Layout }
 import ./usable { UsableFloor }
 
-// `cost` is how many usable squares a place took away, when `as_of` booths had been added.
-data Trial { surroundings: Rect, cost: Int, as_of: Size }
+// How a place scored when `as_of` booths had been added. `cost` is the usable floor that it took.
+data Trial { surroundings: Rect, cost: Int, open_count: Int, exposed: Int, as_of: Size }
 
 pub type Trials {
   pub readonly usable: UsableFloor,
@@ -51,23 +52,29 @@ pub fn Trials.occupy(edit self, floor: Floor, place: Rect) {
   @changes.push(surroundings)
 }
 
-// How many squares would be usable with a booth at `place`.
-pub fn Trials.left_by(edit self, floor: Floor, place: Rect) -> Int {
-  proved require identical(floor, @usable.ground.floor) and floor.is_all_floor(place)
-  claim result == @usable.ground.adding(place).usable_squares()
+// Scores a booth at `place`, by its last trial unless its surroundings have changed since.
+pub fn Trials.candidate(edit self, layout: Layout, place: Rect) -> Candidate {
+  proved require @measures(layout) and layout.hall.floor.is_all_floor(place)
+  claim result.place == place
+    and result.usable_left == @usable.ground.adding(place).usable_squares()
   claim identical(@usable.ground, old @usable.ground)
 
   if edit @by_place.get(place) is some(trial) {
-    if @changes[trial.as_of..].any(change => change.overlaps(trial.surroundings)) {
-      trial.cost = @usable.squares() - @usable.left_by(place)
+    if not @changes[trial.as_of..].any(change => change.overlaps(trial.surroundings)) {
+      trial.as_of = @changes.size
+      usable_left = @usable.squares() - trial.cost
+      return Candidate { place, usable_left, open_count: trial.open_count, exposed: trial.exposed }
     }
-
-    trial.as_of = @changes.size
-    return @usable.squares() - trial.cost
   }
 
-  left = @usable.left_by(place)
-  cost = @usable.squares() - left
-  @by_place[place] = Trial { surroundings: floor.surroundings(place), cost, as_of: @changes.size }
-  left
+  candidate = Candidate.of(layout, place, @usable.left_by(place))
+  @by_place[place] = Trial {
+    surroundings: layout.hall.floor.surroundings(place),
+    cost: @usable.squares() - candidate.usable_left,
+    open_count: candidate.open_count,
+    exposed: candidate.exposed,
+    as_of: @changes.size,
+  }
+
+  candidate
 }

@@ -1,26 +1,30 @@
 import ./model
 
-test "a place that's tried again leaves what a first try would, whatever was added since" (
+test "a place that's tried again scores what a first try would, whatever was added since" (
   seed: u64,
   scale: model.Scale,
-  picks: [(u16, Bool); 8],
+  picks: [(u16, Bool); 14],
 ) {
   hall = model.random_hall(seed, scale)
-  var trials = Trials.of(Layout.confirmed(hall)), usable = UsableFloor.of(Layout.confirmed(hall))
-  var places = model.confirmed_places(hall)
-  for (pick, tries_all) in picks {
-    free = model.free_rects(hall, places).filter(place => place.area() <= 6)
-    if free.is_empty() { break }
+  var layout = Layout.confirmed(hall)
+  var trials = Trials.of(layout)
+  for booth in model.waiting(hall) {
+    (pick, skips_trials) = picks[booth]
+    valid = layout.valid_places(booth)
+    if valid.is_empty() { continue }
 
-    if tries_all {
-      for place in free {
-        expect trials.left_by(hall.floor, place) == usable.left_by(place)
-      }
-    }
-
-    added = free[Int(pick) % free.size]
+    if not skips_trials { expect_fresh_scores(layout, edit trials) }
+    added = valid[Int(pick) % valid.size]
+    layout.add(booth, added)
     trials.occupy(hall.floor, added)
-    usable.occupy(added)
-    places.push(added)
+  }
+
+  expect_fresh_scores(layout, edit trials)
+}
+
+fn expect_fresh_scores(layout: Layout, edit trials: Trials) {
+  var usable = UsableFloor.of(layout)
+  for place in model.free_rects(layout.hall, layout.places).filter(place => place.area() <= 6) {
+    expect trials.candidate(layout, place) == Candidate.of(layout, place, usable.left_by(place))
   }
 }

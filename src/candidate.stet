@@ -1,0 +1,44 @@
+// A place for a booth, with all that decides its rank.
+import ./geometry { Rect }
+import ./layout { Layout }
+
+pub data Candidate {
+  place: Rect,
+  usable_left: Int,  // squares, in the whole hall
+  open_count: Int,
+  exposed: Int,  // how much of its outline borders free floor
+}
+
+// Lower is better. Of the places that leave as much floor, it prefers one that saves the corners
+// for others, and then a snug one, which keeps the rest of the floor in large pieces.
+pub fn Candidate.order(self) -> (Int, Int, Int, Int, Int, Int) {
+  (-@usable_left, @open_count, @exposed, @place.top, @place.left, @place.bottom)
+}
+
+pub fn Candidate.beats(self, leader: Candidate?) -> Bool {
+  if leader is some(other) { @order() < other.order() } else { true }
+}
+
+pub fn Candidate.of(layout: Layout, place: Rect, usable_left: Int) -> Candidate {
+  claim result.place == place and result.usable_left == usable_left
+
+  open_count = layout.hall.floor.open_count(place)
+  Candidate { place, usable_left, open_count, exposed: exposed_length(layout, place) }
+}
+
+fn exposed_length(layout: Layout, place: Rect) -> Int {
+  var length = 0
+  for x in place.left..place.right {
+    for y in [place.top - 1, place.bottom] {
+      if layout.is_free(x, y) { length += 1 }
+    }
+  }
+
+  for y in place.top..place.bottom {
+    for x in [place.left - 1, place.right] {
+      if layout.is_free(x, y) { length += 1 }
+    }
+  }
+
+  length
+}
