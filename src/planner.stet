@@ -265,12 +265,36 @@ fn hardest_first(start: Layout) -> List<Booth> {
     }
 
     if place is none {
+      twin = waiting.first_where(other => are_twins(start, booth, other))
+      choices[booth] = if twin is some(other) {
+        choices[other]
+      } else {
+        start.valid_places(booth).size
+      }
+
       waiting.push(booth)
-      choices[booth] = start.valid_places(booth).size
     }
   }
 
   waiting.sorted_by(booth => choices[booth])
+}
+
+// Requests of one kind that have no rivals can share a count of their places.
+fn are_twins(layout: Layout, a: Booth, b: Booth) -> Bool {
+  require a < layout.places.size and b < layout.places.size
+  claim if result { layout.valid_places(a).size == layout.valid_places(b).size } by {
+    // Each has all of the other's places, and neither has one twice.
+    prove every place: Rect { layout.is_valid(a, place) == layout.is_valid(b, place) }
+    pigeonhole(layout.valid_places(a), place => place, layout.valid_places(b))
+    pigeonhole(layout.valid_places(b), place => place, layout.valid_places(a))
+  }
+
+  (first, second) = (layout.hall.requests[a], layout.hall.requests[b])
+  layout.separations[a].is_empty()
+    and layout.separations[b].is_empty()
+    and first.shape == second.shape
+    and first.opening == second.opening
+    and first.zones == second.zones
 }
 
 // Gives each booth in turn its best place.
