@@ -48,6 +48,8 @@ None.
 - A sponsor that was moved, or let in late, still has the status `sponsor`. The word is written in
   lower case, and makes no difference to a confirmed booth.
 - A request may be smaller than `smallest`, and may then use scrap.
+- A request that can't be placed still counts toward the default `smallest`. The totals give a
+  default long side first, and a `smallest` line as it was written.
 - The edge of the drawing is a wall, not an aisle. Every `=` counts as an aisle, whether or not it
   leads anywhere.
 - Names are unique, ignoring case, and can't have a `;` or a control character. That goes for zones

@@ -52,8 +52,8 @@ booth Wonka;     4x3; open 4
   their long sides by the shortest of their short sides, each raised to 2 if it's less. So 4x3 and
   2x6 give 4x2. With no booths it's 2x2. The plan's totals say which size was used.
 - **One small booth lowers that default for the whole hall,** and the plan may then save strips that
-  nobody else can use. Write a `smallest` line if a few booths are smaller than those that you mostly
-  sell, if you expect smaller requests later, or to keep the size fixed as you add booths.
+  nobody else can use. Write a `smallest` line if a few booths are smaller than those that you
+  mostly sell, if you expect smaller requests later, or to keep the size fixed as you add booths.
 - A `booth` has a name, a size, which may be turned either way, and its open sides. `open 2` is
   exactly two, and `open 2+` is two or more.
 - `4 from Acme` keeps the two booths at least 4 squares apart, in a straight line between their
@@ -106,8 +106,8 @@ Moved for a rival:
   1. Acme chose A2:B3, and is now at F2:G3.
 ```
 
-To pin such a sponsor, type the place that it chose on its line, as in `at A2:B3`. **`confirm` writes
-the new place,** so do that first.
+To pin such a sponsor, type the place that it chose on its line, as in `at A2:B3`. **`confirm`
+writes the new place,** so do that first.
 
 ## The plan
 
@@ -166,11 +166,13 @@ Only one booth moves for a request, and only its rival. A request that would nee
 another arrangement may fit more. `options` ranks a request's places among the confirmed booths
 alone.
 
-A hall of 300x300 squares with 3,000 to 4,500 requests takes a few seconds, even if hundreds are
-left out. One of 1,000x1,000 with 5,000 takes a minute or two, or longer if it has to start again.
-Many rivals or a large `smallest` slow it down: the first takes 10 to 30 seconds if each request
-names 50 rivals. With 30 zones, 3,000 requests still take a few seconds, or up to 10 seconds and
-600 MB if nearly every one names a different set of large zones.
+A hall of 300x300 squares with 3,000 requests takes a few seconds, however deep its blocks are and
+even if hundreds are left out. With 4,500 it can take 10 to 15, if it has to start again several
+times. One of 1,000x1,000 with 5,000 takes a minute or two, or longer if it has to start again. Many
+rivals or a large `smallest` slow it down: the first takes up to 30 seconds if each request has 50
+rivals, and usually about 10, whether or not they all fit. With 30 zones, 3,000 requests still take
+a few seconds, or up to 10 seconds and 600 MB if nearly every one names a different set of large
+zones.
 
 ## What's proved and what's tested
 
@@ -202,15 +204,17 @@ Proved, for every hall as it has been read:
 - Making room never drops a booth from the plan, and moves nobody if a try placed everybody.
 - Sponsors stay where they chose, unless the plan around them leaves out a request that would fit if
   a sponsor who is its rival moved. A sponsor never moves if it names no rival and nobody names it.
+- A sponsor is listed as moved exactly if it chose a place and ends up in another, and the list has
+  those two places. Its order and its wording are only tested.
 - A request isn't let in late while a sponsor that goes before it is left out and already has a
   valid place. That doesn't cover the floor that a rival gives up for the request: the request picks
   from it first, even if a sponsor was turned away for want of it.
 
 The proofs start from the hall that was read, and stop at the plan or the ranking that's handed over
-to be printed. So reading the file is only tested, including `at`, `sponsor` and matching the names
-of rivals and zones. So is all that's printed, including the file that `confirm` writes, and so is
-the choice between places that leave equally much floor. The proofs are about runs that finish, and
-don't say how long one takes, or that a plan is the best possible.
+to be printed. So reading the file is only tested, including `at`, `sponsor`, the default `smallest`
+and matching the names of rivals and zones. So is all that's printed, including the file that
+`confirm` writes, and so is the choice between places that leave equally much floor. The proofs are
+about runs that finish, and don't say how long one takes, or that a plan is the best possible.
 
 Only tested, against a slow model on random halls. Small ones are up to 10x8, with 6 requests and a
 `smallest` of up to 3x3, and large ones up to 32x20, with 14 requests and up to 6x6. Both have
@@ -223,12 +227,15 @@ confirmed booths, and requests with several rivals. Each is drawn with no zones,
   commands print, including the drawing, the frontage, the totals, each zone's line and "New scrap".
 
 Random files also check that a floor is refused unless its rows line up, that a comment never hides
-the line after it, and that a refusal over zones gives the right line or zone. The messages for bad
-input, and how the tables line up, are tested only on fixed cases. On halls of 300x300, scripts
-check the built program's drawing and totals, that it explains a waiting list of 10,000 alike
-requests about as fast as it plans them, and that making room stays quick when the hall is full or
-600 requests ask for too great a distance. With 30 zones, they check its time, that each booth keeps
-to the zones, and each zone's totals. With sponsors, they check its time, and that the plan is the
-one that you'd get by confirming each sponsor's first option by hand.
+the line after it, and that a refusal over zones gives the right line or zone. They check that a
+hall with no `smallest` gets what it would with its default written in, and that what `confirm`
+writes reads back, whatever space is around a line. The messages for bad input, and how the tables
+line up, are tested only on fixed cases. On halls of 300x300, scripts check the built program's
+drawing and totals, that it explains a waiting list of 10,000 alike requests about as fast as it
+plans them, and that making room stays quick when the hall is full or 600 requests ask for too great
+a distance. With 30 zones, they check its time, that each booth keeps to the zones, and each zone's
+totals. With sponsors, they check its time, and that the plan is the one that you'd get by
+confirming each sponsor's first option by hand. They also time halls whose blocks are 4 to 20 deep,
+and trades of 30 or 50 that keep apart and don't all fit.
 
 Overflow and indexes are checked at run time where they aren't proved safe.

@@ -3,8 +3,8 @@
 set -eu
 
 # Prints a hall of 300x300 with 3,000 requests and a `smallest` of $3. They come in runs of $1, and
-# each asks to be $2 from every earlier one in its run. If $4 is given, the runs are dealt out through
-# the file, and every $4th request is a sponsor.
+# each asks to be $2 from every earlier one in its run. If $4 is given, the runs are dealt out
+# through the file, and every $4th request is a sponsor.
 hall() {
   awk -v run="$1" -v distance="$2" -v smallest="$3" -v every="${4:-0}" 'BEGIN {
     print "smallest " smallest
