@@ -264,6 +264,10 @@ fn hardest_first(start: Layout) -> List<Booth> {
       waiting[later] < booth and every earlier in 0..later { waiting[earlier] < waiting[later] }
     }
 
+    // A count that came from a twin is the request's own too.
+    invariant choices.size == start.places.size
+      and every each in waiting { choices[each] == start.valid_places(each).size }
+
     if place is none {
       twin = waiting.first_where(other => are_twins(start, booth, other))
       choices[booth] = if twin is some(other) {
