@@ -1,5 +1,7 @@
 import random
-import ./model
+import ./testing/hall_text
+import ./testing/model
+import ./testing/random_halls { Scale, random_hall }
 
 const sample = """
   # A comment.
@@ -45,9 +47,9 @@ test "reads every part of a file" {
   ]
 }
 
-test "a random hall reads back as it was written" (seed: u64, scale: model.Scale) {
-  hall = model.random_hall(seed, scale)
-  expect parse(model.file_of(hall)) == hall
+test "a random hall reads back as it was written" (seed: u64, scale: Scale) {
+  hall = random_hall(seed, scale)
+  expect parse(hall_text.file_of(hall)) == hall
 }
 
 expect parse("floor\n.\nend").smallest == Shape { width: 2, height: 2 }
@@ -105,13 +107,13 @@ test "a row that's drawn further in isn't slid back under the others" {
 const margins: List<Text> = ["", " ", "  ", "\t", " \t", "\u{A0}", "\u{3000}"]
 
 test "a floor is read exactly if its rows line up" (seed: u64, usual: u8, picks: [(u8, u8); 8]) {
-  floor = model.random_hall(seed, :small).floor
+  floor = random_hall(seed, :small).floor
   var text = "floor\n", indents = Set<Text>()
   for y, row in floor.rows {
     // One row in eight is drawn with a margin of its own.
     (before, after) = picks[y]
     indent = margins[Int(if before % 8 == 7 { before } else { usual }) % margins.size]
-    squares = row.map(square => model.symbol(square)).join("")
+    squares = row.map(square => hall_text.symbol(square)).join("")
     text.add("{indent}{squares}{margins[Int(after) % margins.size]}\n")
     indents.add(indent)
   }
@@ -131,10 +133,10 @@ test "a comment can't hide the confirmed booth on the next line" {
 test "no line is lost after a comment, however that ends" (seed: u64, pick: u8) {
   // These are all that Unicode's rules for breaking lines say must end one.
   ending = each("\n", "\r\n", "\r", "\u{B}", "\u{C}", "\u{85}", "\u{2028}", "\u{2029}")
-  var hall = model.random_hall(seed, :small)
+  var hall = random_hall(seed, :small)
   booth = Int(pick) % hall.requests.size
   start = "booth {hall.requests[booth].name};"
-  text = model.file_of(hall).replace(start, "# Paid;\tsee the file.{ending}{start}")
+  text = hall_text.file_of(hall).replace(start, "# Paid;\tsee the file.{ending}{start}")
   if ending.ends_with("\n") {
     for edit request in hall.requests[booth..] { request.line += 1 }
     expect parse(text) == hall
@@ -185,10 +187,10 @@ test "reserved zones may share aisles and columns, and a zone may have a booth's
 }
 
 test "zones are refused exactly if two reserve the same floor, at the later line" (seed: u64) {
-  hall = model.random_hall(seed, :small)
+  hall = random_hall(seed, :small)
   var rng = random.new(seed)
-  zones = List.filled_by(4, id => model.random_zone(edit rng, hall.floor, "Z{id}"))
-  text = zones.map(zone => model.zone_line(zone)).join("") + model.file_of(hall)
+  zones = List.filled_by(4, id => random_halls.random_zone(edit rng, hall.floor, "Z{id}"))
+  text = zones.map(zone => hall_text.zone_line(zone)).join("") + hall_text.file_of(hall)
   for later, zone in zones {
     if zones[..later].any(earlier => model.clash(hall.floor, earlier, zone)) {
       expect mistake_in(text).starts_with("{later + 1}: ")

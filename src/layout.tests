@@ -1,5 +1,6 @@
 import ./hall_file
-import ./model
+import ./testing/model
+import ./testing/random_halls { Scale, SmallScale, hall_of_rivals, random_hall }
 
 fn confirm(booths: [Str]) -> Layout {
   lines = booths.map(booth => "booth {booth}").join("\n")
@@ -40,8 +41,8 @@ test "a separation binds both booths, whichever came first" {
   expect objection_to(["{first}; 1 from B", "{second}; 4 from A"]) is :too_near(_)
 }
 
-test "finds each valid place once, as the model does" (seed: u64, scale: model.Scale, pick: u16) {
-  hall = model.random_hall(seed, scale)
+test "finds each valid place once, as the model does" (seed: u64, scale: Scale, pick: u16) {
+  hall = random_hall(seed, scale)
   var layout = Layout.confirmed(hall)
   for booth in 0..hall.requests.size {
     if layout.places[booth] is not none { continue }
@@ -55,9 +56,9 @@ test "finds each valid place once, as the model does" (seed: u64, scale: model.S
 
 test "taking a booth off the floor frees its squares and its rivals" (
   seed: u64,
-  scale: model.SmallScale,
+  scale: SmallScale,
 ) {
-  hall = model.hall_of_rivals(seed, scale)
+  hall = hall_of_rivals(seed, scale)
   var layout = Layout.confirmed(hall)
   waiting = model.waiting(hall)
   for booth in waiting {
@@ -79,7 +80,7 @@ test "a booth of an absurd size has no place" {
 test "a confirmed booth is refused exactly if it breaks a zone rule, and is told which" (
   seed: u64,
 ) {
-  var hall = model.random_hall(seed, :small_zoned)
+  var hall = random_hall(seed, :small_zoned)
   booth = model.waiting(hall).first() else return
   others = model.confirmed_places(hall)
   valid = model.valid_places(hall, others, booth)

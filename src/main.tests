@@ -3,8 +3,10 @@ import random
 import server/scenarios { CommandResult, run_command }
 import ./geometry { Rect }
 import ./hall
-import ./model
-import ./model_output { words_by_line }
+import ./testing/hall_text
+import ./testing/model
+import ./testing/random_halls { Scale, hall_of_rivals, random_hall }
+import ./testing/model_output { words_by_line }
 import ./ranking
 import ./usable { UsableFloor }
 
@@ -1047,15 +1049,15 @@ fn sponsors_choices(hall: hall.Hall) -> List<Rect?> {
 
 // Other tests compare the planner's places, the ranking and the reasons with the model. These three
 // take them as given, and check what's printed of them.
-test "plan prints what the model does" (seed: u64, scale: model.Scale) with scenarios {
-  hall = model.random_hall(seed, scale)
+test "plan prints what the model does" (seed: u64, scale: Scale) with scenarios {
+  hall = random_hall(seed, scale)
   layout = planner.plan(Layout.confirmed(hall)).layout
   expected = model_output.plan(hall, sponsors_choices(hall), layout.places, booth => {
     refusal.of_request(layout, booth)
   })
 
   with_tool(() => {
-    ran = run_command("plan -", input: model.file_of(hall))
+    ran = run_command("plan -", input: hall_text.file_of(hall))
     expect ran.stdout.starts_with(model_output.drawing(hall, layout.places))
     expect words_by_line(ran.stdout) == words_by_line(expected)
     expect ran.exit_code == if expected.contains("Not placed") { 1 } else { 0 }
@@ -1067,7 +1069,7 @@ test "plan lists each sponsor that isn't where it chose, and nobody else" with s
   var moved = 0, let_in_late = 0
   with_tool(() => {
     for seed in 0..8000 {
-      hall = model.hall_of_rivals(u64(seed), :small_sponsored)
+      hall = hall_of_rivals(u64(seed), :small_sponsored)
       (chosen, layout) = (sponsors_choices(hall), planner.plan(Layout.confirmed(hall)).layout)
       upset = model.sponsors(hall, model.waiting(hall))
         .filter(booth => layout.places[booth] != chosen[booth])
@@ -1079,7 +1081,7 @@ test "plan lists each sponsor that isn't where it chose, and nobody else" with s
         refusal.of_request(layout, booth)
       })
 
-      expect words_by_line(run_command("plan -", input: model.file_of(hall)).stdout)
+      expect words_by_line(run_command("plan -", input: hall_text.file_of(hall)).stdout)
         == words_by_line(expected)
     }
   })
@@ -1089,16 +1091,15 @@ test "plan lists each sponsor that isn't where it chose, and nobody else" with s
 
 type FewPlaces = Int where 1 <= it <= 3
 
-test "options prints what the model does" (seed: u64, scale: model.Scale, few: FewPlaces)
-    with scenarios {
-  hall = model.random_hall(seed, scale)
+test "options prints what the model does" (seed: u64, scale: Scale, few: FewPlaces) with scenarios {
+  hall = random_hall(seed, scale)
   layout = Layout.confirmed(hall)
   var usable = UsableFloor.of(layout)
   (flag, top) = if scale.is_small() { ("", 10) } else { (" --top {few}", few) }
   with_tool(() => {
     for booth in model.waiting(hall).first_items(3) {
       ranked = ranking.rank(layout, edit usable, booth).map(candidate => candidate.place)
-      ran = run_command("options - N{booth}{flag}", input: model.file_of(hall))
+      ran = run_command("options - N{booth}{flag}", input: hall_text.file_of(hall))
       if ranked.is_empty() {
         stdout = "N{booth} has no valid place. {refusal.of_request(layout, booth)}\n"
         expect ran == CommandResult { exit_code: 1, stdout }
@@ -1110,9 +1111,8 @@ test "options prints what the model does" (seed: u64, scale: model.Scale, few: F
   })
 }
 
-test "confirm prints the hall with the plan's places" (seed: u64, scale: model.Scale)
-    with scenarios {
-  hall = model.random_hall(seed, scale)
+test "confirm prints the hall with the plan's places" (seed: u64, scale: Scale) with scenarios {
+  hall = random_hall(seed, scale)
   var settled = copy hall
   for booth, place in planner.plan(Layout.confirmed(hall)).layout.places {
     settled.requests[booth].confirmed = place
@@ -1120,8 +1120,8 @@ test "confirm prints the hall with the plan's places" (seed: u64, scale: model.S
 
   exit_code = if model.waiting(settled).is_empty() { 0 } else { 1 }
   with_tool(() => {
-    expect run_command("confirm -", input: model.file_of(hall))
-      == CommandResult { exit_code, stdout: model.file_of(settled) }
+    expect run_command("confirm -", input: hall_text.file_of(hall))
+      == CommandResult { exit_code, stdout: hall_text.file_of(settled) }
   })
 }
 
@@ -1144,26 +1144,23 @@ fn with_margins(text: Str, seed: u64) -> Text {
   lines.join("\n")
 }
 
-test "what confirm writes reads back, whatever space is around a line" (
-  seed: u64,
-  scale: model.Scale,
-) {
-  var hall = model.random_hall(seed, scale)
-  text = with_margins(model.file_of(hall), seed)
+test "what confirm writes reads back, whatever space is around a line" (seed: u64, scale: Scale) {
+  var hall = random_hall(seed, scale)
+  text = with_margins(hall_text.file_of(hall), seed)
   layout = planner.plan(confirmed_layout(text)).layout
   saved = hall_file.with_confirmations(text, layout)
   for booth, place in layout.places { hall.requests[booth].confirmed = place }
-  expect saved == with_margins(model.file_of(hall), seed)
+  expect saved == with_margins(hall_text.file_of(hall), seed)
   expect confirmed_layout(saved).places == layout.places
 }
 
 test "a hall with no `smallest` gets what it would with its default written in" (
   seed: u64,
-  scale: model.Scale,
+  scale: Scale,
 ) with scenarios {
-  var hall = model.random_hall(seed, scale)
+  var hall = random_hall(seed, scale)
   hall.smallest = model.default_smallest(hall)
-  written = model.file_of(hall)
+  written = hall_text.file_of(hall)
   left_out = written.replace("smallest", "# smallest")
   with_tool(() => {
     for command in ["plan -", "options - N0"] {
@@ -1175,8 +1172,8 @@ test "a hall with no `smallest` gets what it would with its default written in" 
   })
 }
 
-test "booths that were confirmed stay put when more requests come" (seed: u64, scale: model.Scale) {
-  text = model.file_of(model.random_hall(seed, scale))
+test "booths that were confirmed stay put when more requests come" (seed: u64, scale: Scale) {
+  text = hall_text.file_of(random_hall(seed, scale))
   first = planner.plan(confirmed_layout(text)).layout
   saved = hall_file.with_confirmations(text, first)
   expect confirmed_layout(saved).places == first.places

@@ -1,6 +1,7 @@
 import ./hall { Separation }
 import ./hall_file
-import ./model
+import ./testing/model
+import ./testing/random_halls { Scale, SmallScale, hall_of_rivals, random_hall }
 import ./usable { UsableFloor }
 
 fn planned(rows: Str, booths: [Str], smallest: Str = "2x2") -> List<Text> {
@@ -55,9 +56,9 @@ test "a new booth keeps a confirmed booth's promise" {
 
 test "by the model, each booth's place is valid, and the others have none" (
   seed: u64,
-  scale: model.Scale,
+  scale: Scale,
 ) {
-  hall = model.random_hall(seed, scale)
+  hall = random_hall(seed, scale)
   layout = plan(Layout.confirmed(hall)).layout
   for booth, place in layout.places {
     if hall.requests[booth].confirmed is some(confirmed) { expect place == confirmed }
@@ -68,9 +69,9 @@ test "by the model, each booth's place is valid, and the others have none" (
 
 test "nobody is left out who'd fit if one unconfirmed rival stood elsewhere" (
   seed: u64,
-  scale: model.SmallScale,
+  scale: SmallScale,
 ) {
-  hall = model.hall_of_rivals(seed, scale)
+  hall = hall_of_rivals(seed, scale)
   expect not would_fit_by_a_move(hall, plan(Layout.confirmed(hall)).layout.places)
 }
 
@@ -88,21 +89,18 @@ fn would_fit_by_a_move(hall: hall.Hall, places: [Rect?]) -> Bool {
   false
 }
 
-test "the plan is the model's" (seed: u64, scale: model.SmallScale) {
-  hall = model.random_hall(seed, scale)
+test "the plan is the model's" (seed: u64, scale: SmallScale) {
+  hall = random_hall(seed, scale)
   expect plan(Layout.confirmed(hall)).layout.places == model.plan(hall)
 }
 
 // Only about one hall in forty gains by starting again, so generated seeds would try few of them.
 test "where starting again helps, the plan is the model's" {
-  (scale, seeds) = each(
-    (model.Scale.small, 2000),
-    (model.Scale.small_zoned, 8000),
-    (model.Scale.small_sponsored, 12000),
-  )
+  (scale, seeds) =
+    each((Scale.small, 2000), (Scale.small_zoned, 8000), (Scale.small_sponsored, 12000))
   var helped = 0
   for seed in 0..seeds {
-    hall = model.random_hall(u64(seed), scale)
+    hall = random_hall(u64(seed), scale)
     confirmed = Layout.confirmed(hall)
     sponsored = place_sponsors(confirmed)
     first_try = place_in_order(sponsored, hardest_first(sponsored)).places
@@ -160,14 +158,11 @@ test "a request stays out if more than one rival would have to move" {
 
 // Only about one hall of rivals in forty gains by a move.
 test "where room is made, the plan is the model's, and nobody loses by it" {
-  (scale, seeds) = each(
-    (model.Scale.small, 8000),
-    (model.Scale.small_zoned, 24000),
-    (model.Scale.small_sponsored, 8000),
-  )
+  (scale, seeds) =
+    each((Scale.small, 8000), (Scale.small_zoned, 24000), (Scale.small_sponsored, 8000))
   var helped = 0
   for seed in 0..seeds {
-    hall = model.hall_of_rivals(u64(seed), scale)
+    hall = hall_of_rivals(u64(seed), scale)
     confirmed = Layout.confirmed(hall)
     (before, after) = (best_try(place_sponsors(confirmed)).places, plan(confirmed).layout.places)
     if after == before { continue }
@@ -214,9 +209,9 @@ test "a rival is only searched if its leaving might free a place" {
 // Only here do many requests that are left out have the same rivals.
 test "where all the requests keep apart from each other, the plan is the model's" (
   seed: u64,
-  scale: model.SmallScale,
+  scale: SmallScale,
 ) {
-  var hall = model.hall_of_rivals(seed, scale)
+  var hall = hall_of_rivals(seed, scale)
   for edit request in hall.requests { request.confirmed = none }
   for asker in 0..hall.requests.size {
     for rival in 0..asker {
@@ -279,10 +274,10 @@ test "floor that a move frees goes to a sponsor before anybody else" {
 }
 
 test "a sponsor keeps its choice, unless a rival would be turned away for it" {
-  (scale, seeds) = each((model.Scale.small_sponsored, 8000), (model.Scale.small_with_both, 24000))
+  (scale, seeds) = each((Scale.small_sponsored, 8000), (Scale.small_with_both, 24000))
   var upset = 0
   for seed in 0..seeds {
-    hall = model.hall_of_rivals(u64(seed), scale)
+    hall = hall_of_rivals(u64(seed), scale)
     confirmed = Layout.confirmed(hall)
     (chosen, places) = (place_sponsors(confirmed).places, plan(confirmed).layout.places)
     if model.sponsors(hall, model.waiting(hall)).all(booth => places[booth] == chosen[booth]) {
@@ -299,7 +294,7 @@ test "a sponsor keeps its choice, unless a rival would be turned away for it" {
 }
 
 test "a sponsor with no rival stands where options would put it" (seed: u64, is_zoned: Bool) {
-  var hall = model.random_hall(seed, if is_zoned { :large_with_both } else { :small_sponsored })
+  var hall = random_hall(seed, if is_zoned { :large_with_both } else { :small_sponsored })
   places = plan(Layout.confirmed(hall)).layout.places
   for booth in model.sponsors(hall, model.waiting(hall)) {
     layout = Layout.confirmed(hall)

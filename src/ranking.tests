@@ -1,5 +1,6 @@
 import ./hall_file
-import ./model
+import ./testing/model
+import ./testing/random_halls { Scale, SmallScale, random_hall }
 
 fn ranked(rows: Str, booth: Str) -> List<Text> {
   hall = hall_file.parse("floor\n{rows.replace(" ", "\n")}\nend\nbooth A; {booth}")
@@ -18,9 +19,9 @@ test "of places that leave as much, a snug one comes first and a spare corner la
 
 test "places are scored as in the model, and the best is the first of them" (
   seed: u64,
-  scale: model.Scale,
+  scale: Scale,
 ) {
-  hall = model.random_hall(seed, scale)
+  hall = random_hall(seed, scale)
   var layout = Layout.confirmed(hall)
   var usable = UsableFloor.of(layout), trials = Trials.of(layout)
   for booth in model.waiting(hall).first_items(3) {
@@ -42,8 +43,8 @@ test "places are scored as in the model, and the best is the first of them" (
   }
 }
 
-test "the whole ranking is the model's, with its ties" (seed: u64, scale: model.SmallScale) {
-  hall = model.random_hall(seed, scale)
+test "the whole ranking is the model's, with its ties" (seed: u64, scale: SmallScale) {
+  hall = random_hall(seed, scale)
   layout = Layout.confirmed(hall)
   var usable = UsableFloor.of(layout)
   for booth in model.waiting(hall) {

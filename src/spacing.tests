@@ -1,7 +1,8 @@
-import ./model
+import ./testing/model
+import ./testing/random_halls { Scale, random_hall }
 
-test "finds what comparing every pair would" (seed: u64, scale: model.Scale) {
-  hall = model.random_hall(seed, scale)
+test "finds what comparing every pair would" (seed: u64, scale: Scale) {
+  hall = random_hall(seed, scale)
   empty: List<Rect?> = hall.requests.map(_ => none)
   places = model.valid_places(hall, empty, 0)
   others = model.valid_places(hall, empty, hall.requests.size - 1)

@@ -1,11 +1,12 @@
-import ./model
+import ./testing/model
+import ./testing/random_halls { Scale, random_hall }
 
 test "a place that's tried again scores what a first try would, whatever was added since" (
   seed: u64,
-  scale: model.Scale,
+  scale: Scale,
   picks: [(u16, Bool); 14],
 ) {
-  hall = model.random_hall(seed, scale)
+  hall = random_hall(seed, scale)
   var layout = Layout.confirmed(hall)
   var trials = Trials.of(layout)
   for booth in model.waiting(hall) {

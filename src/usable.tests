@@ -1,6 +1,7 @@
 import ./geometry
 import ./hall_file
-import ./model
+import ./testing/model
+import ./testing/random_halls { Scale, random_hall }
 
 fn usable_in(rows: Str, smallest: Str, zones: Str = "") -> UsableFloor {
   hall = hall_file.parse("smallest {smallest}\nfloor\n{rows.replace(" ", "\n")}\nend\n{zones}")
@@ -42,10 +43,10 @@ test "a booth wastes the sliver beside it and the floor behind it" {
 
 test "agrees with the model as booths are tried and added" (
   seed: u64,
-  scale: model.Scale,
+  scale: Scale,
   picks: [(u16, u16); 4],
 ) {
-  hall = model.random_hall(seed, scale)
+  hall = random_hall(seed, scale)
   var usable = UsableFloor.of(Layout.confirmed(hall)), places = model.confirmed_places(hall)
   for (tried, added) in picks {
     free = model.free_rects(hall, places)

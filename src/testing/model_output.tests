@@ -1,7 +1,8 @@
 // What the commands should print, worked out from the model. It doesn't line up a table's columns,
 // so compare it by `words_by_line`.
-import ./geometry { Rect }
-import ./hall { Hall, Request }
+import ../geometry { Rect }
+import ../hall { Hall, Request }
+import ./hall_text
 import ./model
 
 pub fn words_by_line(text: Str) -> List<Text> {
@@ -14,7 +15,7 @@ pub fn drawing(hall: Hall, places: [Rect?]) -> Text {
   width = if places.size >= 10 or hall.floor.width > 26 { 2 } else { 1 }
   margin = if hall.floor.rows.size >= 10 { 2 } else { 1 }
   var text = " ".repeat(margin + 1)
-  for x in 0..hall.floor.width { text.add(" {model.column_name(x).pad_start(width)}") }
+  for x in 0..hall.floor.width { text.add(" {hall_text.column_name(x).pad_start(width)}") }
   for y, row in hall.floor.rows {
     text.add("\n{"{y + 1}".pad_start(margin)} ")
     for x, square in row {
@@ -23,7 +24,7 @@ pub fn drawing(hall: Hall, places: [Rect?]) -> Text {
       } else if square == :floor and not usable.has((x, y)) {
         "x"
       } else {
-        "{model.symbol(square)}"
+        "{hall_text.symbol(square)}"
       }
 
       text.add(" {shown.pad_start(width)}")
@@ -42,11 +43,11 @@ pub fn plan(hall: Hall, chosen: [Rect?], places: [Rect?], reason: fn(Size) -> Te
       size = "{place.right - place.left}x{place.bottom - place.top}"
       unconfirmed = if request.is_sponsor { "sponsor" } else { "new" }
       status = if request.confirmed == place { "confirmed" } else { unconfirmed }
-      placed.add("{booth + 1} {request.name} {size} {model.place_name(place)} {status} ")
+      placed.add("{booth + 1} {request.name} {size} {hall_text.place_name(place)} {status} ")
       placed.add("{frontage(hall, place)}\n")
       if request.is_sponsor and chosen[booth] is some(choice) and choice != place {
-        moved.add("{booth + 1}. {request.name} chose {model.place_name(choice)}, ")
-        moved.add("and is now at {model.place_name(place)}.\n")
+        moved.add("{booth + 1}. {request.name} chose {hall_text.place_name(choice)}, ")
+        moved.add("and is now at {hall_text.place_name(place)}.\n")
       }
     } else {
       refused.add("{booth + 1}. {describe(hall, request)}\n{reason(booth)}\n")
@@ -101,7 +102,9 @@ pub fn options(hall: Hall, booth: Size, ranked: [Rect], top: Int) -> Text {
     after = confirmed + [some(place)]
     left = model.usable_squares(hall, after).size
     new_scrap = scrap_squares(hall, after).difference(old_scrap).size
-    text.add("{index + 1} {model.place_name(place)} {left} {new_scrap} {frontage(hall, place)}\n")
+    text.add(
+      "{index + 1} {hall_text.place_name(place)} {left} {new_scrap} {frontage(hall, place)}\n"
+    )
   }
 
   text
