@@ -1,16 +1,6 @@
-import ./geometry
+import ./testing/sketch { layout_of, rect }
 
-fn sample() -> Floor {
-  rows = ["====#", "=...=", "=..#=", "#===="].map(row => {
-    row.char_list().filter_map(symbol => Square.all.filter(square => square.symbol == symbol).pop())
-  })
-
-  Floor.of_rows(rows) else panic("the rows are of one length")
-}
-
-fn rect(name: Str) -> Rect {
-  geometry.parse_rect(name) else panic("the name is well formed")
-}
+fn sample() -> Floor { layout_of("====# =...= =..#= #====").hall.floor }
 
 fn open_sides(name: Str) -> List<Side> {
   Side.all.filter(side => sample().is_open(rect(name), side))

@@ -1,6 +1,4 @@
-fn rect(name: Str) -> Rect {
-  parse_rect(name) else panic("a test's rectangle is well formed")
-}
+import ./testing/sketch { rect }
 
 expect [0, 25, 26, 701, 702].map(x => column_name(x)) == ["A", "Z", "AA", "ZZ", "AAA"]
 expect rect("b2:D3") == Rect { left: 1, top: 1, right: 4, bottom: 3 }

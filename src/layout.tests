@@ -1,11 +1,8 @@
-import ./hall_file
 import ./testing/model
 import ./testing/random_halls { Scale, SmallScale, hall_of_rivals, random_hall }
+import ./testing/sketch { layout_of }
 
-fn confirm(booths: [Str]) -> Layout {
-  lines = booths.map(booth => "booth {booth}").join("\n")
-  Layout.confirmed(hall_file.parse("floor\n========\n=......#\n=...#..=\nend\n{lines}"))
-}
+fn confirm(booths: [Str]) -> Layout { layout_of("======== =......# =...#..=", booths) }
 
 fn objection_to(booths: [Str]) -> Objection? {
   _ = confirm(booths) catch BadConfirmation(bad) { return bad.objection }

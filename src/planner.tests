@@ -1,13 +1,12 @@
 import ./hall { Separation }
-import ./hall_file
 import ./testing/model
 import ./testing/random_halls { Scale, SmallScale, hall_of_rivals, random_hall }
+import ./testing/sketch { layout_of }
 import ./usable { UsableFloor }
 
 fn planned(rows: Str, booths: [Str], smallest: Str = "2x2") -> List<Text> {
-  lines = booths.map(booth => "booth {booth}").join("\n")
-  hall = hall_file.parse("smallest {smallest}\nfloor\n{rows.replace(" ", "\n")}\nend\n{lines}")
-  plan(Layout.confirmed(hall)).layout.places.map(place => place?.text() else "none")
+  plan(layout_of(rows, booths, smallest: smallest)).layout.places
+    .map(place => place?.text() else "none")
 }
 
 test "a hall with no requests has an empty plan" { expect planned("=.", []) == [] }
@@ -24,10 +23,10 @@ test "a row is filled with no gaps" {
 
 test "with no `smallest`, alike square booths that fill an island all get a place" {
   (side, count) = (each(2..=8), each(2..=8))
-  aisle = "{"=".repeat(side * count + 2)}\n"
-  rows = "={".".repeat(side * count)}=\n".repeat(side)
-  booths = List.filled_by(count, n => "booth B{n}; {side}x{side}; open 1+\n").join("")
-  expect plan(Layout.confirmed(hall_file.parse("floor\n{aisle}{rows}{aisle}end\n{booths}"))).layout
+  aisle = "=".repeat(side * count + 2)
+  rows = "={".".repeat(side * count)}= ".repeat(side)
+  booths = List.filled_by(count, n => "B{n}; {side}x{side}; open 1+")
+  expect plan(layout_of("{aisle} {rows}{aisle}", booths.map(booth => booth[..]))).layout
     .is_complete()
 }
 
@@ -185,17 +184,13 @@ test "where room is made, the plan is the model's, and nobody loses by it" {
 }
 
 test "a rival is only searched if its leaving might free a place" {
-  hall = hall_file.parse("""
-    floor
-    ==========
-    ..........
-    end
-    booth West; 1x1; open 1
-    booth Middle; 1x1; open 1
-    booth East; 1x1; open 1
-    booth New; 1x1; open 1; 3 from East; 1 from Middle; 5 from West
-    """)
-  var layout = Layout.confirmed(hall)
+  booths = [
+    "West; 1x1; open 1",
+    "Middle; 1x1; open 1",
+    "East; 1x1; open 1",
+    "New; 1x1; open 1; 3 from East; 1 from Middle; 5 from West",
+  ]
+  var layout = layout_of("========== ..........", booths)
   for booth, left in [0, 2, 8] {
     layout.add(booth, Rect { left, top: 1, right: left + 1, bottom: 2 })
   }

@@ -1,10 +1,9 @@
-import ./hall_file
 import ./testing/model
 import ./testing/random_halls { Scale, SmallScale, random_hall }
+import ./testing/sketch { layout_of }
 
 fn ranked(rows: Str, booth: Str) -> List<Text> {
-  hall = hall_file.parse("floor\n{rows.replace(" ", "\n")}\nend\nbooth A; {booth}")
-  layout = Layout.confirmed(hall)
+  layout = layout_of(rows, ["A; {booth}"])
   var usable = UsableFloor.of(layout)
   rank(layout, edit usable, 0).map(candidate => "{candidate.place.text()} {candidate.usable_left}")
 }

@@ -1,14 +1,12 @@
-import ./hall_file
 import ./testing/model
 import ./testing/model_reasons
 import ./testing/random_halls { Scale, random_hall }
+import ./testing/sketch { layout_of }
 import ./planner
 
 // Explains the last booth of a hall whose floor is a strip of 7x2 with one corner.
 fn reason(booths: [Str]) -> Text {
-  lines = booths.map(booth => "booth {booth}").join("\n")
-  hall = hall_file.parse("floor\n========\n=.......\n=.......\nend\n{lines}")
-  of_request(planner.plan(Layout.confirmed(hall)).layout, booths.size - 1)
+  of_request(planner.plan(layout_of("======== =....... =.......", booths)).layout, booths.size - 1)
 }
 
 test "the floor has no such place" {

@@ -1,15 +1,9 @@
-import ./geometry
-import ./hall_file
 import ./testing/model
 import ./testing/random_halls { Scale, random_hall }
+import ./testing/sketch { layout_of, rect }
 
-fn usable_in(rows: Str, smallest: Str, zones: Str = "") -> UsableFloor {
-  hall = hall_file.parse("smallest {smallest}\nfloor\n{rows.replace(" ", "\n")}\nend\n{zones}")
-  UsableFloor.of(Layout.confirmed(hall))
-}
-
-fn rect(name: Str) -> Rect {
-  geometry.parse_rect(name) else panic("the name is well formed")
+fn usable_in(rows: Str, smallest: Str, zones: [Str] = []) -> UsableFloor {
+  UsableFloor.of(layout_of(rows, zones: zones, smallest: smallest))
 }
 
 test "floor that's too narrow, too shallow or cut off from the aisles is scrap" {
@@ -21,14 +15,14 @@ test "floor that's too narrow, too shallow or cut off from the aisles is scrap" 
 }
 
 test "floor is scrap if only a booth across a reserved zone's edge could cover it" {
-  (zones, squares) = each(
-    ("zone A; A2:A4", 15),
-    ("zone A; A2:A4; reserved", 12),  // The zone is too narrow.
-    ("zone A; A2:D4; reserved", 12),  // So is what it leaves.
-    ("zone A; A4:E4; reserved", 10),  // It has no aisle, and its edge isn't one.
-    ("zone A; A1:E2; reserved", 0),   // It's too shallow, and cuts off the rest.
-    ("zone A; A2:A4; B2:B4; reserved", 15),
-    ("zone A; A2:A4; reserved\nzone B; B2:B4; reserved", 9),
+  (zones, squares): (List<Str>, Int) = each(
+    (["A; A2:A4"], 15),
+    (["A; A2:A4; reserved"], 12),  // The zone is too narrow.
+    (["A; A2:D4; reserved"], 12),  // So is what it leaves.
+    (["A; A4:E4; reserved"], 10),  // It has no aisle, and its edge isn't one.
+    (["A; A1:E2; reserved"], 0),   // It's too shallow, and cuts off the rest.
+    (["A; A2:A4; B2:B4; reserved"], 15),
+    (["A; A2:A4; reserved", "B; B2:B4; reserved"], 9),
   )
   expect usable_in("===== ..... ..... .....", "2x2", zones).squares() == squares
 }
