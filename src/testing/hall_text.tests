@@ -1,4 +1,5 @@
 // Writes halls and places as text, without the program's help.
+import random
 import ../floor { Square, Zone }
 import ../geometry { Rect }
 import ../hall { Hall, Request, Separation }
@@ -44,4 +45,23 @@ pub fn column_name(x: Int) -> Text {
 
 pub fn place_name(place: Rect) -> Text {
   "{column_name(place.left)}{place.top + 1}:{column_name(place.right - 1)}{place.bottom}"
+}
+
+// All that Unicode calls white space, but for LF.
+const spaces = "\t\u{B}\u{C}\r \u{85}\u{A0}\u{1680}\u{2000}\u{2001}\u{2002}\u{2003}\u{2004}\u{2005}"
+  + "\u{2006}\u{2007}\u{2008}\u{2009}\u{200A}\u{2028}\u{2029}\u{202F}\u{205F}\u{3000}"
+
+// Puts some space before and after each of the booths' lines, which is the same for the same seed.
+pub fn with_margins(text: Str, seed: u64) -> Text {
+  var rng = random.new(seed)
+  letters = spaces.char_list()
+  lines = text.lines().map(line => {
+    margins = List.filled_by(2, _ => {
+      List.filled_by(rng.below(4), _ => "{letters[rng.below(letters.size)]}").join("")
+    })
+
+    if line.starts_with("booth") { "{margins[0]}{line}{margins[1]}" } else { copy line }
+  })
+
+  lines.join("\n")
 }
