@@ -96,3 +96,19 @@ test "`sponsor` twice on a line is refused" with scenarios {
     expect run_command("plan -", input: hall) == refused("line 6: `sponsor` is given twice")
   })
 }
+
+test "of two confirmed rivals that are too near, the later is refused" with scenarios {
+  hall = """
+    floor
+    ========
+    ........
+    ........
+    end
+    booth Acme; 2x2; open 1; 3 from Globex; at A2:B3
+    booth Globex; 2x2; open 1; at E2:F3
+    """
+  with_tool(() => {
+    expect run_command("confirm -", input: hall)
+      == refused("line 7: Globex can't stand where it's confirmed: that's less than 3 from Acme")
+  })
+}

@@ -29,3 +29,27 @@ test "options ranks the places that the confirmed booths leave" with scenarios {
     }
   })
 }
+
+test "options finds a name in any case, and lists tied places in their order" with scenarios {
+  hall = """
+    floor
+    ========
+    =.......
+    =.......
+    end
+    booth Acme; 2x2; open 1+
+    """
+  with_tool(() => {
+    expect run_command("options - ACME --top 3", input: hall) == CommandResult {
+      stdout: """
+        Acme (2x2, at least 1 open side) has 6 valid places, of which the best 3:
+
+        Rank  Place  Usable left  New scrap  Frontage
+           1  G2:H3           10          0  2 (north 2)
+           2  D2:E3           10          0  2 (north 2)
+           3  E2:F3           10          0  2 (north 2)
+
+        """,
+    }
+  })
+}

@@ -42,3 +42,29 @@ test "an island's frontage has all four sides" with scenarios {
       .contains("3x2   B2:D3  new     10 (north 3, east 2, south 3, west 2)\n")
   })
 }
+
+test "a hall with no booths still has a drawing and totals" with scenarios {
+  hall = """
+    floor
+    ====#
+    ..#..
+    ..#..
+    end
+    """
+  with_tool(() => {
+    expect run_command("plan -", input: hall) == CommandResult {
+      stdout: """
+           A B C D E
+        1  = = = = #
+        2  . . # x x
+        3  . . # x x
+
+        Each booth's squares show its number.  = aisle  # column  . usable  x scrap
+
+        Placed 0 of 0 booths.
+        Of 8 squares of floor: 0 booked, 4 usable, 4 scrap (no use to a booth of 2x2 or more).
+
+        """,
+    }
+  })
+}

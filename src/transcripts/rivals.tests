@@ -109,3 +109,86 @@ test "a reason describes the plan as it is after a move" with scenarios {
     }
   })
 }
+
+test "booths that have several rivals each all get a place" with scenarios {
+  hall = """
+    smallest 2x2
+    floor
+    ==================
+    #.....##.........#
+    #.....##.........#
+    end
+    booth Acme; 3x2; open 1
+    booth Globex; 2x2; open 1
+    booth Initech; 2x2; open 1; 5 from Acme; 1 from Globex
+    booth Hooli; 3x2; open 1; 2 from Acme; 6 from Globex; 6 from Initech
+    """
+  with_tool(() => {
+    expect run_command("plan -", input: hall) == CommandResult {
+      stdout: """
+           A B C D E F G H I J K L M N O P Q R
+        1  = = = = = = = = = = = = = = = = = =
+        2  # 3 3 x 2 2 # # 1 1 1 . . . 4 4 4 #
+        3  # 3 3 x 2 2 # # 1 1 1 . . . 4 4 4 #
+
+        Each booth's squares show its number.  = aisle  # column  . usable  x scrap
+
+        No.  Exhibitor  Size  Place  Status  Frontage
+          1  Acme       3x2   I2:K3  new     3 (north 3)
+          2  Globex     2x2   E2:F3  new     2 (north 2)
+          3  Initech    2x2   B2:C3  new     2 (north 2)
+          4  Hooli      3x2   O2:Q3  new     3 (north 3)
+
+        Placed 4 of 4 booths.
+        Of 28 squares of floor: 20 booked, 6 usable, 2 scrap (no use to a booth of 2x2 or more).
+
+        """,
+    }
+  })
+}
+
+test "plan says that the places are taken, where options shows the distance" with scenarios {
+  hall = """
+    floor
+    ======
+    ......
+    ......
+    end
+    booth Acme; 2x2; open 1; at A2:B3
+    booth Globex; 2x2; open 1; 5 from Acme; sponsor
+    booth Initech; 4x2; open 1
+    """
+  with_tool(() => {
+    expect run_command("plan -", input: hall) == CommandResult {
+      exit_code: 1,
+      stdout: """
+           A B C D E F
+        1  = = = = = =
+        2  1 1 3 3 3 3
+        3  1 1 3 3 3 3
+
+        Each booth's squares show its number.  = aisle  # column  . usable  x scrap
+
+        No.  Exhibitor  Size  Place  Status     Frontage
+          1  Acme       2x2   A2:B3  confirmed  2 (north 2)
+          3  Initech    4x2   C2:F3  new        4 (north 4)
+
+        Not placed:
+          2. Globex (2x2, 1 open side)
+            The 5 places that suit it are taken. The least crowded, A2:B3, is held by Acme (confirmed).
+
+        Placed 2 of 3 booths.
+        Of 12 squares of floor: 12 booked, 0 usable, 0 scrap (no use to a booth of 2x2 or more).
+
+        """,
+    }
+
+    expect run_command("options - Globex", input: hall) == CommandResult {
+      exit_code: 1,
+      stdout: """
+        Globex has no valid place. The 3 free places that suit it are too near a rival. It has to be at least 5 from Acme (confirmed).
+
+        """,
+    }
+  })
+}

@@ -337,3 +337,44 @@ test "confirm keeps `sponsor` as written" with scenarios {
     }
   })
 }
+
+test "plan lists two moved sponsors in the file's order" with scenarios {
+  hall = """
+    smallest 2x2
+    floor
+    =============
+    ...#.#.......
+    ...#.#.......
+    end
+    booth Acme; 2x2; open 1; sponsor
+    booth Globex; 2x2; open 1; 2 from Acme; sponsor
+    booth Initech; 2x2; open 1; 5 from Acme
+    booth Hooli; 2x2; open 1; 6 from Acme; 2 from Globex; sponsor
+    """
+  with_tool(() => {
+    expect run_command("plan -", input: hall) == CommandResult {
+      stdout: """
+           A B C D E F G H I J K L M
+        1  = = = = = = = = = = = = =
+        2  1 1 x # x # 2 2 x 3 3 4 4
+        3  1 1 x # x # 2 2 x 3 3 4 4
+
+        Each booth's squares show its number.  = aisle  # column  . usable  x scrap
+
+        No.  Exhibitor  Size  Place  Status   Frontage
+          1  Acme       2x2   A2:B3  sponsor  2 (north 2)
+          2  Globex     2x2   G2:H3  sponsor  2 (north 2)
+          3  Initech    2x2   J2:K3  new      2 (north 2)
+          4  Hooli      2x2   L2:M3  sponsor  2 (north 2)
+
+        Moved for a rival:
+          1. Acme chose G2:H3, and is now at A2:B3.
+          2. Globex chose L2:M3, and is now at G2:H3.
+
+        Placed 4 of 4 booths.
+        Of 22 squares of floor: 16 booked, 0 usable, 6 scrap (no use to a booth of 2x2 or more).
+
+        """,
+    }
+  })
+}

@@ -218,3 +218,62 @@ test "a rival moves within its zone, and confirm keeps the zones as written" wit
     }
   })
 }
+
+test "requests of one size each get the reason for their own sides, zones and rivals"
+    with scenarios {
+  hall = """
+    smallest 2x2
+    floor
+    ============
+    ............
+    ............
+    end
+    zone Food; A2:C3; reserved
+    zone Quiet; K2:L3
+    booth Acme; 4x2; open 1; at D2:G3
+    booth Globex; 3x2; open 1; 9 from Acme
+    booth Initech; 3x2; open 1; 3 from Acme
+    booth Bakery; 3x2; open 1; in Food
+    booth Cheese; 3x2; open 1; in Food
+    booth Hooli; 3x2; open 1; in Quiet
+    booth Stark; 3x2; open 2
+    booth Wayne; 2x3; open 2
+    """
+  with_tool(() => {
+    expect run_command("plan -", input: hall) == CommandResult {
+      exit_code: 1,
+      stdout: """
+           A B C D E F G H I J K L
+        1  = = = = = = = = = = = =
+        2  4 4 4 1 1 1 1 . . . . .
+        3  4 4 4 1 1 1 1 . . . . .
+
+        Each booth's squares show its number.  = aisle  # column  . usable  x scrap
+
+        No.  Exhibitor  Size  Place  Status     Frontage
+          1  Acme       4x2   D2:G3  confirmed  4 (north 4)
+          4  Bakery     3x2   A2:C3  new        3 (north 3)
+
+        Not placed:
+          2. Globex (3x2, 1 open side)
+            The 3 free places that suit it are too near a rival. It has to be at least 9 from Acme (confirmed).
+          3. Initech (3x2, 1 open side)
+            The 3 free places that suit it are too near a rival. It has to be at least 3 from Acme (confirmed).
+          5. Cheese (3x2, 1 open side, in Food)
+            The only place that suits it, A2:C3, is taken by Bakery.
+          6. Hooli (3x2, 1 open side, in Quiet)
+            No place that suits it lies wholly in Quiet.
+          7. Stark (3x2, 2 open sides)
+            In this hall, a 3x2 booth can only have 1 open side.
+          8. Wayne (2x3, 2 open sides)
+            In this hall, a 2x3 booth can only have 1 open side.
+
+        Placed 2 of 8 booths.
+        Of 24 squares of floor: 14 booked, 10 usable, 0 scrap (no use to a booth of 2x2 or more).
+        Zone Food (reserved): 6 squares of floor, 6 booked, 0 usable, 0 scrap.
+        Zone Quiet: 4 squares of floor, 0 booked, 4 usable, 0 scrap.
+
+        """,
+    }
+  })
+}
