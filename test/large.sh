@@ -1,24 +1,10 @@
 #!/bin/sh
 # Plans a hall as large as a big convention center's, and checks the plan without the program's help.
 set -eu
+. "$(dirname "$0")/support/halls.sh"
 
-awk 'BEGIN {
-  print "floor"
-  for (y = 0; y < 300; y++) {
-    row = ""
-    for (x = 0; x < 300; x++) {
-      is_aisle = y % 9 < 3 || x % 33 < 3 || (y % 45 > 36 && x % 11 < 3)
-      row = row (is_aisle ? "=" : x % 20 == 7 && y % 18 == 5 ? "#" : ".")
-    }
-    print row
-  }
-  print "end"
-  kinds = split("3x3; open 1,3x3; open 1,3x2; open 1,6x3; open 1,4x3; open 1+,3x3; open 2+", kind, ",")
-  for (n = 1; n <= 3000; n++) {
-    wish = n % 50 == 0 ? "8x6; open 4" : n % 50 == 1 ? "6x6; open 3" : kind[n % kinds + 1]
-    print "booth B" n "; " wish (n % 5 == 0 ? "; 30 from B" (n - 3) : "")
-  }
-}' > hall
+floor irregular=1 > hall
+mixed_booths >> hall
 
 "$PROGRAM" plan hall > plan
 grep -q '^Placed 3,000 of 3,000 booths\.$' plan

@@ -1,41 +1,33 @@
 #!/bin/sh
 # Checks that explaining a long waiting list costs little more than planning it, for each reason.
 set -eu
+. "$(dirname "$0")/support/halls.sh"
+. "$(dirname "$0")/support/checks.sh"
 
-# Prints a hall whose first $1 blocks of 30x6 are sold, with 10,000 requests for the booth $2.
+# The first `sold_blocks` of the floor's 297 are sold, and 10,000 requests ask for `wish`.
 hall() {
-  awk -v sold="$1" -v wish="$2" '
-    function column(x) { return (x < 26 ? "" : column(int(x / 26) - 1)) sprintf("%c", 65 + x % 26) }
+  local wish sold_blocks=0 "$@"
+  floor
+  awk -v sold="$sold_blocks" -v wish="$wish" "$awk_places"'
     BEGIN {
-      print "floor"
-      for (y = 0; y < 300; y++) {
-        row = ""
-        for (x = 0; x < 300; x++) row = row (y % 9 < 3 || x % 33 < 3 ? "=" : ".")
-        print row
-      }
-      print "end"
       for (n = 0; n < sold; n++) {
-        x = n % 9 * 33 + 3
-        y = int(n / 9) * 9 + 4
-        print "booth S" n "; 30x6; open 4; at " column(x) y ":" column(x + 29) (y + 5)
+        print "booth S" n "; 30x6; open 4; at " rect(n % 9 * 33 + 3, int(n / 9) * 9 + 3, 30, 6)
       }
       for (n = 1; n <= 10000; n++) print "booth B" n "; " wish
     }'
 }
 
 # `confirm` finds the same plan as `plan`, but explains nothing. So it sets the time limit.
-check() {
-  hall "$1" "$2" > hall
-  start=$(date +%s)
-  "$PROGRAM" confirm hall > confirmed || [ $? = 1 ]
-  limit=$((2 * ($(date +%s) - start) + 5))
-  timeout "$limit" "$PROGRAM" plan hall > plan || [ $? = 1 ] || { echo "$3: no plan within $limit s"; return 1; }
-  [ "$(grep -c "$3" plan)" = 10000 ] || { echo "$3: not the reason for every request"; return 1; }
+check_reason() {
+  local reason "$@"
+  hall "$@" > hall
+  timed placing_some confirm hall > confirmed
+  limit=$((2 * seconds + 5))
+  plan_in_time "$@"
+  [ "$(grep -c "$reason" plan)" = 10000 ] || fail "$*: not the reason for every request"
 }
 
-failed=0
-check 0 '9x9; open 1' 'has no clear' || failed=1
-check 0 '3x3; open 4' 'can only have' || failed=1
-check 297 '20x5; open 1+' 'are taken' || failed=1
-check 1 '6x6; open 3; 500 from S0' 'too near a rival' || failed=1
-exit $failed
+check_reason wish='9x9; open 1' reason='has no clear'
+check_reason wish='3x3; open 4' reason='can only have'
+check_reason wish='20x5; open 1+' sold_blocks=297 reason='are taken'
+check_reason wish='6x6; open 3; 500 from S0' sold_blocks=1 reason='too near a rival'

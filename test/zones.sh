@@ -2,47 +2,40 @@
 # Plans halls of 300x300 with 3,000 requests and 30 zones, half of them reserved. Checks that each
 # takes only a few times as long as one without zones, and checks its plan without the program's help.
 set -eu
+. "$(dirname "$0")/support/halls.sh"
+. "$(dirname "$0")/support/checks.sh"
 
-# Prints a hall with $1 zones of each kind. A request names up to $2 of the open ones, which are
-# squares of side $3, drawn as strips that are $4 wide.
+# The reserved zones are R0 to R14. The open ones, P0 to P14, are squares of `zone_side` that are
+# drawn as strips of `strip_width`, and a request names up to `zones_named` of them.
 hall() {
-  awk -v zones="$1" -v named="$2" -v side="$3" -v strip="$4" '
-    function column(x) { return (x < 26 ? "" : column(int(x / 26) - 1)) sprintf("%c", 65 + x % 26) }
-    function rect(x, y, width, height) { return "; " column(x) (y + 1) ":" column(x + width - 1) (y + height) }
+  local zone_side strip_width zones_named "$@"
+  echo "smallest 2x2"
+  floor irregular=1
+  awk -v side="$zone_side" -v strip="$strip_width" "$awk_places"'
     BEGIN {
-      print "smallest 2x2"
-      print "floor"
-      for (y = 0; y < 300; y++) {
-        row = ""
-        for (x = 0; x < 300; x++) {
-          is_aisle = y % 9 < 3 || x % 33 < 3 || (y % 45 > 36 && x % 11 < 3)
-          row = row (is_aisle ? "=" : x % 20 == 7 && y % 18 == 5 ? "#" : ".")
-        }
-        print row
-      }
-      print "end"
-      for (z = 0; z < zones; z++) {
+      for (z = 0; z < 15; z++) {
         x = z % 5 * 60 + 5
         y = int(z / 5) * 100 + 4
-        print "zone R" z rect(x, y, 37, 30) rect(x, y + 20, 20, 40) "; reserved"
+        print "zone R" z "; " rect(x, y, 37, 30) "; " rect(x, y + 20, 20, 40) "; reserved"
         x = int(z % 5 * (300 - side) / 4)
         y = int(z / 5) * (300 - side) / 2
         printf "zone P%d", z
-        for (left = x; left < x + side; left += strip) printf "%s", rect(left, y, strip, side)
+        for (left = x; left < x + side; left += strip) printf "; %s", rect(left, y, strip, side)
         print ""
       }
-      kinds = split("3x3; open 1,3x3; open 1,3x2; open 1,6x3; open 1,4x3; open 1+,3x3; open 2+", kind, ",")
-      for (n = 1; n <= 3000; n++) {
-        wish = n % 50 == 0 ? "8x6; open 4" : n % 50 == 1 ? "6x6; open 3" : kind[n % kinds + 1]
-        if (zones > 0 && n % 7 < 2) wish = wish "; in R" int(n / 7) % zones
-        for (z = 0; z < named && n % 7 > 0; z++) wish = wish "; in P" int(n / 14 ^ z) % zones
-        print "booth B" n "; " wish (n % 5 == 0 ? "; 30 from B" (n - 3) : "")
-      }
     }'
+
+  # The zones go straight after `open`.
+  mixed_booths | awk -F ';' -v OFS=';' -v named="$zones_named" '{
+    if (NR % 7 < 2) $3 = $3 "; in R" int(NR / 7) % 15
+    for (z = 0; z < named && NR % 7 > 0; z++) $3 = $3 "; in P" int(NR / 14 ^ z) % 15
+    print
+  }'
 }
 
 # In the drawing, each booth's squares keep to the zones, and each zone has the totals that are given.
 audit() {
+  [ "$(grep -c '^Zone' plan)" = 30 ] || fail "expected 30 zones"
   awk '
     function column(name,  at, x) {
       for (at = 1; substr(name, at, 1) ~ /[A-Z]/; at++) x = x * 26 + index("ABCDEFGHIJKLMNOPQRSTUVWXYZ", substr(name, at, 1))
@@ -83,20 +76,14 @@ audit() {
   ' hall plan
 }
 
-hall 0 0 0 0 > hall
-start=$(date +%s)
-"$PROGRAM" plan hall > plan
-limit=$((5 * ($(date +%s) - start) + 10))
+{ echo "smallest 2x2"; floor irregular=1; mixed_booths; } > hall
+timed placing_all plan hall > plan
+limit=$((5 * seconds + 10))
 
-check() {
-  hall 15 "$1" "$2" "$3" > hall
-  timeout "$limit" "$PROGRAM" plan hall > plan || [ $? = 1 ] || { echo "$*: no plan within $limit s"; return 1; }
-  [ "$(grep -c '^Zone' plan)" = 30 ] || { echo "$*: expected 30 zones"; return 1; }
-  grep -q "^Placed $4 of " plan || { echo "$*: but: $(grep '^Placed' plan)"; return 1; }
-  audit
-}
+# A few zones overlap.
+check zones_named=1 zone_side=100 strip_width=100 placed=2,531
+audit
 
-failed=0
-check 1 100 100 2,531 || failed=1 # A few zones overlap.
-check 3 280 1 2,979 || failed=1   # Hardly two requests are alike, and a zone has hundreds of rectangles.
-exit $failed
+# Hardly two requests are alike, and a zone has hundreds of rectangles.
+check zones_named=3 zone_side=280 strip_width=1 placed=2,979
+audit
