@@ -17,11 +17,20 @@ pub fn Opening.text(self) -> Text {
   if @or_more { "at least {sides}" } else { sides }
 }
 
-pub data Request {
-  name: Text,
+// All that a request asks of a place, whatever other booths the hall has. Requests of one kind
+// share their searches and their reasons, which is why those are given a Kind and not a Request. So
+// a new requirement goes here.
+pub data Kind {
   shape: Shape,
   opening: Opening,
   zones: List<ZoneId>,  // those that it has to lie in, each once and in the file's order
+}
+
+pub fn Kind.without_zones(self) -> Kind { Kind { ..self, zones: [] } }
+
+pub data Request {
+  name: Text,
+  kind: Kind,
   is_sponsor: Bool,
   confirmed: Rect?,
   line: Int,  // where the hall's file has it
@@ -52,7 +61,7 @@ pub data Hall {
     each.asker < requests.size and each.rival < requests.size and each.asker != each.rival
   },
     every request in requests {
-      every zone in request.zones { zone < floor.zones.size }
+      every zone in request.kind.zones { zone < floor.zones.size }
     }
 
 pub fn Hall.is_sponsor(self, booth: Booth) -> Bool { @requests[booth].is_sponsor }

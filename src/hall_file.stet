@@ -2,7 +2,7 @@
 import unicode
 import ./floor { Floor, Square, Zone, ZoneId }
 import ./geometry { Length, Rect, Shape }
-import ./hall { Booth, Hall, Opening, Request, Separation, SideCount }
+import ./hall { Booth, Hall, Kind, Opening, Request, Separation, SideCount }
 import ./layout { Layout }
 
 // `line` is none for a mistake in the file as a whole.
@@ -56,12 +56,14 @@ fn default_smallest(requests: [Request]) -> Shape {
 
   // Floor that one of the booths could use isn't scrap, unless that booth is one square wide.
   claim every request in requests {
-    (a, b) = (max(request.shape.width, 2), max(request.shape.height, 2))
+    (a, b) = (max(request.kind.shape.width, 2), max(request.kind.shape.height, 2))
     (a >= result.width and b >= result.height) or (b >= result.width and a >= result.height)
   }
 
-  long = requests.map(request => max(request.shape.width, request.shape.height)).min() else 2
-  short = requests.map(request => min(request.shape.width, request.shape.height)).min() else 2
+  long =
+    requests.map(request => max(request.kind.shape.width, request.kind.shape.height)).min() else 2
+  short =
+    requests.map(request => min(request.kind.shape.width, request.kind.shape.height)).min() else 2
   Shape { width: max(long, 2), height: max(short, 2) }
 }
 
@@ -184,7 +186,8 @@ fn Draft.read_booth(edit self, text: Str, line: Int) {
     }
   }
 
-  @requests.push(Request { name, shape, opening, zones: [], is_sponsor, confirmed, line })
+  kind = Kind { shape, opening, zones: [] }
+  @requests.push(Request { name, kind, is_sponsor, confirmed, line })
 }
 
 fn Draft.add_name(edit self, name: Str, booth: Booth, line: Int) {
@@ -254,10 +257,10 @@ fn Draft.find_zones(edit self) {
     edit request = @requests[booth]
     zone = @zone_by_name.get(unicode.name_key(name))
       else fail Mistake { line: request.line, message: "there's no zone named {name}" }
-    request.zones.push_unique(zone)
+    request.kind.zones.push_unique(zone)
   }
 
-  for edit request in @requests { request.zones.sort() }
+  for edit request in @requests { request.kind.zones.sort() }
 }
 
 // Checks the name of a booth or a zone, and returns the key that it's looked up by.

@@ -28,18 +28,22 @@ test "reads every part of a file" {
   expect hall.requests == [
     Request {
       name: "Acme, Inc.",
-      shape: Shape { width: 3, height: 1 },
-      opening: Opening { sides: 1, or_more: false },
-      zones: [],
+      kind: Kind {
+        shape: Shape { width: 3, height: 1 },
+        opening: Opening { sides: 1, or_more: false },
+        zones: [],
+      },
       is_sponsor: false,
       confirmed: Rect { left: 1, top: 1, right: 4, bottom: 2 },
       line: 8,
     },
     Request {
       name: "Globex",
-      shape: Shape { width: 2, height: 5 },
-      opening: Opening { sides: 2, or_more: true },
-      zones: [],
+      kind: Kind {
+        shape: Shape { width: 2, height: 5 },
+        opening: Opening { sides: 2, or_more: true },
+        zones: [],
+      },
       is_sponsor: false,
       confirmed: none,
       line: 9,
@@ -204,7 +208,7 @@ test "zones are refused exactly if two reserve the same floor, at the later line
 test "a request has each of its zones once, in the order of the zone lines" {
   booth = "booth A; 1x1; open 1; in toys; at B2:B2; in  WET FLOOR; 2 from Globex; in Toys"
   hall = parse("zone Wet Floor; A1:B2\nzone Food; A1:B2\n{sample}\n{booth}\nzone Toys; A1:B2")
-  expect hall.requests[2].zones == [0, 2]
+  expect hall.requests[2].kind.zones == [0, 2]
 }
 
 test "`sponsor` goes anywhere after `open`, and may also be a name" {

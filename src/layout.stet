@@ -23,7 +23,7 @@ pub type Layout {
   claim every places in @suitable { has_no_repeats(places.value) }
   claim every booth, places in @suitable {
     every place: Rect {
-      places.value.has(place) == suits(@hall.floor, @hall.requests[booth], place)
+      places.value.has(place) == suits(@hall.floor, @hall.requests[booth].kind, place)
     }
   }
 
@@ -32,7 +32,7 @@ pub type Layout {
 
   // Each booth is on plain floor, with the size, the open sides and the zones that were asked for.
   claim every booth, place in @places {
-    if place is some(rect) { suits(@hall.floor, @hall.requests[booth], rect) }
+    if place is some(rect) { suits(@hall.floor, @hall.requests[booth].kind, rect) }
   }
 
   // A square is covered by its owner and by no other booth, so no two booths overlap.
@@ -88,7 +88,7 @@ pub spec fn Layout.keeps(self, separation: Separation, booth: Booth, place: Rect
 // The whole rule for where a new booth may stand.
 pub spec fn Layout.is_valid(self, booth: Booth, place: Rect) -> Bool {
   @hall.requests.get(booth) is some(request)
-    and suits(@hall.floor, request, place)
+    and suits(@hall.floor, request.kind, place)
     and @is_vacant(place)
     and every separation in @hall.separations { @keeps(separation, booth, place) }
 }
@@ -213,8 +213,8 @@ pub proof fn booths_keep_to_their_zones(layout: Layout, booth: Booth, id: ZoneId
 
   spec zone = layout.hall.floor.zones[id]
   spec is_inside = any rect in zone.rects { rect.covers(x, y) }
-  claim if layout.hall.requests[booth].zones.has(id) { is_inside }
-  claim if zone.is_reserved and is_inside { layout.hall.requests[booth].zones.has(id) }
+  claim if layout.hall.requests[booth].kind.zones.has(id) { is_inside }
+  claim if zone.is_reserved and is_inside { layout.hall.requests[booth].kind.zones.has(id) }
 }
 
 fn Layout.empty(take hall: Hall) -> Layout {
@@ -235,7 +235,7 @@ pub data BadConfirmation { booth: Booth, objection: Objection }
 spec fn confirmations_keep_the_rules(hall: Hall) -> Bool {
   (every booth, request in hall.requests {
     if request.confirmed is some(place) {
-      suits(hall.floor, request, place) and every earlier in 0..booth {
+      suits(hall.floor, request.kind, place) and every earlier in 0..booth {
         not (hall.requests[earlier].confirmed is some(other) and share_a_square(other, place))
       }
     }
@@ -360,15 +360,13 @@ spec fn is_marked(
 fn Layout.objection(self, booth: Booth, place: Rect) -> Objection? {
   claim (result is none) == @is_valid(booth, place)
 
-  request = @hall.requests[booth]
-  if not place.has_shape(request.shape) { return :wrong_size }
+  kind = @hall.requests[booth].kind
+  if not place.has_shape(kind.shape) { return :wrong_size }
   if not @hall.floor.can_hold(place) { return :off_floor }
   open_count = @hall.floor.open_count(place)
-  if not request.opening.allows(open_count) { return :wrong_opening(open_count) }
-  if @hall.floor.missed_zone(request.zones, place) is some(zone) { return :outside_zone(zone) }
-  if @hall.floor.barring_zones(request.zones, place).min() is some(zone) {
-    return :reserved_for(zone)
-  }
+  if not kind.opening.allows(open_count) { return :wrong_opening(open_count) }
+  if @hall.floor.missed_zone(kind.zones, place) is some(zone) { return :outside_zone(zone) }
+  if @hall.floor.barring_zones(kind.zones, place).min() is some(zone) { return :reserved_for(zone) }
 
   if @occupant(place) is some(other) { return :overlaps(other) }
   for separation in @separations[booth] {

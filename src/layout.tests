@@ -87,7 +87,7 @@ test "a confirmed booth is refused exactly if it breaks a zone rule, and is told
       expect bad.booth == booth and not valid.has(place)
       expect match bad.objection {
         :outside_zone(id) =>
-          hall.requests[booth].zones.has(id) and not model.lies_in(hall.floor.zones[id], place)
+          hall.requests[booth].kind.zones.has(id) and not model.lies_in(hall.floor.zones[id], place)
         :reserved_for(id) => model.is_barred_by(hall, id, booth, place)
         else => false
       }

@@ -293,12 +293,9 @@ fn are_twins(layout: Layout, a: Booth, b: Booth) -> Bool {
     pigeonhole(layout.valid_places(b), place => place, layout.valid_places(a))
   }
 
-  (first, second) = (layout.hall.requests[a], layout.hall.requests[b])
   layout.separations[a].is_empty()
     and layout.separations[b].is_empty()
-    and first.shape == second.shape
-    and first.opening == second.opening
-    and first.zones == second.zones
+    and layout.hall.requests[a].kind == layout.hall.requests[b].kind
 }
 
 // Gives each booth in turn its best place.

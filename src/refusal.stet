@@ -1,15 +1,15 @@
 // Explains why a booth can't be placed.
-import ./floor { ZoneId }
-import ./geometry { Rect, Shape }
-import ./hall { Booth, Hall, Opening, Request, SideCount }
+import ./floor { Floor, ZoneId }
+import ./geometry { Rect }
+import ./hall { Booth, Hall, Kind, Opening, SideCount }
 import ./layout { BadConfirmation, Layout }
 import ./sites
 
-// What the hall has for a booth of one size and opening, leaving zones aside.
+// What the hall has for one kind of booth, leaving zones aside.
 type Offer = places(List<Rect>) | nothing(reason: Text)
 
-// The floor is searched once for each size and opening, whichever zones a request names.
-type Offers = Map<(Shape, Opening), Offer>
+// Its keys have no zones, so the floor is searched once whichever zones a request names.
+type Offers = Map<Kind, Offer>
 
 // Names the first of these that leaves a request with no place: the floor itself, its own zones,
 // those reserved for others, the other booths, or its rivals.
@@ -17,7 +17,8 @@ pub fn of_request(layout: Layout, booth: Booth) -> Text {
   proved require layout.has_no_room_for(booth)
 
   var offers: Offers = Map()
-  of_its_kind(layout, booth, edit offers) else rivals_are_near(layout, booth)
+  of_kind(layout, layout.hall.requests[booth].kind, layout.suitable[booth].value, edit offers)
+    else rivals_are_near(layout, booth)
 }
 
 // Explains each request that has no place, in the file's order. A waiting list has few kinds of
@@ -26,36 +27,41 @@ pub fn of_all_unplaced(layout: Layout) -> List<(Booth, Text)> {
   proved require layout.turns_nobody_away_needlessly()
 
   var reasons = List<(Booth, Text)>(), offers: Offers = Map()
-  var by_kind = Map<(Shape, Opening, List<ZoneId>), Text?>()
+  var by_kind = Map<Kind, Text?>()
   for booth, request in layout.hall.requests {
     if layout.places[booth] is not none { continue }
 
-    kind = (request.shape, request.opening, copy request.zones)
-    common = by_kind.get_or_insert_by(kind, () => of_its_kind(layout, booth, edit offers))
+    common = by_kind.get_or_insert_by(request.kind, () => {
+      of_kind(layout, request.kind, layout.suitable[booth].value, edit offers)
+    })
+
     reasons.push((booth, common else rivals_are_near(layout, booth)))
   }
 
   reasons
 }
 
-// Why no booth with this size, opening and zones has a place, or none if a free place suits one.
-fn of_its_kind(layout: Layout, booth: Booth, edit offers: Offers) -> Text? {
-  suitable = layout.suitable[booth].value
-  if suitable.is_empty() { return hall_is_unsuitable(layout.hall, booth, edit offers) }
+// Why no booth of this kind has a place, or none if one of its `suitable` places is free.
+fn of_kind(layout: Layout, kind: Kind, suitable: [Rect], edit offers: Offers) -> Text? {
+  if suitable.is_empty() { return hall_is_unsuitable(layout.hall, kind, edit offers) }
   if suitable.any(place => layout.occupant(place) is none) { return none }
   places_are_taken(layout, suitable)
 }
 
-fn hall_is_unsuitable(hall: Hall, booth: Booth, edit offers: Offers) -> Text {
-  request = hall.requests[booth]
-  offer = offers.get_or_insert_by((request.shape, request.opening), () => {
-    places = sites.without_zones(hall.floor, request)
-    if places.is_empty() { :nothing(floor_is_unsuitable(hall, booth)) } else { :places(places) }
+fn hall_is_unsuitable(hall: Hall, kind: Kind, edit offers: Offers) -> Text {
+  unzoned = kind.without_zones()
+  offer = offers.get_or_insert_by(unzoned, () => {
+    places = sites.without_zones(hall.floor, unzoned)
+    if places.is_empty() {
+      :nothing(floor_is_unsuitable(hall.floor, unzoned))
+    } else {
+      :places(places)
+    }
   })
 
   match offer {
     :nothing(reason) => reason
-    :places(places) => zones_rule_out(hall, request.zones, places)
+    :places(places) => zones_rule_out(hall, kind.zones, places)
   }
 }
 
@@ -70,15 +76,14 @@ fn zones_rule_out(hall: Hall, named: [ZoneId], places: [Rect]) -> Text {
   "Every place that suits it uses floor reserved for {zone_names(hall, barring.keys().sorted(), "or")}."
 }
 
-fn floor_is_unsuitable(hall: Hall, booth: Booth) -> Text {
-  request = hall.requests[booth]
+fn floor_is_unsuitable(floor: Floor, kind: Kind) -> Text {
   counts: List<SideCount> = [1, 2, 3, 4]
   possible = counts.filter(sides => {
-    other = Request { ..request, opening: Opening { sides, or_more: false }, zones: [] }
-    not sites.without_zones(hall.floor, other).is_empty()
+    other = Kind { ..kind.without_zones(), opening: Opening { sides, or_more: false } }
+    not sites.without_zones(floor, other).is_empty()
   })
 
-  size = request.shape.text()
+  size = kind.shape.text()
   if possible.is_empty() {
     return "The hall has no clear {size} area with a whole side on an aisle."
   }
@@ -147,10 +152,10 @@ fn in_words(items: [Text], conjunction: Str) -> Text {
 pub fn of_confirmation(hall: Hall, bad: BadConfirmation) -> Text {
   request = hall.requests[bad.booth]
   reason = match bad.objection {
-    :wrong_size => "that isn't {request.shape.text()}"
+    :wrong_size => "that isn't {request.kind.shape.text()}"
     :off_floor => "that's on an aisle or a column, or outside the hall"
     :wrong_opening(count) =>
-      "that has {count.with_noun("open side")}, but it asks for {request.opening.text()}"
+      "that has {count.with_noun("open side")}, but it asks for {request.kind.opening.text()}"
     :outside_zone(zone) => "that isn't wholly in {hall.floor.zones[zone].name}"
     :reserved_for(zone) => "that uses floor reserved for {hall.floor.zones[zone].name}"
     :overlaps(other) => "that overlaps {hall.requests[other].name}"

@@ -43,8 +43,8 @@ test "only the rivals that are in the way are named" {
 test "a reason is only shared by requests that it's true of" (seed: u64, scale: Scale) {
   // With one size, the waiting requests differ just in their open sides, zones and rivals.
   var hall = random_hall(seed, scale)
-  shape = hall.requests[0].shape
-  for booth in model.waiting(hall) { hall.requests[booth].shape = shape }
+  shape = hall.requests[0].kind.shape
+  for booth in model.waiting(hall) { hall.requests[booth].kind.shape = shape }
 
   _ = checked_reasons(hall)
 }

@@ -134,13 +134,13 @@ pub fn options(layout: Layout, booth: Booth, top: Int) -> Text {
 
 fn describe(hall: Hall, booth: Booth) -> Text {
   request = hall.requests[booth]
-  zones = if request.zones.is_empty() {
+  zones = if request.kind.zones.is_empty() {
     ""
   } else {
-    ", in {refusal.zone_names(hall, request.zones, "and")}"
+    ", in {refusal.zone_names(hall, request.kind.zones, "and")}"
   }
 
-  "{request.name} ({request.shape.text()}, {request.opening.text()}{zones})"
+  "{request.name} ({request.kind.shape.text()}, {request.kind.opening.text()}{zones})"
 }
 
 // The total length of a booth's open sides, and then each of them, as in "5 (north 3, east 2)".

@@ -1,103 +1,68 @@
 // Finds where a booth could stand if the hall had no other booths.
 import ./floor { Floor }
 import ./geometry { Length, Rect }
-import ./hall { Opening, Request }
+import ./hall { Kind, Opening, Request }
 
 // Whether a place would do for a request if the hall had no other booths.
-pub spec fn suits(floor: Floor, request: Request, place: Rect) -> Bool {
-  suits_without_zones(floor, request, place) and floor.zones_allow(request.zones, place)
+pub spec fn suits(floor: Floor, kind: Kind, place: Rect) -> Bool {
+  suits_without_zones(floor, kind, place) and floor.zones_allow(kind.zones, place)
 }
 
-pub spec fn suits_without_zones(floor: Floor, request: Request, place: Rect) -> Bool {
+pub spec fn suits_without_zones(floor: Floor, kind: Kind, place: Rect) -> Bool {
   open = floor.sides_on_aisles(place)
-  place.has_shape(request.shape)
+  place.has_shape(kind.shape)
     and floor.is_all_floor(place)
-    and if request.opening.or_more {
-      open >= request.opening.sides
-    } else {
-      open == request.opening.sides
-    }
+    and if kind.opening.or_more { open >= kind.opening.sides } else { open == kind.opening.sides }
 }
 
 pub spec fn has_no_repeats(places: [Rect]) -> Bool { places.all_distinct(place => place) }
 
+// Whether `places` has each place that suits `kind` once, and no other.
+pub spec fn are_sites(floor: Floor, kind: Kind, places: [Rect]) -> Bool {
+  has_no_repeats(places) and every place: Rect { places.has(place) == suits(floor, kind, place) }
+}
+
+pub spec fn are_sites_without_zones(floor: Floor, kind: Kind, places: [Rect]) -> Bool {
+  has_no_repeats(places)
+    and every place: Rect { places.has(place) == suits_without_zones(floor, kind, place) }
+}
+
 // Returns the suitable places for each request. Most halls rent out only a few kinds of booth, so
-// requests of one kind share a search.
+// requests of one kind share a list, and kinds that differ only in their zones share a search.
 pub fn for_each_request(floor: Floor, requests: [Request]) -> List<Frozen<List<Rect>>> {
   claim result.size == requests.size
-  claim every places in result { has_no_repeats(places.value) }
-  claim every booth, places in result {
-    every place: Rect {
-      places.value.has(place) == suits(floor, requests[booth], place)
-    }
-  }
+  claim every booth, places in result { are_sites(floor, requests[booth].kind, places.value) }
 
-  unzoned = for_each_without_zones(floor, requests)
+  var by_kind = Map<Kind, Frozen<List<Rect>>>(), searches = Map<Kind, List<Rect>>()
   var found = List<Frozen<List<Rect>>>()
-  for booth, request in requests {
-    twin = requests[..booth].find_where(other => {
-      other.shape == request.shape
-        and other.opening == request.opening
-        and other.zones == request.zones
-    })
+  for at, Request { kind, .. } in requests {
+    invariant every each, places in searches { are_sites_without_zones(floor, each, places) }
+    invariant every each, places in by_kind { are_sites(floor, each, places.value) }
+    invariant found.size == at
+      and every booth, places in found { are_sites(floor, requests[booth].kind, places.value) }
 
-    found.push(
-      if twin is some(earlier) {
-        found[earlier]
-      } else {
-        Frozen.of(within_zones(floor, request, unzoned[booth].value))
-      }
-    )
+    found.push(by_kind.get_or_insert_by(kind, () => {
+      unzoned = searches.get_or_insert_by(kind.without_zones(), () => without_zones(floor, kind))
+      Frozen.of(within_zones(floor, kind, unzoned))
+    }))
   }
 
   found
 }
 
-fn within_zones(floor: Floor, request: Request, unzoned: [Rect]) -> List<Rect> {
-  proved require has_no_repeats(unzoned)
-  proved require every place: Rect {
-    unzoned.has(place) == suits_without_zones(floor, request, place)
-  }
+fn within_zones(floor: Floor, kind: Kind, unzoned: [Rect]) -> List<Rect> {
+  proved require are_sites_without_zones(floor, kind, unzoned)
+  claim are_sites(floor, kind, result)
 
-  claim every place: Rect { result.has(place) == suits(floor, request, place) }
-  claim has_no_repeats(result)
-
-  unzoned.filter(place => floor.allows(request.zones, place))
+  unzoned.filter(place => floor.allows(kind.zones, place))
 }
 
-// Requests that differ only in their zones share the search of the floor.
-fn for_each_without_zones(floor: Floor, requests: [Request]) -> List<Frozen<List<Rect>>> {
-  claim result.size == requests.size
-  claim every places in result { has_no_repeats(places.value) }
-  claim every booth, places in result {
-    every place: Rect {
-      places.value.has(place) == suits_without_zones(floor, requests[booth], place)
-    }
-  }
+pub fn without_zones(floor: Floor, kind: Kind) -> List<Rect> {
+  claim are_sites_without_zones(floor, kind, result)
 
-  var found = List<Frozen<List<Rect>>>()
-  for booth, request in requests {
-    twin = requests[..booth].find_where(
-      other => other.shape == request.shape and other.opening == request.opening
-    )
-    found.push(
-      if twin is some(earlier) { found[earlier] } else { Frozen.of(without_zones(floor, request)) }
-    )
-  }
-
-  found
-}
-
-pub fn without_zones(floor: Floor, request: Request) -> List<Rect> {
-  claim every place: Rect {
-    result.has(place) == suits_without_zones(floor, request, place)
-  }
-
-  claim has_no_repeats(result)
-
-  (width, height) = (request.shape.width, request.shape.height)
-  upright = of_size(floor, width, height, request.opening)
-  if width == height { upright } else { upright + of_size(floor, height, width, request.opening) }
+  (width, height) = (kind.shape.width, kind.shape.height)
+  upright = of_size(floor, width, height, kind.opening)
+  if width == height { upright } else { upright + of_size(floor, height, width, kind.opening) }
 }
 
 spec fn is_site(floor: Floor, width: Int, height: Int, opening: Opening, place: Rect) -> Bool {

@@ -2,7 +2,7 @@
 import random
 import ../floor { Square, Zone }
 import ../geometry { Rect }
-import ../hall { Hall, Request, Separation }
+import ../hall { Hall, Kind, Request, Separation }
 
 // Writes a hall in the format that README.md gives.
 pub fn file_of(hall: Hall) -> Text {
@@ -10,7 +10,7 @@ pub fn file_of(hall: Hall) -> Text {
   for row in hall.floor.rows { text.add("{row.map(square => symbol(square)).join("")}\n") }
   text.add("end\n")
   for booth, request in hall.requests {
-    Request { name, shape, opening, confirmed, .. } = request
+    Request { name, kind: Kind { shape, opening, .. }, confirmed, .. } = request
     text.add("booth {name}; {shape.width}x{shape.height}; open {opening.sides}")
     if opening.or_more { text.add("+") }
     if request.is_sponsor { text.add("; sponsor") }
@@ -18,7 +18,7 @@ pub fn file_of(hall: Hall) -> Text {
       if asker == booth { text.add("; {distance} from {hall.requests[rival].name}") }
     }
 
-    for zone in reverse request.zones { text.add("; in {hall.floor.zones[zone].name}") }
+    for zone in reverse request.kind.zones { text.add("; in {hall.floor.zones[zone].name}") }
     if confirmed is some(place) { text.add("; at {place_name(place)}") }
     text.add("\n")
   }

@@ -19,7 +19,8 @@ pub fn clash(floor: Floor, a: Zone, b: Zone) -> Bool {
 pub fn default_smallest(hall: Hall) -> Shape {
   if hall.requests.is_empty() { return Shape { width: 2, height: 2 } }
 
-  sides = hall.requests.map(request => [request.shape.width, request.shape.height].sorted())
+  sides =
+    hall.requests.map(request => [request.kind.shape.width, request.kind.shape.height].sorted())
   (short, long) = (sides.map(pair => pair[0]).sorted()[0], sides.map(pair => pair[1]).sorted()[0])
   Shape { width: if long < 2 { 2 } else { long }, height: if short < 2 { 2 } else { short } }
 }
@@ -158,11 +159,11 @@ fn uses_reserved(zone: Zone, rect: Rect) -> Bool {
 }
 
 pub fn lies_in_its_zones(hall: Hall, booth: Size, rect: Rect) -> Bool {
-  hall.requests[booth].zones.all(id => lies_in(hall.floor.zones[id], rect))
+  hall.requests[booth].kind.zones.all(id => lies_in(hall.floor.zones[id], rect))
 }
 
 pub fn is_barred_by(hall: Hall, id: Size, booth: Size, rect: Rect) -> Bool {
-  uses_reserved(hall.floor.zones[id], rect) and not hall.requests[booth].zones.has(id)
+  uses_reserved(hall.floor.zones[id], rect) and not hall.requests[booth].kind.zones.has(id)
 }
 
 // Where a booth could stand, given the places of all the others.
@@ -177,11 +178,11 @@ pub fn places_without_zones(hall: Hall, places: [Rect?], booth: Size) -> List<Re
   request = hall.requests[booth]
   var others = copy places
   others[booth] = none
-  rects_of_shape(hall, request.shape).filter(rect => {
+  rects_of_shape(hall, request.kind.shape).filter(rect => {
     if not is_free(hall, others, rect) { return false }
 
-    spare_sides = open_sides(hall, rect) - request.opening.sides
-    if spare_sides < 0 or (spare_sides > 0 and not request.opening.or_more) { return false }
+    spare_sides = open_sides(hall, rect) - request.kind.opening.sides
+    if spare_sides < 0 or (spare_sides > 0 and not request.kind.opening.or_more) { return false }
 
     var after = copy others
     after[booth] = rect

@@ -1,7 +1,7 @@
 // What the commands should print, worked out from the model. It doesn't line up a table's columns,
 // so compare it by `words_by_line`.
 import ../geometry { Rect }
-import ../hall { Hall, Request }
+import ../hall { Hall, Kind, Request }
 import ./hall_text
 import ./model
 
@@ -135,11 +135,13 @@ fn frontage(hall: Hall, place: Rect) -> Text {
 }
 
 fn describe(hall: Hall, request: Request) -> Text {
-  Request { name, shape, opening, .. } = request
+  Request { name, kind: Kind { shape, opening, .. }, .. } = request
   at_least = if opening.or_more { "at least " } else { "" }
   var zones = ""
-  for at, zone in request.zones {
-    zones.add(if at == 0 { ", in " } else if at == request.zones.size - 1 { " and " } else { ", " })
+  for at, zone in request.kind.zones {
+    zones.add(
+      if at == 0 { ", in " } else if at == request.kind.zones.size - 1 { " and " } else { ", " }
+    )
     zones.add(hall.floor.zones[zone].name)
   }
 

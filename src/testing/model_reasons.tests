@@ -20,9 +20,9 @@ pub fn of_request(hall: Hall, places: [Rect?], booth: Size) -> List<Text> {
 
 fn floor_reason(hall: Hall, booth: Size) -> Text {
   var any_opening = Hall { ..hall, separations: [] }
-  any_opening.requests[booth].opening = Opening { sides: 1, or_more: true }
+  any_opening.requests[booth].kind.opening = Opening { sides: 1, or_more: true }
   places = model.places_without_zones(any_opening, hall.requests.map(_ => none), booth)
-  size = "{hall.requests[booth].shape.width}x{hall.requests[booth].shape.height}"
+  size = "{hall.requests[booth].kind.shape.width}x{hall.requests[booth].kind.shape.height}"
   if places.is_empty() {
     return "The hall has no clear {size} area with a whole side on an aisle."
   }
@@ -36,7 +36,7 @@ fn zone_reason(hall: Hall, booth: Size, unzoned: [Rect]) -> Text {
   inside = unzoned.filter(place => model.lies_in_its_zones(hall, booth, place))
   var own = List<Text>(), barring = List<Text>()
   for id, zone in hall.floor.zones {
-    if hall.requests[booth].zones.has(id) { own.push(zone.name) }
+    if hall.requests[booth].kind.zones.has(id) { own.push(zone.name) }
     if inside.any(place => model.is_barred_by(hall, id, booth, place)) { barring.push(zone.name) }
   }
 

@@ -2,7 +2,7 @@
 import random
 import ../floor { Floor, Square, Zone }
 import ../geometry { Rect, Shape }
-import ../hall { Hall, Opening, Request, Separation, SideCount }
+import ../hall { Hall, Kind, Opening, Request, Separation, SideCount }
 import ./model
 
 // The most of each thing that a random hall has. A large one has room for two-letter columns,
@@ -64,8 +64,8 @@ pub fn hall_of_rivals(seed: u64, scale: SmallScale) -> Hall {
   hall.floor = Floor.of_rows(rows) else panic("the rows are of one length")
   for booth in 0..hall.requests.size {
     edit request = hall.requests[booth]
-    request.shape = Shape { width: 1 + rng.below(3), height: 1 + rng.below(2) }
-    request.opening = Opening { sides: 1, or_more: rng.below(2) == 0 }
+    request.kind.shape = Shape { width: 1 + rng.below(3), height: 1 + rng.below(2) }
+    request.kind.opening = Opening { sides: 1, or_more: rng.below(2) == 0 }
     request.confirmed = none
   }
 
@@ -95,8 +95,8 @@ fn random_floor(edit rng: random.Rng, scale: Scale) -> Floor {
 fn random_request(edit rng: random.Rng, scale: Scale, name: Str, line: Int) -> Request {
   counts: List<SideCount> = [1, 1, 1, 1, 2, 2, 3, 4]
   opening = Opening { sides: counts[rng.below(8)], or_more: rng.below(2) == 0 }
-  shape = random_shape(edit rng, scale)
-  Request { name, shape, opening, zones: [], is_sponsor: false, confirmed: none, line }
+  kind = Kind { shape: random_shape(edit rng, scale), opening, zones: [] }
+  Request { name, kind, is_sponsor: false, confirmed: none, line }
 }
 
 fn random_shape(edit rng: random.Rng, scale: Scale) -> Shape {
@@ -115,7 +115,7 @@ fn add_zones(edit rng: random.Rng, edit hall: Hall, scale: Scale) {
     }
 
     for edit request in hall.requests {
-      if rng.below(3) == 0 { request.zones.push(id) }
+      if rng.below(3) == 0 { request.kind.zones.push(id) }
     }
   }
 }
