@@ -1,7 +1,7 @@
 // Where the booths stand. Only this module can change a Layout, and every Layout keeps the rules.
 part proofs/layout
 
-import ./clearance { Clearance, is_barred }
+import ./clearance { Clearance, Clearances, is_barred }
 import ./floor { ZoneId }
 import ./geometry { Length, Rect, are_apart, share_a_square }
 import ./ground { Ground }
@@ -58,8 +58,16 @@ pub type Objection =
   | wrong_opening(open_count: Int)
   | outside_zone(ZoneId)
   | reserved_for(ZoneId)
-  | overlaps(Booth)
-  | too_near(Separation)
+  | in_the_way(Obstacle)
+
+// Another booth, which keeps a booth out of a place that would suit it.
+pub type Obstacle = overlaps(Booth) | too_near(rival: Booth, distance: Length)
+
+pub fn Obstacle.booth(self) -> Booth {
+  match self {
+    :overlaps(other) | :too_near(other, _) => other
+  }
+}
 
 pub spec fn Layout.ground(self) -> Ground {
   Ground { floor: @hall.floor, smallest: @hall.smallest, places: @places }
@@ -368,12 +376,21 @@ fn Layout.objection(self, booth: Booth, place: Rect) -> Objection? {
   if @hall.floor.missed_zone(kind.zones, place) is some(zone) { return :outside_zone(zone) }
   if @hall.floor.barring_zones(kind.zones, place).min() is some(zone) { return :reserved_for(zone) }
 
-  if @occupant(place) is some(other) { return :overlaps(other) }
-  for separation in @separations[booth] {
-    if @would_break(separation, booth, place) { return :too_near(separation) }
-  }
+  var clearances = @clearances(booth)
+  :in_the_way(try @obstacle(booth, place, edit clearances))
+}
 
-  none
+// Returns a booth that stands on `place`, or else a rival that's too near it.
+pub fn Layout.obstacle(self, booth: Booth, place: Rect, edit clearances: Clearances) -> Obstacle? {
+  proved require booth < @places.size and @suitable[booth].value.has(place)
+  proved require @has_clearances(booth, clearances.all)
+  claim clearances.all == old clearances.all
+  claim (result is none) == @is_valid(booth, place)
+  claim if result is some(found) { @is_obstacle(found.booth(), booth, place) }
+
+  if @occupant(place) is some(other) { return :overlaps(other) }
+  broken = try clearances.barring(place)
+  :too_near(broken.rival, broken.distance)
 }
 
 // Returns a booth that has some of `place`, if any does.
@@ -402,15 +419,6 @@ pub fn Layout.occupant(self, place: Rect) -> Booth? {
   }
 
   none
-}
-
-// Whether putting `booth` at `place` would break a separation, whichever of the two asked for it.
-pub fn Layout.would_break(self, separation: Separation, booth: Booth, place: Rect) -> Bool {
-  require separation.asker != separation.rival
-  claim result == not @keeps(separation, booth, place)
-
-  other = separation.other_than(booth) else return false
-  @places[other] is some(rect) and not place.is_apart(rect, separation.distance)
 }
 
 // The greatest distance that either of two rivals asks from the other.
@@ -444,13 +452,9 @@ pub fn Layout.valid_among(self, booth: Booth, places: [Rect]) -> List<Rect> {
 
   claim if has_no_repeats(places) { has_no_repeats(result) }
 
-  clearances = @clearances(booth)
-  var valid = List<Rect>(), latest: Size = 0
+  var valid = List<Rect>(), clearances = @clearances(booth)
   for place in places {
-    if @occupant(place) is none
-        and clearance.too_near(clearances, place, none, edit latest) is none {
-      valid.push(place)
-    }
+    if @obstacle(booth, place, edit clearances) is none { valid.push(place) }
   }
 
   valid
@@ -465,12 +469,13 @@ pub spec fn Layout.has_clearances(self, booth: Booth, clearances: [Clearance]) -
   }
 }
 
-pub fn Layout.clearances(self, booth: Booth) -> List<Clearance> {
+// One for each separation between `booth` and a rival that has a place, in the file's order.
+pub fn Layout.clearances(self, booth: Booth) -> Clearances {
   require booth < @places.size
-  claim @has_clearances(booth, result)
+  claim @has_clearances(booth, result.all)
 
-  @separations[booth].filter_map(separation => {
+  Clearances.of(@separations[booth].filter_map(separation => {
     rival = try separation.other_than(booth)
     Clearance { rival, place: try @places[rival], distance: separation.distance }
-  })
+  }))
 }

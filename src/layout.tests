@@ -28,14 +28,24 @@ test "a booth has to suit its place" {
 
 test "booths may touch, but not overlap" {
   expect objection_to(["A; 2x1; open 2; at B2:C2", "B; 2x1; open 1; at D2:E2"]) is none
-  expect objection_to(["A; 2x1; open 2; at B2:C2", "B; 2x1; open 1; at C2:D2"]) == :overlaps(0)
+  expect objection_to(["A; 2x1; open 2; at B2:C2", "B; 2x1; open 1; at C2:D2"])
+    == :in_the_way(:overlaps(0))
 }
 
 test "a separation binds both booths, whichever came first" {
   (first, second) = ("A; 1x1; open 2; at B2:B2", "B; 1x1; open 1; at F2:F2")
   expect objection_to(["{first}; 3 from B", "{second}; 3 from A"]) is none
-  expect objection_to(["{first}; 4 from B", "{second}"]) is :too_near(_)
-  expect objection_to(["{first}; 1 from B", "{second}; 4 from A"]) is :too_near(_)
+  expect objection_to(["{first}; 4 from B", "{second}"]) == :in_the_way(:too_near(0, 4))
+  expect objection_to(["{first}; 1 from B", "{second}; 4 from A"]) == :in_the_way(:too_near(0, 4))
+}
+
+test "of several separations that a confirmed booth breaks, the first in the file is given" {
+  booths = [
+    "A; 1x1; open 2; at B2:B2",
+    "B; 1x1; open 1; at D2:D2",
+    "C; 1x1; open 1; at F2:F2; 1 from A; 2 from B; 9 from A",
+  ]
+  expect objection_to(booths) == :in_the_way(:too_near(1, 2))
 }
 
 test "finds each valid place once, as the model does" (seed: u64, scale: Scale, pick: u16) {

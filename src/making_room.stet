@@ -329,8 +329,7 @@ fn rivals_in_the_way(layout: Layout, booth: Booth) -> Map<Booth, List<Rect>> {
   var found = Map<Booth, List<Rect>>()
   if movable.is_empty() { return found }
 
-  clearances = layout.clearances(booth)
-  var first: Size = 0, second: Size = 0
+  var clearances = layout.clearances(booth)
   suitable = layout.suitable[booth].value
   for at, place in suitable {
     invariant every rival, places in found {
@@ -345,8 +344,9 @@ fn rivals_in_the_way(layout: Layout, booth: Booth) -> Map<Booth, List<Rect>> {
       }
     }
 
-    rival = first_obstacle(layout, clearances, booth, place, edit first) else continue
-    if clearance.too_near(clearances, place, rival, edit second) is none and movable.has(rival) {
+    // A move can only free a place that has one obstacle.
+    rival = layout.obstacle(booth, place, edit clearances)?.booth() else continue
+    if not clearances.bar_without(rival, place) and movable.has(rival) {
       found.get_or_insert(rival, []).push(place)
     }
   }
@@ -382,25 +382,6 @@ fn movable_rivals(layout: Layout, booth: Booth) -> Set<Booth> {
   Set.of(rivals.filter(rival => {
     layout.places[rival] is not none and layout.hall.requests[rival].confirmed is none
   }))
-}
-
-// Returns a booth that stands on `place`, or else a rival that's too near it.
-fn first_obstacle(
-  layout: Layout,
-  clearances: [Clearance],
-  booth: Booth,
-  place: Rect,
-  edit latest: Size,
-) -> Booth? {
-  proved require booth < layout.places.size and layout.suitable[booth].value.has(place)
-  proved require layout.has_clearances(booth, clearances)
-  claim if result is some(other) {
-    layout.is_obstacle(other, booth, place)
-  } else {
-    layout.is_valid(booth, place)
-  }
-
-  layout.occupant(place) else clearance.too_near(clearances, place, none, edit latest)
 }
 
 // Gives `booth` one of the `blocked` places and moves `rival`, or else changes nothing.

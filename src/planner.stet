@@ -1,7 +1,6 @@
 // Places all of a hall's requests. It's a heuristic, so another plan may fit more of them.
 part making_room
 
-import ./clearance { Clearance }
 import ./geometry { Length, Rect, are_apart, share_a_square }
 import ./hall { Booth }
 import ./layout {

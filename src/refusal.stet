@@ -117,10 +117,9 @@ fn occupants(layout: Layout, place: Rect) -> List<Booth> {
 fn rivals_are_near(layout: Layout, booth: Booth) -> Text {
   vacant = layout.suitable[booth].value.filter(place => layout.occupant(place) is none)
   var limits = List<Text>()
-  for separation in layout.separations[booth] {
-    rival = separation.other_than(booth) else continue
-    if vacant.any(place => layout.would_break(separation, booth, place)) {
-      limits.push_unique("{separation.distance} from {mention(layout.hall, rival)}")
+  for clearance in layout.clearances(booth).all {
+    if vacant.any(place => clearance.bars(place)) {
+      limits.push_unique("{clearance.distance} from {mention(layout.hall, clearance.rival)}")
     }
   }
 
@@ -158,11 +157,9 @@ pub fn of_confirmation(hall: Hall, bad: BadConfirmation) -> Text {
       "that has {count.with_noun("open side")}, but it asks for {request.kind.opening.text()}"
     :outside_zone(zone) => "that isn't wholly in {hall.floor.zones[zone].name}"
     :reserved_for(zone) => "that uses floor reserved for {hall.floor.zones[zone].name}"
-    :overlaps(other) => "that overlaps {hall.requests[other].name}"
-    :too_near(separation) => {
-      rival = separation.other_than(bad.booth) else panic("a booth only breaks its own separations")
-      "that's less than {separation.distance} from {hall.requests[rival].name}"
-    }
+    :in_the_way(:overlaps(other)) => "that overlaps {hall.requests[other].name}"
+    :in_the_way(:too_near(rival, distance)) =>
+      "that's less than {distance} from {hall.requests[rival].name}"
   }
 
   "{request.name} can't stand where it's confirmed: {reason}"
