@@ -2,9 +2,10 @@
 import ./geometry { Rect }
 import ./layout { Layout }
 
-pub data Candidate {
-  place: Rect,
-  usable_left: Int,  // squares, in the whole hall
+pub data Candidate { place: Rect, score: Score }
+
+pub data Score {
+  cost: Int,  // the usable squares that a booth would stand on or turn to scrap
   open_count: Int,
   exposed: Int,  // how much of its outline borders free floor
 }
@@ -12,18 +13,21 @@ pub data Candidate {
 // Lower is better. Of the places that leave as much floor, it prefers one that saves the corners
 // for others, and then a snug one, which keeps the rest of the floor in large pieces.
 pub fn Candidate.order(self) -> (Int, Int, Int, Int, Int, Int) {
-  (-@usable_left, @open_count, @exposed, @place.top, @place.left, @place.bottom)
+  (@score.cost, @score.open_count, @score.exposed, @place.top, @place.left, @place.bottom)
 }
 
 pub fn Candidate.beats(self, leader: Candidate?) -> Bool {
   if leader is some(other) { @order() < other.order() } else { true }
 }
 
-pub fn Candidate.of(layout: Layout, place: Rect, usable_left: Int) -> Candidate {
-  claim result.place == place and result.usable_left == usable_left
+pub fn Score.of(layout: Layout, place: Rect, cost: Int) -> Score {
+  claim result.cost == cost
 
-  open_count = layout.hall.floor.open_count(place)
-  Candidate { place, usable_left, open_count, exposed: exposed_length(layout, place) }
+  Score {
+    cost,
+    open_count: layout.hall.floor.open_count(place),
+    exposed: exposed_length(layout, place),
+  }
 }
 
 fn exposed_length(layout: Layout, place: Rect) -> Int {

@@ -24,7 +24,7 @@ pub type Floor {
   claim @zone_rows.size == @zones.size
   claim every id, zone in @zones {
     @zone_rows[id].size == @rows.size and every y, row in @zone_rows[id] {
-      every x: Int { is_marked(row, x) == zone.covers(x, y) }
+      every x: Int { row_has(row, x) == zone.covers(x, y) }
     }
   }
 

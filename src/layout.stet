@@ -319,7 +319,7 @@ pub fn Layout.add(edit self, booth: Booth, place: Rect) fails Objection {
   }
 
   if @objection(booth, place) is some(objection) { fail objection }
-  mark(edit @owners, place, booth)
+  set_owner(edit @owners, place, booth)
   @places[booth] = place
 }
 
@@ -330,18 +330,18 @@ pub fn Layout.remove(edit self, booth: Booth) -> Rect {
   claim identical(@suitable, old @suitable) and identical(@separations, old @separations)
 
   place = @places[booth] else panic("the booth has a place")
-  mark(edit @owners, place, none)
+  set_owner(edit @owners, place, none)
   @places[booth] = none
   place
 }
 
-fn mark(edit owners: List<List<Booth?>>, place: Rect, booth: Booth?) {
-  claim is_marked(old owners, owners, place, booth, place.bottom)
+fn set_owner(edit owners: List<List<Booth?>>, place: Rect, booth: Booth?) {
+  claim has_new_owner(old owners, owners, place, booth, place.bottom)
 
-  for y in place.top..place.bottom { mark_row(edit owners[y], place, booth) }
+  for y in place.top..place.bottom { set_owner_in_row(edit owners[y], place, booth) }
 }
 
-fn mark_row(edit row: List<Booth?>, place: Rect, booth: Booth?) {
+fn set_owner_in_row(edit row: List<Booth?>, place: Rect, booth: Booth?) {
   claim row.size == (old row).size
   claim every x, owner in row {
     owner == if place.left <= x < place.right { booth } else { (old row)[x] }
@@ -351,7 +351,7 @@ fn mark_row(edit row: List<Booth?>, place: Rect, booth: Booth?) {
 }
 
 // Whether `after` is `before`, with the rows of `place` that are above `end` given to `booth`.
-spec fn is_marked(
+spec fn has_new_owner(
   before: [List<Booth?>],
   after: [List<Booth?>],
   place: Rect,

@@ -7,8 +7,8 @@ import ./testing/model
 import ./testing/random_halls { Scale, hall_of_rivals, random_hall }
 import ./testing/model_output { words_by_line }
 import ./ranking
+import ./scorer { Scorer }
 import ./testing/tool { with_tool }
-import ./usable { UsableFloor }
 
 // Other tests compare the planner's places, the ranking and the reasons with the model. These three
 // take them as given, and check what's printed of them.
@@ -58,11 +58,11 @@ type FewPlaces = Int where 1 <= it <= 3
 test "options prints what the model does" (seed: u64, scale: Scale, few: FewPlaces) with scenarios {
   hall = random_hall(seed, scale)
   layout = Layout.confirmed(hall)
-  var usable = UsableFloor.of(layout)
+  var scorer = Scorer.of(layout)
   (flag, top) = if scale.is_small() { ("", 10) } else { (" --top {few}", few) }
   with_tool(() => {
     for booth in model.waiting(hall).first_items(3) {
-      ranked = ranking.rank(layout, edit usable, booth).map(candidate => candidate.place)
+      ranked = ranking.rank(layout, edit scorer, booth).map(candidate => candidate.place)
       ran = run_command("options - N{booth}{flag}", input: hall_text.file_of(hall))
       if ranked.is_empty() {
         stdout = "N{booth} has no valid place. {refusal.of_request(layout, booth)}\n"
@@ -132,8 +132,8 @@ test "booths that were confirmed stay put when more requests come" (seed: u64, s
 fn top_ranked_for_sponsors(hall: hall.Hall) -> List<Rect?> {
   var layout = Layout.confirmed(hall)
   for booth in model.sponsors(hall, model.waiting(hall)) {
-    var usable = UsableFloor.of(layout)
-    if ranking.rank(layout, edit usable, booth).first() is some(best) {
+    var scorer = Scorer.of(layout)
+    if ranking.rank(layout, edit scorer, booth).first() is some(best) {
       layout.add(booth, best.place)
     }
   }

@@ -138,7 +138,7 @@ fn make_room(tried: Layout, sponsors_may_move: Bool) -> Layout {
     identical(result, tried)
   }
 
-  var layout = tried, trials = Trials.of(tried), leeway: Leeway = Map()
+  var layout = tried, scorer = Scorer.of(tried), leeway: Leeway = Map()
   spec var late = Latecomers { order: [] }
   loop {
     invariant lets_in(tried, late.order, layout) and is_leeway_of(leeway, layout)
@@ -151,7 +151,7 @@ fn make_room(tried: Layout, sponsors_may_move: Bool) -> Layout {
     var has_let_in = false
     queue = waiting_list(layout)
     for at, booth in queue {
-      invariant trials.measures(layout) and layout.takes_nothing_from(tried)
+      invariant scorer.measures(layout) and layout.takes_nothing_from(tried)
       invariant lets_in(tried, late.order, layout) and is_leeway_of(leeway, layout)
       invariant identical(layout, tried) or layout.booked_area() > tried.booked_area()
       invariant moves_only_rivals(tried, layout, sponsors_may_move)
@@ -176,7 +176,7 @@ fn make_room(tried: Layout, sponsors_may_move: Bool) -> Layout {
 
       prove passes_over_no_sponsor(layout, booth)
       spec before = layout
-      try_again(edit layout, edit trials, edit leeway, booth, sponsors_may_move)
+      try_again(edit layout, edit scorer, edit leeway, booth, sponsors_may_move)
       if layout.places[booth] is not none {
         has_let_in = true
         leeway.clear()
@@ -220,14 +220,14 @@ fn has_room_for_a_sponsor(layout: Layout, booths: [Booth]) -> Bool {
 
 fn try_again(
   edit layout: Layout,
-  edit trials: Trials,
+  edit scorer: Scorer,
   edit leeway: Leeway,
   booth: Booth,
   sponsors_may_move: Bool,
 ) {
   require booth < layout.places.size and layout.places[booth] is none
-  proved require trials.measures(layout) and is_leeway_of(leeway, layout)
-  claim trials.measures(layout) and is_leeway_of(leeway, old layout)
+  proved require scorer.measures(layout) and is_leeway_of(leeway, layout)
+  claim scorer.measures(layout) and is_leeway_of(leeway, old layout)
   claim layout.takes_nothing_from(old layout)
     and moves_only_rivals(old layout, layout, sponsors_may_move)
   claim every other, place in (old layout).places {
@@ -242,9 +242,9 @@ fn try_again(
     is_let_in(old layout, booth, layout)
   }
 
-  take_turn(edit layout, edit trials, booth)
+  take_turn(edit layout, edit scorer, booth)
   if layout.places[booth] is none {
-    move_a_rival(edit layout, edit trials, edit leeway, booth, sponsors_may_move)
+    move_a_rival(edit layout, edit scorer, edit leeway, booth, sponsors_may_move)
   }
 }
 
@@ -252,15 +252,15 @@ fn try_again(
 // are tried last.
 fn move_a_rival(
   edit layout: Layout,
-  edit trials: Trials,
+  edit scorer: Scorer,
   edit leeway: Leeway,
   booth: Booth,
   sponsors_may_move: Bool,
 ) {
   proved require booth < layout.places.size and layout.places[booth] is none
-  proved require trials.measures(layout) and layout.has_no_room_for(booth)
+  proved require scorer.measures(layout) and layout.has_no_room_for(booth)
   proved require is_leeway_of(leeway, layout)
-  claim trials.measures(layout) and is_leeway_of(leeway, old layout)
+  claim scorer.measures(layout) and is_leeway_of(leeway, old layout)
   claim layout.takes_nothing_from(old layout)
     and moves_only_rivals(old layout, layout, sponsors_may_move)
   claim if layout.places[booth] is none {
@@ -285,7 +285,7 @@ fn move_a_rival(
   }
 
   for at, rival in rivals {
-    invariant trials.measures(layout) and identical(layout, old layout)
+    invariant scorer.measures(layout) and identical(layout, old layout)
     invariant every tried in rivals[..at] { layout.has_no_room_by_moving(booth, tried) }
 
     prove every earlier in 0..layout.places.size {
@@ -295,7 +295,7 @@ fn move_a_rival(
     }
 
     places = blocked.get(rival) else panic("the rivals are its keys")
-    try_moving(edit layout, edit trials, edit leeway, booth, rival, places)
+    try_moving(edit layout, edit scorer, edit leeway, booth, rival, places)
     if layout.places[booth] is not none { return }
   }
 }
@@ -387,7 +387,7 @@ fn movable_rivals(layout: Layout, booth: Booth) -> Set<Booth> {
 // Gives `booth` one of the `blocked` places and moves `rival`, or else changes nothing.
 fn try_moving(
   edit layout: Layout,
-  edit trials: Trials,
+  edit scorer: Scorer,
   edit leeway: Leeway,
   booth: Booth,
   rival: Booth,
@@ -396,8 +396,8 @@ fn try_moving(
   proved require booth < layout.places.size and layout.places[booth] is none
   proved require rival < layout.places.size and layout.may_move_for(booth, rival)
   proved require are_blocked_by(layout, booth, rival, blocked)
-  proved require trials.measures(layout) and is_leeway_of(leeway, layout)
-  claim trials.measures(layout) and is_leeway_of(leeway, old layout)
+  proved require scorer.measures(layout) and is_leeway_of(leeway, layout)
+  claim scorer.measures(layout) and is_leeway_of(leeway, old layout)
   claim if layout.places[booth] is none {
     identical(layout, old layout) and layout.has_no_room_by_moving(booth, rival)
   } else {
@@ -423,9 +423,9 @@ fn try_moving(
     return
   }
 
-  trials = Trials.of(layout)
+  scorer = Scorer.of(layout)
   spec lifted = layout
-  take_best_of(edit layout, edit trials, booth, places)
+  take_best_of(edit layout, edit scorer, booth, places)
   spec between = layout
 
   // The spot that was left for the rival is still valid, so its turn finds a place.
@@ -438,7 +438,7 @@ fn try_moving(
     }
   }
 
-  take_turn(edit layout, edit trials, rival)
+  take_turn(edit layout, edit scorer, rival)
 }
 
 // The valid places among `blocked` for `booth` that leave one of `spots` for `rival`, where neither

@@ -9,7 +9,7 @@ import ./layout {
 }
 import ./ranking
 import ./spacing { is_apart_from_any }
-import ./trials { Trials }
+import ./scorer { Scorer }
 
 // Whether `after` is `before` once `booth` has taken a best place, or has found none.
 spec fn is_turn(before: Layout, booth: Booth, after: Layout) -> Bool {
@@ -306,7 +306,7 @@ fn place_in_order(start: Layout, order: [Booth]) -> Layout {
     result.places[booth] is not none or result.has_no_room_for(booth)
   }
 
-  var layout = start, trials = Trials.of(start)
+  var layout = start, scorer = Scorer.of(start)
   for at, booth in order {
     invariant every done in order[..at] {
       done < layout.places.size
@@ -314,28 +314,28 @@ fn place_in_order(start: Layout, order: [Booth]) -> Layout {
     }
 
     spec before = layout
-    take_turn(edit layout, edit trials, booth)
+    take_turn(edit layout, edit scorer, booth)
     proof more_booths_make_no_room(before, layout)
   }
 
   layout
 }
 
-fn take_turn(edit layout: Layout, edit trials: Trials, booth: Booth) {
+fn take_turn(edit layout: Layout, edit scorer: Scorer, booth: Booth) {
   require booth < layout.places.size and layout.places[booth] is none
-  proved require trials.measures(layout)
-  claim trials.measures(layout)
+  proved require scorer.measures(layout)
+  claim scorer.measures(layout)
   claim is_turn(old layout, booth, layout)
   claim if layout.places[booth] is none { identical(layout, old layout) }
 
-  take_best_of(edit layout, edit trials, booth, layout.valid_places(booth))
+  take_best_of(edit layout, edit scorer, booth, layout.valid_places(booth))
 }
 
 // Gives `booth` the best of some valid places, unless there are none.
-fn take_best_of(edit layout: Layout, edit trials: Trials, booth: Booth, places: [Rect]) {
+fn take_best_of(edit layout: Layout, edit scorer: Scorer, booth: Booth, places: [Rect]) {
   proved require booth < layout.places.size and layout.places[booth] is none
-  proved require trials.measures(layout) and every place in places { layout.is_valid(booth, place) }
-  claim trials.measures(layout)
+  proved require scorer.measures(layout) and every place in places { layout.is_valid(booth, place) }
+  claim scorer.measures(layout)
   claim (old layout).is_without(layout, booth)
   claim if layout.places[booth] is some(place) {
     (old layout).is_best_of(places, place)
@@ -343,7 +343,7 @@ fn take_best_of(edit layout: Layout, edit trials: Trials, booth: Booth, places: 
     places.is_empty() and identical(layout, old layout)
   }
 
-  place = ranking.best(layout, edit trials, places) else return
+  place = ranking.best(layout, edit scorer, places) else return
   layout.add(booth, place) catch _ { panic("the best place is a valid one") }
-  trials.occupy(layout.hall.floor, place)
+  scorer.occupy(layout.hall.floor, place)
 }

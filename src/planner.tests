@@ -2,7 +2,6 @@ import ./hall { Separation }
 import ./testing/model
 import ./testing/random_halls { Scale, SmallScale, hall_of_rivals, random_hall }
 import ./testing/sketch { layout_of }
-import ./usable { UsableFloor }
 
 fn planned(rows: Str, booths: [Str], smallest: Str = "2x2") -> List<Text> {
   plan(layout_of(rows, booths, smallest: smallest)).layout.places
@@ -293,8 +292,8 @@ test "a sponsor with no rival stands where options would put it" (seed: u64, is_
   places = plan(Layout.confirmed(hall)).layout.places
   for booth in model.sponsors(hall, model.waiting(hall)) {
     layout = Layout.confirmed(hall)
-    var usable = UsableFloor.of(layout)
-    first = ranking.rank(layout, edit usable, booth).first()?.place
+    var scorer = Scorer.of(layout)
+    first = ranking.rank(layout, edit scorer, booth).first()?.place
     if first is not none and layout.separations[booth].is_empty() { expect places[booth] == first }
     hall.requests[booth].confirmed = first
   }

@@ -4,8 +4,9 @@ import ./testing/sketch { layout_of }
 
 fn ranked(rows: Str, booth: Str) -> List<Text> {
   layout = layout_of(rows, ["A; {booth}"])
-  var usable = UsableFloor.of(layout)
-  rank(layout, edit usable, 0).map(candidate => "{candidate.place.text()} {candidate.usable_left}")
+  var scorer = Scorer.of(layout)
+  rank(layout, edit scorer, 0)
+    .map(candidate => "{candidate.place.text()} {scorer.usable_left(candidate.score)}")
 }
 
 test "a place that leaves a sliver ranks last" {
@@ -22,32 +23,31 @@ test "places are scored as in the model, and the best is the first of them" (
 ) {
   hall = random_hall(seed, scale)
   var layout = Layout.confirmed(hall)
-  var usable = UsableFloor.of(layout), trials = Trials.of(layout)
+  var scorer = Scorer.of(layout)
   for booth in model.waiting(hall).first_items(3) {
-    candidates = rank(layout, edit usable, booth)
+    candidates = rank(layout, edit scorer, booth)
 
     // The model is slow on a large hall, so there it scores a few places from across the ranking.
     step = if scale.is_small() { 1 } else { 1 + candidates.size / 4 }
     for index in 0..candidates.size by step {
       after = layout.places + [some(candidates[index].place)]
-      expect candidates[index].usable_left == model.usable_squares(hall, after).size
+      expect scorer.usable_left(candidates[index].score) == model.usable_squares(hall, after).size
     }
 
-    chosen = best(layout, edit trials, layout.valid_places(booth))
+    chosen = best(layout, edit scorer, layout.valid_places(booth))
     expect chosen == candidates.first()?.place
     place = chosen else continue
     layout.add(booth, place)
-    usable.occupy(place)
-    trials.occupy(hall.floor, place)
+    scorer.occupy(hall.floor, place)
   }
 }
 
 test "the whole ranking is the model's, with its ties" (seed: u64, scale: SmallScale) {
   hall = random_hall(seed, scale)
   layout = Layout.confirmed(hall)
-  var usable = UsableFloor.of(layout)
+  var scorer = Scorer.of(layout)
   for booth in model.waiting(hall) {
-    expect rank(layout, edit usable, booth).map(candidate => candidate.place)
+    expect rank(layout, edit scorer, booth).map(candidate => candidate.place)
       == model.ranking(hall, layout.places, booth)
   }
 }

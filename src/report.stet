@@ -8,6 +8,7 @@ import ./layout { Layout }
 import ./planner { MovedSponsor, Plan }
 import ./ranking
 import ./refusal
+import ./scorer { Scorer }
 import ./usable { UsableFloor }
 
 pub fn plan(planned: Plan) -> Text {
@@ -114,15 +115,15 @@ fn zone_totals(layout: Layout, usable: UsableFloor, id: ZoneId) -> Text {
 pub fn options(layout: Layout, booth: Booth, top: Int) -> Text {
   proved require layout.keeps_confirmations()
 
-  var usable = UsableFloor.of(layout)
-  candidates = ranking.rank(layout, edit usable, booth)
+  var scorer = Scorer.of(layout)
+  candidates = ranking.rank(layout, edit scorer, booth)
   var rows: List<List<Text>> = [["Rank", "Place", "Usable left", "New scrap", "Frontage"]]
   for index, candidate in candidates.first_items(top) {
     rows.push([
       "{index + 1}",
       candidate.place.text(),
-      candidate.usable_left.with_commas(),
-      (usable.squares() - usable.count_in(candidate.place) - candidate.usable_left).with_commas(),
+      scorer.usable_left(candidate.score).with_commas(),
+      (candidate.score.cost - scorer.usable.count_in(candidate.place)).with_commas(),
       frontage(layout.hall.floor, candidate.place),
     ])
   }

@@ -16,7 +16,7 @@ pub type UsableFloor {
   pub readonly ground: ProofOnly<Ground>,  // what this is a measure of
   tally: Tally,
   approaches: List<Approach>,  // by Side
-  undos: List<Undo>,           // one for each approach, kept so that a trial needn't allocate
+  undos: List<Undo>,           // one for each approach, kept so that `left_by` needn't allocate
 }
   claim @approaches.size == 4 and @undos.size == 4
   claim every approach in @approaches { approach.is_measured() }

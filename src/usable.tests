@@ -46,8 +46,8 @@ test "agrees with the model as booths are tried and added" (
     free = model.free_rects(hall, places)
     if free.is_empty() { break }
 
-    trial = free[Int(tried) % free.size]
-    expect usable.left_by(trial) == model.usable_squares(hall, places + [some(trial)]).size
+    candidate = free[Int(tried) % free.size]
+    expect usable.left_by(candidate) == model.usable_squares(hall, places + [some(candidate)]).size
 
     place = free[Int(added) % free.size]
     usable.occupy(place)

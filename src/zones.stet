@@ -66,11 +66,7 @@ pub fn Floor.add_zone(edit self, zone: Zone) fails ZoneFault {
     if @first_reserved(marks) is some((other, x, y)) { fail ZoneFault.clashes(other, x, y) }
 
     @reservations = List.filled_by(@height(), y => List.filled_by(@width, x => {
-      if @rows[y][x] == :floor and is_marked(marks[y], x) {
-        @zones.size
-      } else {
-        @reservations[y][x]
-      }
+      if @rows[y][x] == :floor and row_has(marks[y], x) { @zones.size } else { @reservations[y][x] }
     }))
   }
 
@@ -80,32 +76,29 @@ pub fn Floor.add_zone(edit self, zone: Zone) fails ZoneFault {
 
 // Marks the zone's squares in a row, and stops at the last so that a small zone stays small.
 fn Zone.marks_in_row(self, y: Size) -> List<Bool> {
-  claim every x: Int { is_marked(result, x) == @covers(x, y) }
+  claim every x: Int { row_has(result, x) == @covers(x, y) }
 
   rects = @rects.filter(rect => rect.top <= y < rect.bottom)
   end = rects.max_by(rect => rect.right)?.right else 0
   List.filled_by(end, x => rects.any(rect => rect.left <= x < rect.right))
 }
 
-fn is_marked(row: [Bool], x: Int) -> Bool { 0 <= x < row.size and row[x] }
+fn row_has(row: [Bool], x: Int) -> Bool { 0 <= x < row.size and row[x] }
 
 // Returns the first marked square that's already reserved, as its zone, x and y.
 fn Floor.first_reserved(self, marks: [List<Bool>]) -> (ZoneId, Size, Size)? {
   proved require marks.size == @rows.size
   claim if result is some((id, x, y)) {
-    @at(x, y) == :floor
-      and id < @zones.size
-      and @zones[id].reserves(x, y)
-      and is_marked(marks[y], x)
+    @at(x, y) == :floor and id < @zones.size and @zones[id].reserves(x, y) and row_has(marks[y], x)
   } else {
     every y in 0..@rows.size {
-      every x in 0..@width { not is_marked(marks[y], x) or @reservations[y][x] is none }
+      every x in 0..@width { not row_has(marks[y], x) or @reservations[y][x] is none }
     }
   }
 
   for y, row in @reservations {
     for x, reserved in row {
-      if reserved is some(id) and is_marked(marks[y], x) {
+      if reserved is some(id) and row_has(marks[y], x) {
         prove id < @zones.size and @zones[id].reserves(x, y)
         return (id, x, y)
       }
@@ -118,7 +111,7 @@ fn Floor.first_reserved(self, marks: [List<Bool>]) -> (ZoneId, Size, Size)? {
 pub fn Floor.is_in_zone(self, zone: ZoneId, x: Size, y: Size) -> Bool {
   claim result == @zones[zone].covers(x, y)
 
-  is_marked(@zone_rows[zone][y], x)
+  row_has(@zone_rows[zone][y], x)
 }
 
 // The zone that a square is reserved for. It's none for any square but floor.
