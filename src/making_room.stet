@@ -1,87 +1,6 @@
 // Goes back over the requests that were left out, and moves a rival where that lets one in.
 part of planner
 
-// Whether `after` is `before` once `rival` has moved for `booth`. With the rival off the floor, the
-// booth took a best place of those that let both fit, and then the rival had its turn.
-spec fn is_move(before: Layout, booth: Booth, rival: Booth, after: Layout) -> Bool {
-  before.may_move_for(booth, rival)
-    and after.fits_both(before, booth, rival)
-    and (any lifted: Layout {
-      lifted.is_without(before, rival) and every other: Layout {
-        if other.fits_both(before, booth, rival)
-            and other.places[booth] is some(alternative)
-            and after.places[booth] is some(place) {
-          lifted.usable_left_by(alternative) <= lifted.usable_left_by(place)
-        }
-      }
-    })
-    and any between: Layout {
-      between.is_without(after, rival) and is_turn(between, rival, after)
-    }
-}
-
-// Whether the move was that of the first rival for which any would work.
-spec fn is_first_move(before: Layout, booth: Booth, after: Layout) -> Bool {
-  any rival in 0..before.places.size {
-    is_move(before, booth, rival, after) and every earlier in 0..before.places.size {
-      if before.may_move_for(booth, earlier) and before.hall.moves_before(earlier, rival) {
-        before.has_no_room_by_moving(booth, earlier)
-      }
-    }
-  }
-}
-
-// Whether `booth` would have no place even if one of the rivals that may move did.
-spec fn no_move_helps(layout: Layout, booth: Booth, sponsors_may_move: Bool) -> Bool {
-  every rival in 0..layout.places.size {
-    if layout.may_move_for(booth, rival)
-        and (sponsors_may_move or not layout.hall.is_sponsor(rival)) {
-      layout.has_no_room_by_moving(booth, rival)
-    }
-  }
-}
-
-// Whether the only booths of `before` that have moved have a rival, and may move.
-spec fn moves_only_rivals(before: Layout, after: Layout, sponsors_may_move: Bool) -> Bool {
-  every booth, place in before.places {
-    if place is not none and after.places[booth] != place {
-      (sponsors_may_move or not before.hall.is_sponsor(booth)) and before.hall.has_a_rival(booth)
-    }
-  }
-}
-
-// Whether no sponsor that goes before `booth` is left out while it has a valid place.
-spec fn passes_over_no_sponsor(layout: Layout, booth: Booth) -> Bool {
-  every other, place in layout.places {
-    if place is none and layout.hall.is_sponsor(other) and layout.hall.goes_before(other, booth) {
-      layout.has_no_room_for(other)
-    }
-  }
-}
-
-// Whether `booth` was left out of `before`, and is let into `after`. A rival moves only if it must.
-spec fn is_let_in(before: Layout, booth: Booth, after: Layout) -> Bool {
-  booth < before.places.size
-    and before.places[booth] is none
-    and if before.has_no_room_for(booth) {
-      is_first_move(before, booth, after)
-    } else {
-      is_turn(before, booth, after)
-    }
-}
-
-spec data Latecomers { order: List<Booth> }
-
-// Whether `end` comes from `start` by letting in each booth in `order`.
-spec fn lets_in(start: Layout, order: [Booth], end: Layout) -> Bool {
-  last = order.last() else return identical(end, start)
-  any before: Layout {
-    lets_in(start, order[..order.size - 1], before)
-      and is_let_in(before, last, end)
-      and passes_over_no_sponsor(before, last)
-  }
-}
-
 // The outermost places that each rival could move to, for those that have been tried since the plan
 // last changed. The requests of one trade have the same rivals, so they share these searches.
 type Leeway = Map<Booth, List<Rect>>
@@ -269,7 +188,7 @@ fn move_a_rival(
     is_first_move(old layout, booth, layout)
   }
 
-  blocked = rivals_in_the_way(layout, booth)
+  blocked = blocked_places.rivals_in_the_way(layout, booth)
   rivals = blocked.keys()
     .sorted()
     .filter(rival => sponsors_may_move or not layout.hall.is_sponsor(rival))
@@ -298,90 +217,6 @@ fn move_a_rival(
     try_moving(edit layout, edit scorer, edit leeway, booth, rival, places)
     if layout.places[booth] is not none { return }
   }
-}
-
-// Whether `places` suit `booth`, and include each in which nobody but `rival` is in its way.
-spec fn are_blocked_by(layout: Layout, booth: Booth, rival: Booth, places: [Rect]) -> Bool {
-  suitable = layout.suitable[booth].value
-  (every place in places { suitable.has(place) }) and every place in suitable {
-    if layout.has_no_obstacle_but(rival, booth, place) { places.has(place) }
-  }
-}
-
-// The rivals that may move for `booth`, each with the places that its leaving might free. So a
-// request with many rivals searches the hall once, and not once for each.
-fn rivals_in_the_way(layout: Layout, booth: Booth) -> Map<Booth, List<Rect>> {
-  proved require booth < layout.places.size and layout.places[booth] is none
-  proved require layout.has_no_room_for(booth)
-  claim every rival, places in result {
-    rival < layout.places.size
-      and layout.may_move_for(booth, rival)
-      and are_blocked_by(layout, booth, rival, places)
-  }
-
-  claim every rival in 0..layout.places.size {
-    if layout.may_move_for(booth, rival) and not result.has(rival) {
-      layout.has_no_room_by_moving(booth, rival)
-    }
-  }
-
-  movable = movable_rivals(layout, booth)
-  var found = Map<Booth, List<Rect>>()
-  if movable.is_empty() { return found }
-
-  var clearances = layout.clearances(booth)
-  suitable = layout.suitable[booth].value
-  for at, place in suitable {
-    invariant every rival, places in found {
-      movable.has(rival) and every each in places { suitable.has(each) }
-    }
-
-    invariant every done in suitable[..at] {
-      every rival in movable {
-        if layout.has_no_obstacle_but(rival, booth, done) {
-          found.get(rival) is some(places) and places.has(done)
-        }
-      }
-    }
-
-    // A move can only free a place that has one obstacle.
-    rival = layout.obstacle(booth, place, edit clearances)?.booth() else continue
-    if not clearances.bar_without(rival, place) and movable.has(rival) {
-      found.get_or_insert(rival, []).push(place)
-    }
-  }
-
-  // A place that a move would give the booth has no other obstacle, so the loop came to it.
-  prove every rival in movable {
-    every other: Layout {
-      if other.fits_both(layout, booth, rival) and other.places[booth] is some(place) {
-        found.get(rival) is some(places) and places.has(place)
-      }
-    }
-  } by {
-    if other.places[booth] is some(place) {
-      only_the_rival_was_in_the_way(layout, other, booth, rival, place)
-    }
-  }
-
-  prove every rival in 0..layout.places.size {
-    if movable.has(rival) and not found.has(rival) { layout.has_no_room_by_moving(booth, rival) }
-  }
-
-  found
-}
-
-fn movable_rivals(layout: Layout, booth: Booth) -> Set<Booth> {
-  proved require booth < layout.places.size
-  claim every rival: Booth {
-    result.has(rival) == (rival < layout.places.size and layout.may_move_for(booth, rival))
-  }
-
-  rivals = layout.separations[booth].filter_map(each => each.other_than(booth))
-  prove every rival: Booth { rivals.has(rival) == layout.hall.are_rivals(booth, rival) }
-  Set.of(rivals.filter(rival => {
-    layout.places[rival] is not none and layout.hall.requests[rival].confirmed is none
-  }))
 }
 
 // Gives `booth` one of the `blocked` places and moves `rival`, or else changes nothing.

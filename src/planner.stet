@@ -1,6 +1,7 @@
 // Places all of a hall's requests. It's a heuristic, so another plan may fit more of them.
 part making_room
 
+import ./blocked_places { are_blocked_by }
 import ./geometry { Length, Rect, are_apart, share_a_square }
 import ./hall { Booth }
 import ./layout {
@@ -8,27 +9,11 @@ import ./layout {
   each_would_fit_alone, the_places_settle_the_rest, no_room_means_no_place,
 }
 import ./ranking
-import ./spacing { is_apart_from_any }
 import ./scorer { Scorer }
-
-// Whether `after` is `before` once `booth` has taken a best place, or has found none.
-spec fn is_turn(before: Layout, booth: Booth, after: Layout) -> Bool {
-  after.builds_on(before)
-    and booth < after.places.size
-    and (every other, place in before.places { other == booth or after.places[other] == place })
-    and if after.places[booth] is some(place) {
-      before.is_best(booth, place)
-    } else {
-      before.has_no_room_for(booth)
-    }
-}
-
-// Whether `end` comes from `start` by giving each booth in `order` its turn.
-spec fn takes_turns(start: Layout, order: [Booth], end: Layout) -> Bool {
-  last = order.last() else return identical(end, start)
-  any before: Layout {
-    takes_turns(start, order[..order.size - 1], before) and is_turn(before, last, end)
-  }
+import ./spacing { is_apart_from_any }
+import ./steps {
+  Latecomers, is_first_move, is_let_in, is_move, is_turn, lets_in, moves_only_rivals, no_move_helps,
+  passes_over_no_sponsor, takes_turns,
 }
 
 spec fn is_increasing(booths: [Booth]) -> Bool {
