@@ -1,20 +1,15 @@
 // Places all of a hall's requests. It's a heuristic, so another plan may fit more of them.
 part making_room
 
-import ./blocked_places { are_blocked_by }
-import ./geometry { Length, Rect, are_apart, share_a_square }
+import ./blocked_places
+import ./geometry { Rect }
 import ./hall { Booth }
-import ./layout {
-  Layout, more_booths_make_no_room, more_booths_book_more, only_the_rival_was_in_the_way,
-  each_would_fit_alone, the_places_settle_the_rest, no_room_means_no_place,
-}
-import ./ranking
-import ./scorer { Scorer }
-import ./spacing { is_apart_from_any }
+import ./layout { Layout, more_booths_make_no_room, more_booths_book_more, no_room_means_no_place }
 import ./steps {
-  Latecomers, is_first_move, is_let_in, is_move, is_turn, lets_in, moves_only_rivals, no_move_helps,
+  Latecomers, is_first_move, is_let_in, lets_in, moves_only_rivals, no_move_helps,
   passes_over_no_sponsor, takes_turns,
 }
+import ./working_plan { WorkingPlan }
 
 spec fn is_increasing(booths: [Booth]) -> Bool {
   every later in 0..booths.size {
@@ -291,44 +286,17 @@ fn place_in_order(start: Layout, order: [Booth]) -> Layout {
     result.places[booth] is not none or result.has_no_room_for(booth)
   }
 
-  var layout = start, scorer = Scorer.of(start)
+  var work = WorkingPlan.of(start)
   for at, booth in order {
     invariant every done in order[..at] {
-      done < layout.places.size
-        and (layout.places[done] is not none or layout.has_no_room_for(done))
+      done < work.layout.places.size
+        and (work.layout.places[done] is not none or work.layout.has_no_room_for(done))
     }
 
-    spec before = layout
-    take_turn(edit layout, edit scorer, booth)
-    proof more_booths_make_no_room(before, layout)
+    spec before = work.layout
+    work.take_turn(booth)
+    proof more_booths_make_no_room(before, work.layout)
   }
 
-  layout
-}
-
-fn take_turn(edit layout: Layout, edit scorer: Scorer, booth: Booth) {
-  require booth < layout.places.size and layout.places[booth] is none
-  proved require scorer.measures(layout)
-  claim scorer.measures(layout)
-  claim is_turn(old layout, booth, layout)
-  claim if layout.places[booth] is none { identical(layout, old layout) }
-
-  take_best_of(edit layout, edit scorer, booth, layout.valid_places(booth))
-}
-
-// Gives `booth` the best of some valid places, unless there are none.
-fn take_best_of(edit layout: Layout, edit scorer: Scorer, booth: Booth, places: [Rect]) {
-  proved require booth < layout.places.size and layout.places[booth] is none
-  proved require scorer.measures(layout) and every place in places { layout.is_valid(booth, place) }
-  claim scorer.measures(layout)
-  claim (old layout).is_without(layout, booth)
-  claim if layout.places[booth] is some(place) {
-    (old layout).is_best_of(places, place)
-  } else {
-    places.is_empty() and identical(layout, old layout)
-  }
-
-  place = ranking.best(layout, edit scorer, places) else return
-  layout.add(booth, place) catch _ { panic("the best place is a valid one") }
-  scorer.occupy(layout.hall.floor, place)
+  work.layout
 }

@@ -1,4 +1,6 @@
 import ./hall { Separation }
+import ./ranking
+import ./scorer { Scorer }
 import ./testing/model
 import ./testing/random_halls { Scale, SmallScale, hall_of_rivals, random_hall }
 import ./testing/sketch { layout_of }
