@@ -39,6 +39,12 @@ pub data Request {
 // A request's position in the hall's list. Its booth's number on the plan is one more.
 pub type Booth = Size
 
+pub spec fn is_increasing(booths: [Booth]) -> Bool {
+  every later in 0..booths.size {
+    every earlier in 0..later { booths[earlier] < booths[later] }
+  }
+}
+
 // The asker asked for it, but it binds both booths.
 pub data Separation { asker: Booth, rival: Booth, distance: Length }
 
@@ -64,7 +70,12 @@ pub data Hall {
       every zone in request.kind.zones { zone < floor.zones.size }
     }
 
-pub fn Hall.is_sponsor(self, booth: Booth) -> Bool { @requests[booth].is_sponsor }
+pub fn Hall.is_sponsor(self, booth: Booth) -> Bool {
+  require booth < @requests.size
+  claim never panics
+
+  @requests[booth].is_sponsor
+}
 
 // Sponsors have their turns first, and otherwise it's the file's order.
 pub spec fn Hall.goes_before(self, a: Booth, b: Booth) -> Bool {

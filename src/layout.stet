@@ -5,7 +5,7 @@ import ./clearance { Clearance, Clearances, is_barred }
 import ./floor { ZoneId }
 import ./geometry { Length, Rect, are_apart, share_a_square }
 import ./ground { Ground }
-import ./hall { Booth, Hall, Separation }
+import ./hall { Booth, Hall, Separation, is_increasing }
 import ./sites { has_no_repeats, suits }
 
 pub type Layout {
@@ -306,6 +306,19 @@ pub fn Layout.booked_squares(self) -> Int {
 }
 
 pub fn Layout.is_complete(self) -> Bool { @places.all(place => place is not none) }
+
+// The requests that have no place, in the file's order.
+pub fn Layout.left_out(self) -> List<Booth> {
+  claim is_increasing(result) and every booth in result { booth < @places.size }
+  claim every booth, place in @places { result.has(booth) == (place is none) }
+
+  var booths = List<Booth>()
+  for booth, place in @places {
+    if place is none { booths.push(booth) }
+  }
+
+  booths
+}
 
 // Places a booth that has no place yet.
 pub fn Layout.add(edit self, booth: Booth, place: Rect) fails Objection {

@@ -1,91 +1,175 @@
 // Goes back over the requests that were left out, and moves a rival where that lets one in.
-part of planner
+// steps.stet defines the terms that the claims use.
+import ./blocked_places
+import ./hall { Booth }
+import ./layout { Layout }
+import ./steps {
+  is_settled_around_sponsors, makes_room, moves_no_sponsor, nobody_is_let_in_yet,
+  one_more_is_let_in, only_a_sponsor_could_make_room, passes_over_no_sponsor,
+}
+import ./working_plan { WorkingPlan }
+
+// Makes what room it can while every sponsor stays where it chose.
+pub fn around_sponsors(tried: Layout) -> Layout {
+  claim makes_room(tried, result) and moves_no_sponsor(tried, result)
+  claim is_settled_around_sponsors(result)
+
+  var rounds = Rounds.starting_from(tried, sponsors_may_move: false)
+  rounds.finish()
+  rounds.work.layout
+}
 
 // Nobody may be turned away for an unconfirmed rival's sake, even if that rival is a sponsor.
-fn move_sponsors(around: Layout) -> Layout {
-  proved require around.turns_nobody_away_needlessly()
-  proved require every booth, place in around.places {
-    if place is none { no_move_helps(around, booth, sponsors_may_move: false) }
-  }
-
+pub fn by_moving_sponsors(around: Layout) -> Layout {
+  proved require is_settled_around_sponsors(around)
+  claim makes_room(around, result)
   claim result.turns_nobody_away_needlessly() and result.turns_nobody_away_for_a_rival()
-  claim any late: Latecomers { lets_in(around, late.order, result) }
-  claim result.takes_nothing_from(around) and moves_only_rivals(around, result, true)
-  claim identical(result, around) or result.booked_area() > around.booked_area()
-  claim if around.turns_nobody_away_for_a_rival() { identical(result, around) }
 
   if not around.hall.requests.any(request => request.is_sponsor) {
-    prove lets_in(around, Latecomers { order: [] }.order, around)
+    proof nobody_is_let_in_yet(around)
     return around
   }
 
-  make_room(around, sponsors_may_move: true)
+  var rounds = Rounds.starting_from(around, sponsors_may_move: true)
+  rounds.finish()
+  rounds.work.layout
 }
 
-fn make_room(tried: Layout, sponsors_may_move: Bool) -> Layout {
-  claim result.turns_nobody_away_needlessly()
-  claim every booth, place in result.places {
-    if place is none { no_move_helps(result, booth, sponsors_may_move) }
-  }
+// In a round, each request that's left out gets one chance to come in.
+type Rounds { work: WorkingPlan, sponsors_may_move: Bool, start: ProofOnly<Layout> }
+  claim makes_room(@start, @work.layout)
+  claim @sponsors_may_move or moves_no_sponsor(@start, @work.layout)
 
-  claim any late: Latecomers { lets_in(tried, late.order, result) }
-  claim result.takes_nothing_from(tried) and moves_only_rivals(tried, result, sponsors_may_move)
-  claim identical(result, tried) or result.booked_area() > tried.booked_area()
-  claim if tried.turns_nobody_away_needlessly() and tried.turns_nobody_away_for_a_rival() {
-    identical(result, tried)
-  }
+// Whether `booth` has no place, and would have none if one of the rivals that may move did.
+spec fn Rounds.is_stuck(self, booth: Booth) -> Bool {
+  @work.layout.has_no_room_for(booth)
+    and if @sponsors_may_move {
+      @work.layout.has_no_rival_to_move(booth)
+    } else {
+      only_a_sponsor_could_make_room(@work.layout, booth)
+    }
+}
 
-  var work = WorkingPlan.of(tried)
-  spec var late = Latecomers { order: [] }
-  loop {
-    invariant lets_in(tried, late.order, work.layout)
-    invariant work.layout.takes_nothing_from(tried)
-      and moves_only_rivals(tried, work.layout, sponsors_may_move)
-    invariant if tried.turns_nobody_away_needlessly() and tried.turns_nobody_away_for_a_rival() {
-      identical(work.layout, tried)
+spec fn Rounds.are_over(self) -> Bool {
+  every booth, place in @work.layout.places {
+    if place is none { @is_stuck(booth) }
+  }
+}
+
+fn Rounds.starting_from(start: Layout, sponsors_may_move: Bool) -> Rounds {
+  claim identical(result.start, start) and result.sponsors_may_move == sponsors_may_move
+
+  proof nobody_is_let_in_yet(start)
+  Rounds { work: WorkingPlan.of(start), sponsors_may_move, start: proof_only(start) }
+}
+
+// Goes on until a whole round lets nobody in.
+fn Rounds.finish(edit self) {
+  claim @are_over()
+
+  while @go_round() {}
+}
+
+// Returns whether anybody was let in.
+fn Rounds.go_round(edit self) -> Bool {
+  claim result or @are_over()
+
+  var has_let_in = false
+  queue = waiting_list(@work.layout)
+  for at, booth in queue {
+    invariant identical(@work.layout.hall, old @work.layout.hall)
+    invariant every each, place in @work.layout.places {
+      if place is none { queue.has(each) }
     }
 
-    var has_let_in = false
-    queue = waiting_list(work.layout)
-    for at, booth in queue {
-      invariant work.layout.takes_nothing_from(tried)
-      invariant lets_in(tried, late.order, work.layout)
-      invariant identical(work.layout, tried) or work.layout.booked_area() > tried.booked_area()
-      invariant moves_only_rivals(tried, work.layout, sponsors_may_move)
-      invariant if tried.turns_nobody_away_needlessly() and tried.turns_nobody_away_for_a_rival() {
-        identical(work.layout, tried)
-      }
-
-      invariant every each, place in work.layout.places {
-        if place is none { queue.has(each) }
-      }
-
-      invariant every i in at..queue.size { work.layout.places[queue[i]] is none }
-      invariant every done in queue[..at] {
-        if work.layout.places[done] is none and work.layout.hall.is_sponsor(done) {
-          work.layout.has_no_room_for(done)
-        }
-      }
-
-      invariant has_let_in or every done in queue[..at] {
-        work.layout.has_no_room_for(done) and no_move_helps(work.layout, done, sponsors_may_move)
-      }
-
-      prove passes_over_no_sponsor(work.layout, booth)
-      spec before = work.layout
-      let_in(edit work, booth, sponsors_may_move)
-      if work.layout.places[booth] is not none {
-        has_let_in = true
-        spec late = Latecomers { order: late.order + [booth] }
-        proof more_booths_book_more(before, work.layout, booth)
-
-        // Floor that a move has freed goes to the sponsors first.
-        if has_room_for_a_sponsor(work.layout, queue[..at]) { break }
+    invariant every i in at..queue.size { @work.layout.places[queue[i]] is none }
+    invariant every done in queue[..at] {
+      if @work.layout.places[done] is none and @work.layout.hall.is_sponsor(done) {
+        @work.layout.has_no_room_for(done)
       }
     }
 
-    if not has_let_in { return work.layout }
+    invariant has_let_in or every done in queue[..at] { @is_stuck(done) }
+
+    @let_in(booth)
+    if @work.layout.places[booth] is not none {
+      has_let_in = true
+
+      // Floor that a move has freed goes to the sponsors first, in a new round.
+      if has_room_for_a_sponsor(@work.layout, queue[..at]) { break }
+    }
   }
+
+  has_let_in
+}
+
+// Gives `booth` its best place, or else moves a rival for it.
+fn Rounds.let_in(edit self, booth: Booth) {
+  proved require booth < @work.layout.places.size and @work.layout.places[booth] is none
+  proved require passes_over_no_sponsor(@work.layout, booth)
+  claim @has_let_in_only(booth, old @work.layout)
+
+  @work.take_turn(booth)
+  if @work.layout.places[booth] is none { return @move_a_rival(booth) }
+  proof one_more_is_let_in(@start, old @work.layout, booth, @work.layout)
+}
+
+// Whether nobody but `booth` has come in since `before`, and nothing has changed if it's stuck.
+spec fn Rounds.has_let_in_only(self, booth: Booth, before: Layout) -> Bool {
+  identical(@work.layout.hall, before.hall)
+    and (every other, place in before.places {
+      other == booth or (@work.layout.places[other] is none) == (place is none)
+    })
+    and if @work.layout.places[booth] is none {
+      identical(@work.layout, before) and @is_stuck(booth)
+    }
+}
+
+// Moves the first rival for which that lets `booth` in, if there is one.
+fn Rounds.move_a_rival(edit self, booth: Booth) {
+  proved require booth < @work.layout.places.size and @work.layout.places[booth] is none
+  proved require passes_over_no_sponsor(@work.layout, booth) and @work.layout.has_no_room_for(booth)
+  claim @has_let_in_only(booth, old @work.layout)
+
+  spec before = @work.layout
+  blocked = blocked_places.rivals_in_the_way(@work.layout, booth)
+  rivals = @in_moving_order(blocked.keys())
+  for at, rival in rivals {
+    invariant identical(@work.layout, before)
+    invariant every done in rivals[..at] { before.has_no_room_by_moving(booth, done) }
+
+    prove every earlier in 0..before.places.size {
+      if before.may_move_for(booth, earlier) and before.hall.moves_before(earlier, rival) {
+        before.has_no_room_by_moving(booth, earlier)
+      }
+    }
+
+    @work.move_for(booth, rival, blocked.get(rival) else panic("the rivals are its keys"))
+    if @work.layout.places[booth] is not none {
+      proof one_more_is_let_in(@start, before, booth, @work.layout)
+      return
+    }
+  }
+}
+
+// Those of `rivals` that may move in these rounds, in the file's order but with sponsors last.
+fn Rounds.in_moving_order(self, rivals: [Booth]) -> List<Booth> {
+  proved require every rival in rivals { rival < @work.layout.places.size }
+  claim every rival: Booth {
+    result.has(rival)
+      == (rivals.has(rival) and (@sponsors_may_move or not @work.layout.hall.is_sponsor(rival)))
+  }
+
+  claim every later in 0..result.size {
+    every earlier in 0..later {
+      not @work.layout.hall.moves_before(result[later], result[earlier])
+    }
+  }
+
+  hall = @work.layout.hall
+  rivals.sorted()
+    .filter(rival => @sponsors_may_move or not hall.is_sponsor(rival))
+    .sorted_by(rival => hall.is_sponsor(rival))
 }
 
 // The requests that have no place, with the sponsors first.
@@ -96,7 +180,7 @@ fn waiting_list(layout: Layout) -> List<Booth> {
     every earlier in 0..later { layout.hall.goes_before(result[earlier], result[later]) }
   }
 
-  left_out(layout).sorted_by(booth => not layout.hall.is_sponsor(booth))
+  layout.left_out().sorted_by(booth => not layout.hall.is_sponsor(booth))
 }
 
 // Whether one of `booths` is a sponsor that's left out, and has a valid place.
@@ -112,71 +196,4 @@ fn has_room_for_a_sponsor(layout: Layout, booths: [Booth]) -> Bool {
       and layout.places[booth] is none
       and not layout.valid_places(booth).is_empty()
   })
-}
-
-fn let_in(edit work: WorkingPlan, booth: Booth, sponsors_may_move: Bool) {
-  require booth < work.layout.places.size and work.layout.places[booth] is none
-  claim work.layout.takes_nothing_from(old work.layout)
-    and moves_only_rivals(old work.layout, work.layout, sponsors_may_move)
-  claim every other, place in (old work.layout).places {
-    if place is none and other != booth { work.layout.places[other] is none }
-  }
-
-  claim if work.layout.places[booth] is none {
-    identical(work.layout, old work.layout)
-      and work.layout.has_no_room_for(booth)
-      and no_move_helps(work.layout, booth, sponsors_may_move)
-  } else {
-    is_let_in(old work.layout, booth, work.layout)
-  }
-
-  work.take_turn(booth)
-  if work.layout.places[booth] is none { move_a_rival(edit work, booth, sponsors_may_move) }
-}
-
-// Lets `booth` in by moving the first of its rivals for which that works, if there is one. Sponsors
-// are tried last.
-fn move_a_rival(edit work: WorkingPlan, booth: Booth, sponsors_may_move: Bool) {
-  proved require booth < work.layout.places.size and work.layout.places[booth] is none
-  proved require work.layout.has_no_room_for(booth)
-  claim work.layout.takes_nothing_from(old work.layout)
-    and moves_only_rivals(old work.layout, work.layout, sponsors_may_move)
-  claim if work.layout.places[booth] is none {
-    identical(work.layout, old work.layout) and no_move_helps(work.layout, booth, sponsors_may_move)
-  } else {
-    is_first_move(old work.layout, booth, work.layout)
-  }
-
-  blocked = blocked_places.rivals_in_the_way(work.layout, booth)
-  rivals = blocked.keys()
-    .sorted()
-    .filter(rival => sponsors_may_move or not work.layout.hall.is_sponsor(rival))
-    .sorted_by(rival => work.layout.hall.is_sponsor(rival))
-
-  // The rivals are in the order in which they should move, and none is missing that could help.
-  prove every later in 0..rivals.size {
-    every earlier in 0..later {
-      not work.layout.hall.moves_before(rivals[later], rivals[earlier])
-    }
-  }
-
-  prove every rival, _ in blocked {
-    if sponsors_may_move or not work.layout.hall.is_sponsor(rival) { rivals.has(rival) }
-  }
-
-  for at, rival in rivals {
-    invariant identical(work.layout, old work.layout)
-    invariant every tried in rivals[..at] { work.layout.has_no_room_by_moving(booth, tried) }
-
-    prove every earlier in 0..work.layout.places.size {
-      if work.layout.may_move_for(booth, earlier)
-          and work.layout.hall.moves_before(earlier, rival) {
-        work.layout.has_no_room_by_moving(booth, earlier)
-      }
-    }
-
-    places = blocked.get(rival) else panic("the rivals are its keys")
-    work.move_for(booth, rival, places)
-    if work.layout.places[booth] is not none { return }
-  }
 }

@@ -1,21 +1,12 @@
 // Places all of a hall's requests. It's a heuristic, so another plan may fit more of them.
-part making_room
-
-import ./blocked_places
 import ./geometry { Rect }
-import ./hall { Booth }
-import ./layout { Layout, more_booths_make_no_room, more_booths_book_more, no_room_means_no_place }
+import ./hall { Booth, is_increasing }
+import ./layout { Layout, more_booths_make_no_room, no_room_means_no_place }
+import ./making_room
 import ./steps {
-  Latecomers, is_first_move, is_let_in, lets_in, moves_only_rivals, no_move_helps,
-  passes_over_no_sponsor, takes_turns,
+  Latecomers, is_settled_around_sponsors, lets_in, makes_room, moves_no_sponsor, takes_turns,
 }
 import ./working_plan { WorkingPlan }
-
-spec fn is_increasing(booths: [Booth]) -> Bool {
-  every later in 0..booths.size {
-    every earlier in 0..later { booths[earlier] < booths[later] }
-  }
-}
 
 pub data Plan {
   layout: Layout,
@@ -84,7 +75,7 @@ pub fn plan(confirmed: Layout) -> Plan {
   }
 
   sponsored = place_sponsors(confirmed)
-  layout = move_sponsors(plan_around_sponsors(sponsored))
+  layout = making_room.by_moving_sponsors(plan_around_sponsors(sponsored))
   moved = moved_sponsors(sponsored, layout)
   Plan { layout, moved }
 }
@@ -126,22 +117,15 @@ fn plan_around_sponsors(sponsored: Layout) -> Layout {
     if sponsored.hall.is_sponsor(booth) { result.places[booth] == place }
   }
 
-  // Whoever is left out could only be let in by moving a sponsor.
-  claim result.turns_nobody_away_needlessly()
-  claim every booth, place in result.places {
-    if place is none { no_move_helps(result, booth, sponsors_may_move: false) }
-  }
-
+  claim is_settled_around_sponsors(result)
   claim if best_try(sponsored) returns tried {
     tried.builds_on(sponsored)
-      and result.takes_nothing_from(tried)
-      and moves_only_rivals(tried, result, sponsors_may_move: false)
-      and (any late: Latecomers { lets_in(tried, late.order, result) })
-      and (identical(result, tried) or result.booked_area() > tried.booked_area())
+      and makes_room(tried, result)
+      and moves_no_sponsor(tried, result)
       and if tried.is_complete() { identical(result, tried) }
   }
 
-  around = make_room(best_try(sponsored), sponsors_may_move: false)
+  around = making_room.around_sponsors(best_try(sponsored))
 
   // No sponsor has moved, so one that found no place still has none.
   prove around.builds_on(sponsored)
@@ -173,21 +157,8 @@ fn place_sponsors(confirmed: Layout) -> Layout {
       }
   }
 
-  sponsors = left_out(confirmed).filter(booth => confirmed.hall.is_sponsor(booth))
+  sponsors = confirmed.left_out().filter(booth => confirmed.hall.is_sponsor(booth))
   if sponsors.is_empty() { confirmed } else { place_in_order(confirmed, sponsors) }
-}
-
-// The requests that have no place, in the file's order.
-fn left_out(layout: Layout) -> List<Booth> {
-  claim is_increasing(result) and every booth in result { booth < layout.places.size }
-  claim every booth, place in layout.places { result.has(booth) == (place is none) }
-
-  var booths = List<Booth>()
-  for booth, place in layout.places {
-    if place is none { booths.push(booth) }
-  }
-
-  booths
 }
 
 // The plan before any booth is moved. Every try begins with the booths that `start` has.

@@ -1,7 +1,9 @@
 // The steps that a plan is made of: a turn, a move, and letting in a request that was left out.
 // This is only for claims, and says what each step has to do without saying how.
+part proofs/steps
+
 import ./hall { Booth }
-import ./layout { Layout }
+import ./layout { Layout, more_booths_book_more }
 
 // Whether `after` is `before` once `booth` has taken a best place, or has found none.
 pub spec fn is_turn(before: Layout, booth: Booth, after: Layout) -> Bool {
@@ -87,21 +89,41 @@ pub spec fn lets_in(start: Layout, order: [Booth], end: Layout) -> Bool {
   }
 }
 
-// Whether `booth` would have no place even if one of the rivals that may move did.
-pub spec fn no_move_helps(layout: Layout, booth: Booth, sponsors_may_move: Bool) -> Bool {
+// Whether `end` comes from `start` by letting requests in, at no cost to anybody's place.
+pub spec fn makes_room(start: Layout, end: Layout) -> Bool {
+  (any late: Latecomers { lets_in(start, late.order, end) })
+    and end.takes_nothing_from(start)
+    and moves_only_rivals(start, end)
+    and (identical(end, start) or end.booked_area() > start.booked_area())
+    and if start.turns_nobody_away_needlessly() and start.turns_nobody_away_for_a_rival() {
+      identical(end, start)
+    }
+}
+
+spec fn moves_only_rivals(before: Layout, after: Layout) -> Bool {
+  every booth, place in before.places {
+    if place is not none and after.places[booth] != place { before.hall.has_a_rival(booth) }
+  }
+}
+
+pub spec fn moves_no_sponsor(before: Layout, after: Layout) -> Bool {
+  every booth, place in before.places {
+    if place is not none and before.hall.is_sponsor(booth) { after.places[booth] == place }
+  }
+}
+
+// Whether `booth` would have no place even if one of its rivals moved, unless that's a sponsor.
+pub spec fn only_a_sponsor_could_make_room(layout: Layout, booth: Booth) -> Bool {
   every rival in 0..layout.places.size {
-    if layout.may_move_for(booth, rival)
-        and (sponsors_may_move or not layout.hall.is_sponsor(rival)) {
+    if layout.may_move_for(booth, rival) and not layout.hall.is_sponsor(rival) {
       layout.has_no_room_by_moving(booth, rival)
     }
   }
 }
 
-// Whether the only booths of `before` that have moved have a rival, and may move.
-pub spec fn moves_only_rivals(before: Layout, after: Layout, sponsors_may_move: Bool) -> Bool {
-  every booth, place in before.places {
-    if place is not none and after.places[booth] != place {
-      (sponsors_may_move or not before.hall.is_sponsor(booth)) and before.hall.has_a_rival(booth)
-    }
+// Whether whoever is left out could only be let in by moving a sponsor.
+pub spec fn is_settled_around_sponsors(layout: Layout) -> Bool {
+  layout.turns_nobody_away_needlessly() and every booth, place in layout.places {
+    if place is none { only_a_sponsor_could_make_room(layout, booth) }
   }
 }
