@@ -1,8 +1,10 @@
 // Reads and updates the text file that describes a hall. README.md gives the format.
+part booth_line, names
+
 import unicode
-import ./floor { Floor, Square, Zone, ZoneId }
+import ./floor { Floor, Square, Zone }
 import ./geometry { Length, Rect, Shape }
-import ./hall { Booth, Hall, Kind, Opening, Request, Separation, SideCount }
+import ./hall { Hall, Kind, Opening, Request, Separation, SideCount }
 import ./layout { Layout }
 
 // `line` is none for a mistake in the file as a whole.
@@ -11,9 +13,6 @@ pub data Mistake { line: Int?, message: Text }
 pub fn Mistake.text(self) -> Text {
   if @line is some(line) { "line {line}: {@message}" } else { @message }
 }
-
-// A separation whose rival may be further down the file.
-data Wish { asker: Booth, rival: Text, distance: Length }
 
 // A floor whose `end` hasn't come yet. `indent` is the space before each of its rows.
 data Drawing { line: Int, indent: Text = "", rows: List<List<Square>> = [] }
@@ -26,12 +25,10 @@ data Draft {
   drawing: Drawing? = none,
   floor: Floor? = none,
   smallest: Shape? = none,
-  requests: List<Request> = [],
-  booth_by_name: Map<Text, Booth> = Map(),
-  wishes: List<Wish> = [],
-  zone_wishes: List<(Booth, Text)> = [],  // each `in`, whose zone may be further down the file
+  booths: List<BoothLine> = [],
+  booth_names: Names = Names { noun: "booth" },
   zones: List<ZoneLine> = [],
-  zone_by_name: Map<Text, ZoneId> = Map(),
+  zone_names: Names = Names { noun: "zone" },
 }
 
 pub fn parse(text: Str) -> Hall {
@@ -43,10 +40,10 @@ pub fn parse(text: Str) -> Hall {
   }
 
   floor = draft.zoned_floor()
-  separations = draft.wishes.map(wish => draft.find_rival(wish))
-  draft.find_zones()
-  smallest = draft.smallest else default_smallest(draft.requests)
-  Hall { floor, smallest, requests: draft.requests, separations }
+  separations = draft.separations()
+  requests = draft.booths.map(booth => booth.request(draft.zone_names))
+  smallest = draft.smallest else default_smallest(requests)
+  Hall { floor, smallest, requests, separations }
 }
 
 // The shortest of the booths' long sides by the shortest of their short sides, with neither
@@ -112,7 +109,7 @@ fn Draft.read_line(edit self, untrimmed: Str, line: Int) {
       if @smallest is not none { fail Mistake { line, message: "`smallest` is given twice" } }
       @smallest = read_shape(size, line)
     }
-    ("booth", details) => @read_booth(details, line)
+    ("booth", details) => @booths.push(BoothLine.parse(details, line, edit @booth_names))
     ("zone", details) => @read_zone(details, line)
     else => fail Mistake {
       line,
@@ -148,69 +145,6 @@ fn Drawing.add_row(edit self, indent: Str, text: Str, line: Int) {
   @rows.push(row)
 }
 
-fn Draft.read_booth(edit self, text: Str, line: Int) {
-  parts = text.split(';').map(part => unicode.trim(part))
-  [name, size, open, ..] = parts
-    else fail Mistake { line, message: "expected a booth such as `booth Acme; 3x2; open 1`" }
-
-  booth = @requests.size
-  @add_name(name, booth, line)
-  shape = read_shape(size, line)
-  opening = parse_opening(open) else fail Mistake {
-    line,
-    message: "expected `open 1` to `open 4`, or one such as `open 2+`, but found `{open}`",
-  }
-
-  var confirmed: Rect? = none, is_sponsor = false
-  for extra in parts[3..] {
-    if first_word(extra) is ("at", place) {
-      if confirmed is not none { fail Mistake { line, message: "`at` is given twice" } }
-      confirmed = geometry.parse_rect(place) else fail Mistake {
-        line,
-        message: "expected the north-west and south-east squares, as in `at B2:D3`",
-      }
-    } else if first_word(extra) is ("in", zone) {
-      if zone.is_empty() {
-        fail Mistake { line, message: "expected a zone's name, as in `in Food`" }
-      }
-
-      @zone_wishes.push((booth, zone))
-    } else if extra == "sponsor" {
-      if is_sponsor { fail Mistake { line, message: "`sponsor` is given twice" } }
-      is_sponsor = true
-    } else {
-      @wishes.push(parse_wish(extra, booth) else fail Mistake {
-        line,
-        message: "expected a part such as `5 from Acme` or `at B2:D3`, but found `{extra}`",
-      })
-    }
-  }
-
-  kind = Kind { shape, opening, zones: [] }
-  @requests.push(Request { name, kind, is_sponsor, confirmed, line })
-}
-
-fn Draft.add_name(edit self, name: Str, booth: Booth, line: Int) {
-  key = read_name(name, "booth", line)
-  if @booth_by_name.get(key) is some(other) {
-    fail Mistake { line, message: "line {@requests[other].line} already has a booth named {name}" }
-  }
-
-  @booth_by_name[key] = booth
-}
-
-// An unknown rival is refused, or a slip in its name would silently cancel the promise.
-fn Draft.find_rival(self, wish: Wish) -> Separation {
-  line = @requests[wish.asker].line
-  rival = @booth_by_name.get(unicode.name_key(wish.rival))
-    else fail Mistake { line, message: "there's no booth named {wish.rival}" }
-  if rival == wish.asker {
-    fail Mistake { line, message: "a booth can't be its own rival" }
-  }
-
-  Separation { asker: wish.asker, rival, distance: wish.distance }
-}
-
 fn Draft.read_zone(edit self, text: Str, line: Int) {
   parts = text.split(';').map(part => unicode.trim(part))
   is_reserved = parts.last() == "reserved"
@@ -220,17 +154,12 @@ fn Draft.read_zone(edit self, text: Str, line: Int) {
   }
 
   name = parts[0]
-  key = read_name(name, "zone", line)
-  if @zone_by_name.get(key) is some(other) {
-    fail Mistake { line, message: "line {@zones[other].line} already has a zone named {name}" }
-  }
-
+  @zone_names.add(Name { text: name, line })
   rects = parts[1..end].map(part => geometry.parse_rect(part) else fail Mistake {
     line,
     message: "expected a rectangle such as `A4:H6`, or `reserved` at the end, but found `{part}`",
   })
 
-  @zone_by_name[key] = @zones.size
   @zones.push(ZoneLine { zone: Zone { name, rects, is_reserved }, line })
 }
 
@@ -251,44 +180,26 @@ fn Draft.zoned_floor(self) -> Floor {
   floor
 }
 
-// Gives each request the zones that it names.
-fn Draft.find_zones(edit self) {
-  for (booth, name) in @zone_wishes {
-    edit request = @requests[booth]
-    zone = @zone_by_name.get(unicode.name_key(name))
-      else fail Mistake { line: request.line, message: "there's no zone named {name}" }
-    request.kind.zones.push_unique(zone)
+// An unknown rival is refused, or a slip in its name would silently cancel the promise.
+fn Draft.separations(self) -> List<Separation> {
+  var separations = List<Separation>()
+  for asker, booth in @booths {
+    for (name, distance) in booth.rivals {
+      rival = @booth_names.find(name)
+      if rival == asker {
+        fail Mistake { line: name.line, message: "a booth can't be its own rival" }
+      }
+
+      separations.push(Separation { asker, rival, distance })
+    }
   }
 
-  for edit request in @requests { request.kind.zones.sort() }
-}
-
-// Checks the name of a booth or a zone, and returns the key that it's looked up by.
-fn read_name(name: Str, kind: Str, line: Int) -> Text {
-  if name.is_empty() { fail Mistake { line, message: "a {kind} needs a name" } }
-  if name.char_list().any(letter => letter.is_unsafe_to_print()) {
-    fail Mistake { line, message: "a name can't have a control character" }
-  }
-
-  unicode.name_key(name)
+  separations
 }
 
 fn read_shape(text: Str, line: Int) -> Shape {
   geometry.parse_shape(text)
     else fail Mistake { line, message: "expected a size such as 3x2, but found `{text}`" }
-}
-
-fn parse_opening(text: Str) -> Opening? {
-  ("open", count) = first_word(text) else return none
-  sides = try SideCount.of(try count.trim_suffix("+").parse_digits(10))
-  Opening { sides, or_more: count.ends_with("+") }
-}
-
-fn parse_wish(text: Str, asker: Booth) -> Wish? {
-  (number, rest) = first_word(text)
-  ("from", rival) = first_word(rest) else return none
-  if rival.is_empty() { return none }
-  Wish { asker, rival, distance: try geometry.parse_length(number) }
 }
 
 // An editor may start a new line at any of these, so what follows one wouldn't look like a comment.

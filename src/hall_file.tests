@@ -96,6 +96,12 @@ test "a mistake in a booth is named, with its line" {
   expect mistake_in("{sample}\nbooth {details}").starts_with("10: {message}")
 }
 
+test "of several mistakes, those in a line come first, then unknown rivals, then unknown zones" {
+  booths = "{sample}\nbooth A; 1x1; open 1; in Fod\nbooth B; 1x1; open 1; 2 from Globx"
+  expect mistake_in(booths) == "11: there's no booth named Globx"
+  expect mistake_in("{booths}\nbooth C; 1x1; open 1; at B2:B2; at B") == "12: `at` is given twice"
+}
+
 test "a damaged file is read or refused, and never panics" (position: u16, symbol: Char?) {
   at = Int(position) % sample.size
   rest = if symbol is some(new) { "{new}{sample[at + 1..]}" } else { "" }
