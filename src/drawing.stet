@@ -1,4 +1,5 @@
 // Draws a layout as text.
+import ./floor_use
 import ./geometry
 import ./layout { Layout }
 import ./usable { UsableFloor }
@@ -6,6 +7,8 @@ import ./usable { UsableFloor }
 const key = "Each booth's squares show its number.  = aisle  # column  . usable  x scrap"
 
 pub fn draw(layout: Layout, usable: UsableFloor) -> Text {
+  proved require usable.measures(layout)
+
   floor = layout.hall.floor
   names = List.filled_by(floor.width, x => geometry.column_name(x))
   widest = max("{layout.places.size}".size, names.last()?.size else 0)
@@ -25,10 +28,11 @@ fn line(label: Str, margin: Int, cells: [Text], width: Int) -> Text {
 }
 
 fn symbol(layout: Layout, usable: UsableFloor, x: Size, y: Size) -> Text {
-  if layout.owner(x, y) is some(booth) { return "{booth + 1}" }
-  if layout.is_free(x, y) and not usable.has(x, y) {
-    "x"
-  } else {
-    "{layout.hall.floor.at(x, y).symbol}"
+  proved require usable.measures(layout)
+
+  match floor_use.of_square(layout, usable, x, y) {
+    some(:booked(booth)) => "{booth + 1}"
+    some(:scrap) => "x"
+    some(:usable) | none => "{layout.hall.floor.at(x, y).symbol}"
   }
 }

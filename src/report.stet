@@ -1,7 +1,8 @@
 // What the commands print.
 import unicode
 import ./drawing
-import ./floor { Floor, Side, ZoneId }
+import ./floor { Floor, Side, Zone }
+import ./floor_use { Totals }
 import ./geometry { Rect }
 import ./hall { Booth, Hall, Request }
 import ./layout { Layout }
@@ -18,13 +19,17 @@ pub fn plan(planned: Plan) -> Text {
 
   layout = planned.layout
   usable = UsableFloor.of(layout)
-  zones = List.filled_by(layout.hall.floor.zones.size, id => zone_totals(layout, usable, id))
+  var totals = hall_totals(layout, Totals.of(layout, usable))
+  for id, zone in layout.hall.floor.zones {
+    totals.add(zone_totals(zone, Totals.of(layout, usable, id)))
+  }
+
   sections = [
     drawing.draw(layout, usable),
     placed(layout),
     moved_for_a_rival(planned),
     not_placed(layout),
-    totals(layout, usable) + zones.join(""),
+    totals,
   ]
   sections.filter(section => not section.is_empty()).join("\n")
 }
@@ -77,38 +82,21 @@ fn not_placed(layout: Layout) -> Text {
   if text.is_empty() { "" } else { "Not placed:\n{text}" }
 }
 
-fn totals(layout: Layout, usable: UsableFloor) -> Text {
+fn hall_totals(layout: Layout, totals: Totals) -> Text {
   count = layout.places.count(place => place is not none)
-  floor = layout.hall.floor.rows.sum(row => row.count(square => square == :floor))
-  booked = layout.booked_squares()
-  scrap = floor - booked - usable.squares()
   "Placed {count.with_commas()} of {layout.places.size.with_noun("booth")}.\n"
-    + "Of {floor.with_noun("square")} of floor: {booked.with_commas()} booked, "
-    + "{usable.squares().with_commas()} usable, {scrap.with_commas()} scrap "
+    + "Of {totals.floor().with_noun("square")} of floor: {by_use(totals)} "
     + "(no use to a booth of {layout.hall.smallest.text()} or more).\n"
 }
 
-// Counts a zone's floor, whoever holds it.
-fn zone_totals(layout: Layout, usable: UsableFloor, id: ZoneId) -> Text {
-  floor = layout.hall.floor
-  var booked = 0, rentable = 0, scrap = 0
-  for y, row in floor.rows {
-    for x, square in row {
-      if square != :floor or not floor.is_in_zone(id, x, y) { continue }
-      if not layout.is_free(x, y) {
-        booked += 1
-      } else if usable.has(x, y) {
-        rentable += 1
-      } else {
-        scrap += 1
-      }
-    }
-  }
-
-  zone = floor.zones[id]
+fn zone_totals(zone: Zone, totals: Totals) -> Text {
   title = if zone.is_reserved { "{zone.name} (reserved)" } else { zone.name }
-  "Zone {title}: {(booked + rentable + scrap).with_noun("square")} of floor, "
-    + "{booked.with_commas()} booked, {rentable.with_commas()} usable, {scrap.with_commas()} scrap.\n"
+  "Zone {title}: {totals.floor().with_noun("square")} of floor, {by_use(totals)}.\n"
+}
+
+fn by_use(totals: Totals) -> Text {
+  Totals { booked, usable, scrap } = totals
+  "{booked.with_commas()} booked, {usable.with_commas()} usable, {scrap.with_commas()} scrap"
 }
 
 // Lists the best `top` places for a booth.
