@@ -48,8 +48,9 @@ pub fn Clearances.bar_without(edit self, ignored: Booth, place: Rect) -> Bool {
   find(@all, place, ignored, edit @latest_other)
 }
 
-// Moves `at` to a clearance that bars `place` and isn't for `ignored`, or else returns false.
-fn find(clearances: [Clearance], place: Rect, ignored: Booth?, edit at: Size) -> Bool {
+// Moves `at` to a clearance that bars `place` and isn't for `ignored`, or else returns false. It
+// runs for each free place on each turn, so a call would slow down a whole plan.
+inline fn find(clearances: [Clearance], place: Rect, ignored: Booth?, edit at: Size) -> Bool {
   claim if result {
     clearances.get(at) is some(found)
       and found.rival != ignored
