@@ -19,7 +19,7 @@ fn BoothLine.parse(text: Str, line: Int, edit names: Names) -> BoothLine {
   [name, size, open, ..] = parts
     else fail Mistake { line, message: "expected a booth such as `booth Acme; 3x2; open 1`" }
 
-  names.add(Name { text: name, line })
+  names.add(name, line)
   shape = read_shape(size, line)
   opening = parse_opening(open) else fail Mistake {
     line,

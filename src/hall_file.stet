@@ -154,7 +154,7 @@ fn Draft.read_zone(edit self, text: Str, line: Int) {
   }
 
   name = parts[0]
-  @zone_names.add(Name { text: name, line })
+  @zone_names.add(name, line)
   rects = parts[1..end].map(part => geometry.parse_rect(part) else fail Mistake {
     line,
     message: "expected a rectangle such as `A4:H6`, or `reserved` at the end, but found `{part}`",

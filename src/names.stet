@@ -8,8 +8,7 @@ data Name { text: Text, line: Int }
 // The file's booths or its zones, as `noun` says. `lines` has the line that declares each.
 data Names { noun: Text, positions: Map<Text, Size> = Map(), lines: List<Int> = [] }
 
-fn Names.add(edit self, name: Name) {
-  Name { text, line } = name
+fn Names.add(edit self, text: Str, line: Int) {
   if text.is_empty() { fail Mistake { line, message: "a {@noun} needs a name" } }
   if text.char_list().any(letter => letter.is_unsafe_to_print()) {
     fail Mistake { line, message: "a name can't have a control character" }
