@@ -34,6 +34,12 @@
   then the one that borders the least free floor, then the northmost, then the westmost, and then
   the one whose long side runs east to west. Unbooked floor is free here, even if it's reserved.
 
+### Sponsors
+- A sponsor that finds no place gets another chance like any other request, but only once the others
+  have been planned. If that takes a move, an earlier sponsor may be the rival that moves.
+- A sponsor that was moved, or let in late, still has the status `sponsor`.
+- `sponsor` is written once and in lower case, and makes no difference to a confirmed booth.
+
 ### Reading a file
 - Names are unique, ignoring case, and can't have a `;` or a control character. That goes for zones
   too, though a zone may have a booth's name.
@@ -46,27 +52,14 @@
   it isn't wholly in, or else one whose reserved floor it uses.
 - A request may name zones that have no floor in common, such as two reserved ones, and a zone may
   have no floor at all. The file is read, and the request is turned away.
-- `sponsor` is written in lower case, and makes no difference to a confirmed booth.
 
 ### What's printed
 - A request that's turned away gets the first reason that applies: the hall has no place even
   without zones, none lies in all its zones, those that do are all reserved for others, they're
   taken, or they're too near a rival. The last two count only the places that the zones allow.
-- A sponsor that was moved, or let in late, still has the status `sponsor`.
 - The totals give a default `smallest` long side first, and a `smallest` line as it was written.
 - Zones are always listed in the order of the `zone` lines, spelled as there, and each once. A
   square that's in two zones is counted in the totals of both.
 - `options` refuses a confirmed booth.
 - `confirm` puts `at` straight after a line's last part, before any space or break that ends it. It
   leaves the requests that it can't place as they were.
-
-### Plans
-- A full hall isn't first come, first served, except among sponsors. Floor booked decides between
-  tries, since floor is what's rented, so one large booth can displace two small ones.
-- A booth's number is its position among the file's booths, so adding requests at the end renumbers
-  nobody. A request that isn't placed leaves its number unused.
-- A sponsor that finds no place gets another chance like any other request, but only once the others
-  have been planned. If that takes a move, an earlier sponsor may be the rival that moves.
-- A sponsor's move is like any other, so the rival picks first and may take the sponsor's old floor.
-- Every `=` counts as an aisle, whether or not it leads anywhere.
-- `options` lists 10 places unless `--top` says otherwise.
