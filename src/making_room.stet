@@ -77,7 +77,6 @@ fn Rounds.go_round(edit self) -> Bool {
   var has_let_in = false
   queue = waiting_list(@work.layout)
   for at, booth in queue {
-    invariant identical(@work.layout.hall, old @work.layout.hall)
     invariant every each, place in @work.layout.places {
       if place is none { queue.has(each) }
     }

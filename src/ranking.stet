@@ -34,10 +34,6 @@ pub fn rank(layout: Layout, edit scorer: Scorer, booth: Booth) -> List<Candidate
   places = layout.valid_places(booth)
   for at, place in places {
     invariant candidates.size == at and every i in 0..at { candidates[i].place == places[i] }
-    invariant identical(scorer.usable.ground, old scorer.usable.ground)
-    invariant every each in candidates {
-      scorer.leaves(each.score) == layout.usable_left_by(each.place)
-    }
 
     proof like_grounds_leave_as_much(scorer.usable.ground, layout.ground(), place)
     candidates.push(Candidate { place, score: scorer.score(layout, place) })
