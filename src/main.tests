@@ -2,16 +2,16 @@
 import server/scenarios { CommandResult, run_command }
 import ./geometry { Rect }
 import ./hall
-import ./testing/hall_text
-import ./testing/model
-import ./testing/random_halls { Scale, hall_of_rivals, random_hall }
-import ./testing/model_output { words_by_line }
 import ./ranking
 import ./scorer { Scorer }
+import ./testing/hall_text
+import ./testing/model
+import ./testing/model_output { words_by_line }
+import ./testing/random_halls { Scale, hall_of_rivals, random_hall }
 import ./testing/tool { with_tool }
 
-// Other tests compare the planner's places, the ranking and the reasons with the model. These three
-// take them as given, and check what's printed of them.
+// Other tests compare the planner's places, the ranking and the reasons with the model. The ones
+// here take them as given, and check what's printed of them.
 test "plan prints what the model does" (seed: u64, scale: Scale) with scenarios {
   hall = random_hall(seed, scale)
   layout = planner.plan(Layout.confirmed(hall)).layout
